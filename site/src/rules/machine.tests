@@ -1,0 +1,48 @@
+// It has two bays that can be worked on, the sealed one, and one spare gear.
+fn sample() -> Machine {
+  Machine(
+    [Gear.medium, none, Gear.tiny, Gear.large],
+    [cams.cut("##......"), cams.cut("#......."), cams.cut("....##..")],
+  )
+}
+
+// A tube's first 24 ticks, with a # for each one in which it's lit.
+fn flashes(machine: Machine, tube: Int) -> Text {
+  List.filled_by(24, tick => if machine.lights(tick)[tube] { "#" } else { "." }).join("")
+}
+
+test "a pair of lobes lights one tube and then the other" {
+  expect flashes(sample(), 0) == "######.................."
+  expect flashes(sample(), 1) == "......######............"
+}
+
+test "a cam with no gear leaves its tubes as they are" {
+  expect flashes(sample(), 2) == "########################"
+  expect flashes(sample(), 3) == "........................"
+}
+
+test "a gear with more teeth flashes faster, and the old one goes on the peg" {
+  machine = sample().after([:swap_gears(0, 3)])
+  expect flashes(machine, 0) == "####............####...."
+  expect machine.mounts[3] == Gear.medium
+}
+
+test "filing a lobe shortens the flash" {
+  expect flashes(sample().after([:file(0, 0)]), 0) == "...###.................."
+}
+
+test "a tube follows the contact that its wire is moved to" {
+  machine = sample().after([:swap_wires(1, 2)])
+  expect flashes(machine, 1) == "########################"
+  expect flashes(machine, 2) == "......######............"
+}
+
+test "the sealed bay, blank places and parts that aren't there are left alone" {
+  change =
+    each(Change.swap_gears(0, 2), :file(2, 4), :swap_wires(0, 4), :file(0, 5), :swap_gears(0, 4))
+  expect sample().after([change]) == sample()
+}
+
+test "any change is undone by making it again" (change: Change) {
+  expect sample().after([change, change]) == sample()
+}
