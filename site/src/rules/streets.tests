@@ -1,0 +1,43 @@
+fn is_delivered_within(take played: Game, ticks: Int) -> Bool {
+  for _ in 0..ticks { played.advance() }
+  played.is_delivered()
+}
+
+test "no street solves itself" {
+  expect not is_delivered_within(all[each(0..count)].start(), 1000)
+}
+
+test "every step of a solution is needed" {
+  street = all[each(0..count)]
+  for skipped in 0..street.solution.size {
+    var changes = copy street.solution
+    _ = changes.remove(skipped)
+    var played = street.start()
+    played.refit(street.machine().after(changes))
+    expect not is_delivered_within(played, 500)
+  }
+}
+
+// Turns any numbers into a change that's likely to be allowed.
+fn meddle(clockwork: Machine, kind: u8, a: u8, b: u8) -> Change {
+  match kind % 3 {
+    0 => :swap_gears(Int(a) % clockwork.mounts.size, Int(b) % clockwork.mounts.size)
+    1 => :file(Int(a) % clockwork.cams.size, Int(b) % cams.places)
+    else => :swap_wires(Int(a) % clockwork.wires.size, Int(b) % clockwork.wires.size)
+  }
+}
+
+test "a mended street delivers him, wherever meddling left him" (
+  number: Number,
+  steps: List<(u8, u8, u8, u8)>,
+) {
+  street = all[number]
+  var played = street.start()
+  for (kind, a, b, ticks) in steps {
+    played.refit(played.machine.after([meddle(played.machine, kind, a, b)]))
+    for _ in 0..ticks % 32 { played.advance() }
+  }
+
+  played.refit(street.mended_machine())
+  expect is_delivered_within(played, 3 * gears.cycle)
+}
