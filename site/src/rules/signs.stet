@@ -15,7 +15,7 @@ pub table Sign | title: Str  | first: Str              | second: Str {
   laundry      | "Laundry"   | "the wash"              | "the spin"
   gym          | "Gym"       | "the coiled glove"      | "the punch"
   arrow        | "Arrow"     | "the first arrow"       | "the second arrow"
-  bus          | "Bus"       | "the bus’s back step"   | "the bus’s window"
+  bus          | "Bus"       | "the bus’s roof"        | "the bus’s window"
 }
 
 pub fn tube_name(signs: [Sign], tube: Int) -> Text {
