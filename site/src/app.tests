@@ -4,8 +4,8 @@ with test_tabs
 
 test "the motor runs by itself, and flashes the signs" {
   tab = open_tab("/")
-  expect tab.count(css(".tube.on[data-tube='0']")) == 1
+  expect tab.count(css("[data-tube='0'] .lit")) > 0
   wait(1200ms)
-  expect tab.count(css(".tube.on[data-tube='0']")) == 0
-  expect tab.count(css(".tube.on[data-tube='1']")) == 1
+  expect tab.count(css("[data-tube='0'] .lit")) == 0
+  expect tab.count(css("[data-tube='1'] .lit")) > 0
 }

@@ -1,6 +1,9 @@
 // The street. It's a stack of pictures, so that what moves doesn't repaint what's still.
 import ../play
+import ../point { Point }
+import ./art
 import ./backdrop { Backdrop }
+import ./neon { Strokes }
 import ./plots { Plot }
 import ./shops
 
@@ -22,15 +25,26 @@ pub view Scene() {
   </div>
 }
 
+fn art_transform(plot: Plot) -> Text {
+  "translate({plot.place(Point(0, 0)).svg()}) scale({plot.art_scale()})"
+}
+
 view Business(bay: Int, plot: Plot) {
-  if plot.is_shop() { <shops.Name plot={plot} is_lit={play.is_switch_closed}/> }
+  <g class="steady">
+    <shops.Name plot={plot} is_lit={play.is_switch_closed}/>
+    <g transform={art_transform(plot)}>
+      <Strokes strokes={art.of(plot.sign).steady} is_lit={play.is_switch_closed}/>
+    </g>
+  </g>
   for frame in 0..2 { <FlashingTube tube={bay * 2 + frame} plot={plot}/> }
 }
 
 view FlashingTube(tube: Int, plot: Plot) {
   live is_lit = play.lights.get(tube) == true
+  live strokes = art.of(plot.sign).frames[tube % 2].strokes
 
-  <g class="tube" data-tube={tube} class.on={@is_lit}>
+  <g class="tube" data-tube={tube}>
+    <g transform={art_transform(plot)}><Strokes strokes={@strokes} is_lit={@is_lit}/></g>
     if plot.is_shop() {
       <shops.WindowLine plot={plot} line={tube % 2} is_lit={@is_lit}/>
     }

@@ -13,7 +13,7 @@ fn says(gas: Gas, name: Text, first: Text, second: Text, blade: Text) -> Wording
 }
 
 pub table wording(sign: Sign) -> Wording {
-  :stall      => says(:gold, "BUNS", "SIR", "SIR", "")
+  :stall      => says(:gold, "BUNS", "", "", "")
   :noodles    => says(:red, "LONG NOODLE", "ALL YOU", "CAN LIFT", "SLURP")
   :teapot     => says(:green, "TEA AT LAST", "OPEN", "EARLIER", "TEPID")
   :dentist    => says(:pink, "DR. YANK", "PAIN", "LESS", "RELAX")
@@ -28,13 +28,22 @@ pub table wording(sign: Sign) -> Wording {
   :bus        => says(:cyan, "NOT STOPPING", "", "", "")
 }
 
+fn name_center(plot: Plot) -> Point {
+  match plot.sign {
+    :stall => plot.place(Point(52, 48))
+    :bus => plot.place(Point(88, 143))
+    else => Point(plot.middle(), fascia + 16.0)
+  }
+}
+
 pub view Name(plot: Plot, is_lit: Bool) {
   words = wording(plot.sign)
-  scale = min(1.8, (plot.width - 34.0) / alphabet.length(words.name))
+  largest = if plot.sign == :bus { 1.15 } else { 1.8 }
+  scale = min(largest, (plot.width - 34.0) / alphabet.length(words.name))
 
   <Words
     words={words.name}
-    center={Point(plot.middle(), fascia + 16.0)}
+    center={name_center(plot)}
     scale={scale}
     gas={words.gas}
     is_lit={is_lit}
