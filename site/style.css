@@ -11,7 +11,7 @@
   --font-heading: Georgia, "Times New Roman", serif;
 }
 
-body { background: var(--night); }
+:root, body, main { background: var(--night); }
 
 /* The street and its cellar are sized to fit in the window together. */
 main {
@@ -34,8 +34,10 @@ main {
 .neon.fine { --bore: 2px; }
 .neon.lettering { --bore: 1.45px; }
 .neon .haze { stroke-width: calc(var(--bore) * 3.2); stroke-opacity: 0; }
-.neon .glass { stroke-width: var(--bore); stroke-opacity: 0.17; }
+.neon .glass { stroke-width: var(--bore); stroke-opacity: var(--unlit, 0.17); }
 .neon .core { stroke-width: calc(var(--bore) * 0.36); stroke: #fff; stroke-opacity: 0; }
 .neon.lit .haze { stroke-opacity: 0.16; }
 .neon.lit .glass { stroke-opacity: 1; }
 .neon.lit .core { stroke-opacity: 0.85; }
+
+.engraved { fill: #d9cba6; font: 700 11px var(--font-heading); letter-spacing: 0.12em; text-anchor: middle; }

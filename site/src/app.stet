@@ -1,7 +1,9 @@
+import ./cellar/cellar
 import ./street/scene
 
 view Page() {
   <main class="dark">
     <scene.Scene/>
+    <cellar.Cellar/>
   </main>
 }

@@ -7,7 +7,7 @@ pub var street_number: streets.Number = 0
 pub var game = streets.all[0].start()
 
 // How far the motor has turned toward its next tick, from 0 up to 1.
-pub var part_tick = 0.0
+var part_tick = 0.0
 
 // The knife switch feeds every tube that doesn't flash, such as the shops' names.
 pub var is_switch_closed = true
@@ -15,6 +15,11 @@ pub var is_switch_closed = true
 pub live street = streets.all[@street_number]
 pub live signs = @street.signs()
 pub live lights = @game.lights()
+
+pub live contacts =
+  List.filled_by(@lights.size, contact => @game.machine.is_closed(contact, @game.tick))
+
+pub live motor_position = F64(@game.tick) + @part_tick
 
 task run_motor {
   run while not @game.is_delivered()

@@ -11,13 +11,17 @@ pub view Backdrop(row: [Plot]) {
       <stop offset="0" stop-color="#0a0914"/>
       <stop offset="1" stop-color="#35204d"/>
     </linearGradient>
+    <radialGradient id="halo">
+      <stop offset="0" stop-color="#ffd98a" stop-opacity="0.42"/>
+      <stop offset="1" stop-color="#ffd98a" stop-opacity="0"/>
+    </radialGradient>
     <pattern id="bricks" width="28" height="16" patternUnits="userSpaceOnUse">
       <path d="M0 0.5 h28 M0 8.5 h28 M7 0 v8 M21 8 v8" stroke="#000" stroke-opacity="0.3"/>
     </pattern>
     <pattern id="far-windows" width="39" height="51" patternUnits="userSpaceOnUse">
       <path
         d="M5 6 h4 v6 h-4z M18 23 h4 v6 h-4z M31 23 h4 v6 h-4z M5 40 h4 v6 h-4z"
-        fill="#3b3158"
+        fill="#2c2546"
       />
     </pattern>
   </defs>
@@ -25,7 +29,10 @@ pub view Backdrop(row: [Plot]) {
   <path d={skyline} fill="#131024"/>
   <path d={skyline} fill="url(#far-windows)"/>
   for i, plot in row key i {
-    if plot.is_shop() { <Building plot={plot} roof={F64(10 + i * 17 % 28)}/> }
+    if plot.is_shop() { <Building plot={plot} roof={F64(8 + i * 17 % 16)}/> }
+    if plot.sign == :bus {
+      <rect class="fascia" x={plot.left + 7.0} y="192" width="220" height="126" rx="20"/>
+    }
   }
   <rect class="road" y={pavement} width={plots.width} height={plots.height - pavement}/>
   <rect class="pavement" y={pavement} width={plots.width} height="9"/>

@@ -1,28 +1,80 @@
 // The street. It's a stack of pictures, so that what moves doesn't repaint what's still.
 import ../play
 import ../point { Point }
+import ../rules/signs
 import ./art
 import ./backdrop { Backdrop }
+import ./figure { Figure }
 import ./neon { Strokes }
+import ./passenger { Passenger }
 import ./plots { Plot }
 import ./shops
+import ./weather
 
 const view_box = "0 0 {plots.width} {plots.height}"
 
 live row = plots.divide(play.signs)
+live whereabouts = play.game.hawker
+live stance = figure.stance_of(@row, @whereabouts)
+live perches = List.filled_by(@row.size * 2, tube => figure.perch_of(@row, tube).center)
 
 pub view Scene() {
   <div class="scene" role="img" aria-label="{play.street.name}, at night, in the rain">
     <div class="camera">
       <svg viewBox={view_box}><Backdrop row={@row}/></svg>
+      <Reflections/>
+      <svg viewBox={view_box}><weather.Tarmac/><Route/></svg>
       <svg class="bloom" viewBox={view_box}><use href="#signs"/></svg>
       <svg viewBox={view_box}>
         <g id="signs">
           for bay, plot in @row key bay { <Business bay={bay} plot={plot}/> }
         </g>
+        <Tags/>
       </svg>
+      <svg class="hawker" viewBox={view_box}><Figure stance={@stance}/></svg>
+      <weather.Rain/>
     </div>
   </div>
+}
+
+// The road is seen at a slant, so the signs are squashed into it. The hawker keeps more of his
+// height, and stays in the puddles however far up he's thrown.
+view Reflections() {
+  live depth = 366.0 + (plots.pavement - @stance.perch.center.y) * 0.06
+
+  <svg class="mirrored-signs" viewBox={view_box}>
+    <use href="#signs" transform="translate(0 339) scale(1 -0.3) translate(0 {-plots.pavement})"/>
+  </svg>
+  <svg class="mirrored-hawker" viewBox={view_box}>
+    <g transform="translate(0 {@depth}) scale(1 -0.62)">
+      <Figure stance={@stance.at_height(0.0)}/>
+    </g>
+  </svg>
+}
+
+// A dotted line joins each pair of tubes that are beside each other.
+view Route() {
+  for tube, beside in signs.neighbors(play.signs) key tube {
+    for other in beside {
+      if other > tube {
+        <path class="route" d="M{@perches[tube].svg()} L{@perches[other].svg()}"/>
+      }
+    }
+  }
+}
+
+// Each tube's number is on its wire in the cellar too.
+view Tags() {
+  for tube, center in @perches key tube {
+    <g
+      class="tag"
+      class.taken={@whereabouts == :in_tube(tube)}
+      transform="translate({center.svg()})"
+    >
+      <circle r="8.5"/>
+      <text y="3.8">"{tube + 1}"</text>
+    </g>
+  }
 }
 
 fn art_transform(plot: Plot) -> Text {
@@ -34,6 +86,7 @@ view Business(bay: Int, plot: Plot) {
     <shops.Name plot={plot} is_lit={play.is_switch_closed}/>
     <g transform={art_transform(plot)}>
       <Strokes strokes={art.of(plot.sign).steady} is_lit={play.is_switch_closed}/>
+      if plot.sign == :bus { <Passenger is_lit={play.is_switch_closed}/> }
     </g>
   </g>
   for frame in 0..2 { <FlashingTube tube={bay * 2 + frame} plot={plot}/> }

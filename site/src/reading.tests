@@ -1,0 +1,17 @@
+// Helpers that read the drawings back, as a player would see them.
+import test_tabs { BrowserTab, css }
+
+// The numbers in an attribute such as "translate(3px, 4px) rotate(5deg)".
+pub fn numbers_in(tab: BrowserTab, selector: Str, attribute: Str) -> List<F64> {
+  text = tab.attribute(css(selector), attribute) else panic("{selector} has no {attribute}")
+  digits = text.bytes.map(c => if c is '0'..='9' | '.' | '-' { c } else { ' ' }).utf8_lossy()
+  digits.split(' ').list().filter_map(word => word.to_float())
+}
+
+pub fn hawker_x(tab: BrowserTab) -> F64 { numbers_in(tab, ".hawker .hop", "style")[0].round() }
+
+// The tubes that are drawn lit, by the numbers on their tags.
+pub fn lit_tubes(tab: BrowserTab) -> List<Int> {
+  tags = List.filled_by(tab.count(css(".tube")), tube => tube + 1)
+  tags.filter(tag => tab.count(css(".tube[data-tube='{tag - 1}'] .lit")) > 0)
+}
