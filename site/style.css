@@ -41,3 +41,9 @@ main {
 .neon.lit .core { stroke-opacity: 0.85; }
 
 .engraved { fill: #d9cba6; font: 700 11px var(--font-heading); letter-spacing: 0.12em; text-anchor: middle; }
+
+/* A hotspot's ring is its target, and shows when it's hovered over or has the focus. */
+.hotspot { cursor: pointer; outline: none; }
+.hotspot .ring { fill: transparent; stroke: transparent; stroke-width: 2; }
+.hotspot:hover .ring { stroke: #ffffff88; }
+.hotspot:focus-visible .ring { stroke: #fff; stroke-width: 3; }

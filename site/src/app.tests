@@ -1,5 +1,5 @@
 import test_tabs { css, open_tab, wait }
-import ./reading { hawker_x, lit_tubes, numbers_in }
+import ./reading { fed_tubes, hawker_x, lit_tubes, numbers_in }
 
 with test_tabs
 
@@ -26,4 +26,22 @@ test "when he falls he goes dark, and he walks home to try again" {
   expect tab.count(css(".hawker .hop")) == 1 and tab.count(css(".hawker .lit")) == 0
   wait(3800ms)
   expect tab.count(css(".hawker .lit")) > 0 and hawker_x(tab) == 94.0
+}
+
+test "a tube is drawn lit just when its plug is on a relay that's drawn closed" {
+  tab = open_tab("/")
+  for _ in 0..9 {
+    expect lit_tubes(tab) == fed_tubes(tab)
+    expect tab.count(css(".follower.closed")) == lit_tubes(tab).size
+    wait(430ms)
+  }
+}
+
+test "the steady tubes are lit only while the knife switch is closed" {
+  tab = open_tab("/")
+  expect tab.count(css("#signs .lit")) > tab.count(css(".tube .lit"))
+  tab.click("Knife switch for the steady tubes")
+  expect tab.count(css("#signs .lit")) == tab.count(css(".tube .lit"))
+  tab.press_in("Knife switch for the steady tubes", "space")
+  expect tab.count(css(".steady .lit")) == tab.count(css(".steady .neon"))
 }

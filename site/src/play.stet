@@ -21,6 +21,8 @@ pub live contacts =
 
 pub live motor_position = F64(@game.tick) + @part_tick
 
+pub fn throw_switch() { @is_switch_closed = not @is_switch_closed }
+
 task run_motor {
   run while not @game.is_delivered()
 

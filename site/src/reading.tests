@@ -15,3 +15,11 @@ pub fn lit_tubes(tab: BrowserTab) -> List<Int> {
   tags = List.filled_by(tab.count(css(".tube")), tube => tube + 1)
   tags.filter(tag => tab.count(css(".tube[data-tube='{tag - 1}'] .lit")) > 0)
 }
+
+// Follows each plug to the relay under it, and lists the tags of those whose relay is closed.
+pub fn fed_tubes(tab: BrowserTab) -> List<Int> {
+  tags = List.filled_by(tab.count(css(".plug")), tube => tube + 1)
+  closed = tags.filter(n => tab.count(css(".closed[data-contact='{n - 1}']")) > 0)
+  sockets = closed.map(n => tab.attribute(css("[data-contact='{n - 1}']"), "transform"))
+  tags.filter(tag => sockets.has(tab.attribute(css("[data-plug='{tag - 1}']"), "transform")))
+}

@@ -5,6 +5,7 @@ import ./cogs
 import ./floor { Floor }
 import ./motor
 import ./train
+import ./wiring
 
 live clockwork = play.game.machine
 live layout = Floor { bays: play.signs.size }
@@ -27,6 +28,8 @@ pub view Cellar() {
       <motor.Motor last_stud={@layout.mount(@layout.bays - 1).x}/>
       for bay in 0..@layout.bays { <Works bay={bay}/> }
       for mount in 0..@clockwork.mounts.size { <Mount mount={mount}/> }
+      <wiring.KnifeSwitch/>
+      <Wires/>
     </svg>
   </div>
 }
@@ -77,4 +80,18 @@ view Mount(mount: Int) {
       <circle class="vacancy" r="24"/>
     }
   </g>
+}
+
+view Wires() {
+  for contact in 0..@clockwork.wires.size {
+    <wiring.Relay contact={contact} socket={@layout.socket(contact)}/>
+  }
+  for tube, contact in @clockwork.wires key tube {
+    <wiring.Wire tube={tube} terminal={@layout.terminal(tube)} plug={@layout.socket(contact)}/>
+  }
+  for tube, contact in @clockwork.wires key tube {
+    <g data-plug={tube} transform="translate({@layout.socket(contact).svg()})">
+      <wiring.Plug tube={tube}/>
+    </g>
+  }
 }
