@@ -47,3 +47,5 @@ main {
 .hotspot .ring { fill: transparent; stroke: transparent; stroke-width: 2; }
 .hotspot:hover .ring { stroke: #ffffff88; }
 .hotspot:focus-visible .ring { stroke: #fff; stroke-width: 3; }
+.hotspot.target .ring { stroke: #9fe3ff99; stroke-dasharray: 4 4; }
+.hotspot.held .ring { fill: #9fe3ff22; stroke: #9fe3ff; stroke-width: 3; stroke-dasharray: none; }

@@ -1,17 +1,17 @@
-import test_tabs { css, open_tab, wait }
-import ./reading { fed_tubes, hawker_x, lit_tubes, numbers_in }
+import test_tabs { css, wait }
+import ./reading { fed_tubes, hawker_x, lit_tubes, numbers_in, open_page }
 
 with test_tabs
 
 test "the motor runs by itself, and flashes the signs" {
-  tab = open_tab("/")
+  tab = open_page()
   expect lit_tubes(tab) == [1, 4, 5, 9]
   wait(1200ms)
   expect lit_tubes(tab) == [2, 3, 5, 8, 10]
 }
 
 test "the hawker takes two strides and boards the chopsticks, above his reflection" {
-  tab = open_tab("/")
+  tab = open_page()
   for x in [94.0, 128.0, 275.0] {
     expect tab.count(css(".hawker .hop")) == 1 and hawker_x(tab) == x
     expect numbers_in(tab, ".mirrored-hawker .hop", "style")[0]
@@ -21,7 +21,7 @@ test "the hawker takes two strides and boards the chopsticks, above his reflecti
 }
 
 test "when he falls he goes dark, and he walks home to try again" {
-  tab = open_tab("/")
+  tab = open_page()
   wait(3300ms)
   expect tab.count(css(".hawker .hop")) == 1 and tab.count(css(".hawker .lit")) == 0
   wait(3800ms)
@@ -29,7 +29,7 @@ test "when he falls he goes dark, and he walks home to try again" {
 }
 
 test "a tube is drawn lit just when its plug is on a relay that's drawn closed" {
-  tab = open_tab("/")
+  tab = open_page()
   for _ in 0..9 {
     expect lit_tubes(tab) == fed_tubes(tab)
     expect tab.count(css(".follower.closed")) == lit_tubes(tab).size
@@ -38,7 +38,7 @@ test "a tube is drawn lit just when its plug is on a relay that's drawn closed" 
 }
 
 test "the steady tubes are lit only while the knife switch is closed" {
-  tab = open_tab("/")
+  tab = open_page()
   expect tab.count(css("#signs .lit")) > tab.count(css(".tube .lit"))
   tab.click("Knife switch for the steady tubes")
   expect tab.count(css("#signs .lit")) == tab.count(css(".tube .lit"))

@@ -1,4 +1,5 @@
 // The game that's being played, and the motor that drives it.
+import ./rules/machine { Change }
 import ./rules/streets
 
 const ticks_per_second = 7.0
@@ -20,6 +21,8 @@ pub live contacts =
   List.filled_by(@lights.size, contact => @game.machine.is_closed(contact, @game.tick))
 
 pub live motor_position = F64(@game.tick) + @part_tick
+
+pub fn tinker(change: Change) { @game.refit(@game.machine.after([change])) }
 
 pub fn throw_switch() { @is_switch_closed = not @is_switch_closed }
 

@@ -1,5 +1,12 @@
 // Helpers that read the drawings back, as a player would see them.
-import test_tabs { BrowserTab, css }
+import test_tabs { BrowserTab, css, open_tab }
+
+// The page gets about one frame for each tick, which keeps the tests quick.
+pub fn open_page() -> BrowserTab {
+  tab = open_tab("/")
+  tab.set_frame_rate(7)
+  tab
+}
 
 // The numbers in an attribute such as "translate(3px, 4px) rotate(5deg)".
 pub fn numbers_in(tab: BrowserTab, selector: Str, attribute: Str) -> List<F64> {

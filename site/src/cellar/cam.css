@@ -10,3 +10,5 @@
 .spark { fill: #9fe3ff; opacity: 0; }
 .closed .contact { fill: #fff; }
 .closed .spark { opacity: 0.25; }
+.lobe { cursor: pointer; }
+.lobe:hover { stroke: #fff; }

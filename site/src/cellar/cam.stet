@@ -1,6 +1,6 @@
 // A cam, and the followers that ride on it.
 import ../point { polar }
-import ../rules/cams { Cam }
+import ../rules/cams { Cam, Place }
 
 const base_radius = 30.0
 const lobe_radius = 43.0
@@ -17,11 +17,17 @@ fn lobe_outline(place: Int) -> Text {
   "M0 0 L{polar(lobe_radius, front).svg()} {arc} Z"
 }
 
-pub view Disc(cam: Cam, angle: F64) {
+// A lobe is filed as soon as it's pressed, since it would have moved on by the end of a click. A
+// finger has to tap, or scrolling past would file it.
+pub view Disc(cam: Cam, angle: F64, on.file: Place) {
   <g class="cam" transform="rotate({angle.to_fixed(2)})">
     for place, lobe in cam key place {
       if lobe != :blank {
-        <path class="lobe lobe-{lobe.name}" d={lobe_outline(place)}/>
+        <path
+          class="lobe lobe-{lobe.name}"
+          d={lobe_outline(place)}
+          on.mousedown={if event.button == 0 { on.file(place) }}
+        />
       }
     }
     <circle class="disc" r={base_radius}/>

@@ -15,3 +15,6 @@
 .board { fill: #43301f; stroke: #241910; stroke-width: 2; }
 .peg { fill: #b9c2c9; }
 .vacancy { fill: none; stroke: #eadfc377; stroke-width: 1.5; stroke-dasharray: 4 5; }
+
+.seal rect { fill: #a3282b; stroke: #4c1113; }
+.seal { pointer-events: none; }

@@ -1,9 +1,13 @@
 // The cellar under the street: the motor, a bay for each sign, and the board of spares.
 import ../play
+import ../rules/signs
 import ./cam
 import ./cogs
 import ./floor { Floor }
+import ./hand { Part }
+import ./hotspot { Hotspot }
 import ./motor
+import ./rim
 import ./train
 import ./wiring
 
@@ -11,7 +15,11 @@ live clockwork = play.game.machine
 live layout = Floor { bays: play.signs.size }
 
 pub view Cellar() {
-  <div class="cellar">
+  <div
+    id="cellar-frame"
+    class="cellar"
+    on.touchmove={if hand.is_dragging { event.prevent_default() }}
+  >
     <svg
       id="cellar"
       key={play.street_number}
@@ -28,6 +36,7 @@ pub view Cellar() {
       <motor.Motor last_stud={@layout.mount(@layout.bays - 1).x}/>
       for bay in 0..@layout.bays { <Works bay={bay}/> }
       for mount in 0..@clockwork.mounts.size { <Mount mount={mount}/> }
+      <Seal/>
       <wiring.KnifeSwitch/>
       <Wires/>
     </svg>
@@ -59,39 +68,90 @@ view Works(bay: Int) {
   <g data-bay={bay} transform="translate({@layout.cam(bay).svg()})" aria-hidden="true">
     <cogs.Idler cog={train.idler(@gear, play.motor_position)}/>
     <cogs.Wheel angle={@angle}/>
-    <cam.Disc cam={@clockwork.cams[bay]} angle={@angle}/>
+    <cam.Disc cam={@clockwork.cams[bay]} angle={@angle} on.file={rim.file(bay, value)}/>
     for follower in 0..2 {
       <cam.Follower follower={follower} is_closed={play.contacts[bay * 2 + follower]}/>
     }
   </g>
+  <g transform="translate({@layout.cam(bay).x} 331)">
+    <rim.Rim bay={bay} width={min(@layout.bay_width() - 16.0, 176.0)}/>
+  </g>
+}
+
+view Seal() {
+  <g class="seal" transform="translate({@layout.cam(@clockwork.sealed_bay()).x} 226) rotate(-9)">
+    <rect x="-66" y="-10" width="132" height="20"/>
+    <text class="engraved" y="4">"SEALED"</text>
+  </g>
+}
+
+view Movable(part: Part, label: Str, radius: F64, children: view(), ...g) {
+  <g transform="translate({hand.position(part).svg()})" ...>
+    <Hotspot
+      label={label}
+      aria-pressed={hand.held == part}
+      class.held={hand.held == part}
+      class.target={hand.targets.has(part)}
+      on.press={hand.press(part)}
+      on.pointerdown={hand.grab(part, event)}
+    >
+      children()
+      <circle class="ring" r={radius}/>
+    </Hotspot>
+  </g>
+}
+
+fn mount_label(mount: Int) -> Text {
+  place = if mount < @layout.bays {
+    "{play.signs[mount].title} gear"
+  } else {
+    "Spare gear {mount - @layout.bays + 1}"
+  }
+
+  if @clockwork.mounts[mount] is some(gear) {
+    "{place}: {gear.teeth} teeth"
+  } else {
+    "{place}: none"
+  }
 }
 
 view Mount(mount: Int) {
-  is_stud = mount < @layout.bays
+  live is_stud = mount < @layout.bays
+  live fitted = @clockwork.mounts[mount]
+  live radius = train.radius(@fitted?.teeth else 12) + 8.0
 
-  <g data-mount={mount} transform="translate({@layout.mount(mount).svg()})">
-    if not is_stud { <circle class="peg" r="4"/> }
-    if @clockwork.mounts[mount] is some(gear) {
+  if not @is_stud {
+    <circle class="peg" r="4" transform="translate({@layout.mount(mount).svg()})"/>
+  }
+  <Movable part={:gear(mount)} label={mount_label(mount)} radius={@radius} data-mount={mount}>
+    if @fitted is some(gear) {
       <cogs.ChangeGear
         gear={gear}
-        angle={if is_stud { train.change_gear(gear, play.motor_position).angle } else { 0.0 }}
+        angle={if @is_stud { train.change_gear(gear, play.motor_position).angle } else { 0.0 }}
       />
     } else {
       <circle class="vacancy" r="24"/>
     }
-  </g>
+  </Movable>
 }
 
 view Wires() {
-  for contact in 0..@clockwork.wires.size {
+  live tubes = @clockwork.wires.size
+
+  for contact in 0..@tubes {
     <wiring.Relay contact={contact} socket={@layout.socket(contact)}/>
   }
-  for tube, contact in @clockwork.wires key tube {
-    <wiring.Wire tube={tube} terminal={@layout.terminal(tube)} plug={@layout.socket(contact)}/>
+  for tube in 0..@tubes {
+    <wiring.Wire tube={tube} terminal={@layout.terminal(tube)} plug={hand.position(:plug(tube))}/>
   }
-  for tube, contact in @clockwork.wires key tube {
-    <g data-plug={tube} transform="translate({@layout.socket(contact).svg()})">
+  for tube in 0..@tubes {
+    <Movable
+      part={:plug(tube)}
+      label="Wire {tube + 1}: {signs.tube_name(play.signs, tube)}"
+      radius={19}
+      data-plug={tube}
+    >
       <wiring.Plug tube={tube}/>
-    </g>
+    </Movable>
   }
 }

@@ -1,0 +1,133 @@
+import test_tabs { BrowserTab, css, wait }
+import ../reading { fed_tubes, lit_tubes, numbers_in, open_page }
+
+with test_tabs
+
+const wire_1 = "Wire 1: his left stride"
+const wire_3 = "Wire 3: the dipped chopsticks"
+
+// The teeth on each of the first street's five studs and two pegs.
+fn gears_shown(tab: BrowserTab) -> Text {
+  List
+    .filled_by(7, mount => tab.texts(css("[data-mount='{mount}'] .teeth")).first() else "-")
+    .join(" ")
+}
+
+const gears_as_found = "16 16 - 16 16 8 16"
+
+fn start_drag(tab: BrowserTab, from: (F64, F64), to: (F64, F64)) {
+  tab.point_at(css("#cellar"), from.0, from.1)
+  tab.pointer_down()
+  tab.point_at(css("#cellar"), (from.0 + to.0) / 2.0, 150)
+  tab.point_at(css("#cellar"), to.0, to.1)
+}
+
+test "pressing one gear and then another swaps them" {
+  tab = open_page()
+  expect gears_shown(tab) == gears_as_found
+  tab.click("Spare gear 1: 8 teeth")
+  tab.click("Noodles gear: 16 teeth")
+  expect gears_shown(tab) == "16 8 - 16 16 16 16"
+  tab.press_in("Tea room gear: none", "enter")
+  tab.press_in("Noodles gear: 8 teeth", "enter")
+  expect gears_shown(tab) == "16 - 8 16 16 16 16"
+}
+
+test "a gear is put back by pressing it again, or by Escape" {
+  tab = open_page()
+  tab.click("Spare gear 1: 8 teeth")
+  expect tab.count(css(".held")) == 1
+  tab.click("Spare gear 1: 8 teeth")
+  expect tab.count(css(".held")) == 0
+  tab.click("Spare gear 1: 8 teeth")
+  tab.press("escape")
+  tab.click("Noodles gear: 16 teeth")
+  expect gears_shown(tab) == gears_as_found
+}
+
+test "a gear can't be swapped with a plug" {
+  tab = open_page()
+  tab.click("Spare gear 1: 8 teeth")
+  tab.click(wire_1)
+  expect gears_shown(tab) == gears_as_found and tab.texts(css(".held")) == ["1"]
+}
+
+test "a tube's light goes with its plug" {
+  tab = open_page()
+  tab.click(wire_1)
+  tab.click(wire_3)
+  expect lit_tubes(tab) == [3, 4, 5, 9] and fed_tubes(tab) == [3, 4, 5, 9]
+}
+
+test "a lobe can be filed off and put back" {
+  tab = open_page()
+  tab.click("Tea room cam: file off lobe 1")
+  expect lit_tubes(tab) == [1, 4, 9] and tab.count(css("[data-bay='2'] .lobe-filed")) == 1
+  tab.click("Tea room cam: put back lobe 1")
+  expect lit_tubes(tab) == [1, 4, 5, 9]
+}
+
+test "the lobe that's drawn under a follower is the one that closes it" {
+  tab = open_page()
+
+  // The tea room's cam is at (646, 172), and its first follower is up and to the left.
+  tab.point_at(css("#cellar"), 620, 146)
+  tab.pointer_down()
+  tab.pointer_up()
+  expect lit_tubes(tab) == [1, 4, 9]
+}
+
+test "the bus's bay says that it's sealed" {
+  tab = open_page()
+  tab.click("Spare gear 1: 8 teeth")
+  tab.click(each("Bus gear: 16 teeth", "Bus cam: sealed lobe 1", "Wire 9: the bus’s roof"))
+  expect tab.has_text(css(".toast"), "sealed by the bus company")
+  expect gears_shown(tab) == gears_as_found and lit_tubes(tab) == [1, 4, 5, 9]
+}
+
+test "gears and plugs can be dragged" {
+  tab = open_page()
+  start_drag(tab, (1220, 252), (650, 280))
+  tab.pointer_up()
+  expect gears_shown(tab) == "16 16 16 16 16 8 -"
+  start_drag(tab, (184, 62), (389, 62))
+  tab.pointer_up()
+  expect fed_tubes(tab) == [3, 4, 5, 9] and tab.count(css(".held")) == 0
+}
+
+test "a gear goes back if it's dropped on nothing, on the sealed bay or where it came from" {
+  tab = open_page()
+  for place in [(540.0, 120.0), (1057.0, 276.0), (1220.0, 112.0)] {
+    start_drag(tab, (1220, 112), place)
+    tab.pointer_up()
+    expect gears_shown(tab) == gears_as_found and tab.count(css(".held")) == 0
+  }
+}
+
+test "Escape abandons a drag" {
+  tab = open_page()
+  start_drag(tab, (1220, 252), (650, 280))
+  tab.press("escape")
+  tab.pointer_up()
+  expect gears_shown(tab) == gears_as_found
+  expect numbers_in(tab, "[data-mount='6']", "transform") == [1220.0, 252.0]
+}
+
+test "a gear that's swapped in while the motor runs turns its cam at the true ratio" {
+  tab = open_page()
+  wait(300ms)
+  tab.click("Spare gear 1: 8 teeth")
+  tab.click("Noodles gear: 16 teeth")
+  parts = [
+    ".windings",
+    "[data-mount='1'] .change-gear",
+    "[data-bay='0'] .cam",
+    "[data-bay='1'] .cam",
+    "[data-bay='2'] .cam",
+  ]
+  before = parts.map(part => numbers_in(tab, part, "transform")[0])
+  wait(1s)
+  turned = List.filled_by(5, i => numbers_in(tab, parts[i], "transform")[0] - before[i])
+  expect turned.map(angle => (angle / turned[0]).to_fixed(3))
+    == ["1.000", "1.000", "0.500", "0.250", "0.000"]
+}

@@ -1,0 +1,119 @@
+// What the player is holding. A gear or a plug is moved by dragging it onto another, or by pressing
+// one and then the other. Nothing changes until it's put down, so a part can't be lost on the way.
+import browser
+import page
+import extra/sortable/dragging
+import widgets/toasts
+import ../play
+import ../point { Point }
+import ./floor { Floor }
+
+pub type Part = gear(mount: Size) | plug(tube: Size)
+
+// A part that's dropped within this distance of a place goes there.
+const reach = 48.0
+
+pub var held: Part? = none
+
+// Where in the cellar the held part is, while it's being dragged.
+var dragged_to: Point? = none
+
+live clockwork = play.game.machine
+live is_delivered = play.game.is_delivered()
+live layout = Floor { bays: play.signs.size }
+
+live drag = dragging.drag<Part>(
+  on.lift: lift(value),
+  on.follow: follow(),
+  on.drop: drop(),
+  on.cancel: let_go(),
+)
+
+pub live is_dragging = @drag.is_lifted
+
+// An undo or a new street may move the very part that's held.
+task let_go_after_any_change {
+  restart on @clockwork, @is_delivered
+
+  @drag.stop()
+  let_go()
+}
+
+pub fn let_go() {
+  @held = none
+  @dragged_to = none
+}
+
+pub fn can_move(part: Part) -> Bool {
+  match part {
+    :gear(mount) => @clockwork.can_move_gear(mount)
+    :plug(tube) => @clockwork.can_move_wire(tube)
+  }
+}
+
+// The parts that the held one could change places with.
+pub live targets: List<Part> = match @held {
+  some(:gear(_)) =>
+    List.filled_by(@clockwork.mounts.size, mount => Part.gear(mount)).filter(can_move)
+  some(:plug(_)) => List.filled_by(@clockwork.wires.size, tube => Part.plug(tube)).filter(can_move)
+  none => []
+}
+
+fn seat(part: Part) -> Point {
+  match part {
+    :gear(mount) => @layout.mount(mount)
+    :plug(tube) => @layout.socket(@clockwork.wires[tube])
+  }
+}
+
+pub fn position(part: Part) -> Point {
+  if @held == part and @dragged_to is some(point) { point } else { seat(part) }
+}
+
+pub fn refuse() {
+  toasts.show("That bay is sealed by the bus company. The bus keeps its own time.")
+}
+
+pub fn press(part: Part) {
+  if not can_move(part) {
+    refuse()
+    return
+  }
+
+  match (@held, part) {
+    (some(:gear(a)), :gear(b)) => play.tinker(:swap_gears(a, b))
+    (some(:plug(a)), :plug(b)) => play.tinker(:swap_wires(a, b))
+    else => {
+      @held = part
+      return
+    }
+  }
+
+  let_go()
+}
+
+pub fn grab(part: Part, event: PointerEvent) {
+  if can_move(part) { @drag.begin(part, event.handle) }
+}
+
+fn lift(part: Part) {
+  @held = part
+
+  // The part stays under the pointer, so the release would click it and pick it up again.
+  @drag.capture_in(document.element("div#cellar-frame"))
+}
+
+fn follow() {
+  box = page.rect("#cellar") else return
+  scale = floor.width / box.width
+  @dragged_to = Point((@drag.pointer.x - box.x) * scale, (@drag.pointer.y - box.y) * scale)
+}
+
+fn drop() {
+  if @dragged_to is some(point) {
+    nearest = @targets.min_by(part => seat(part).distance_to(point))
+    if nearest is some(part) and seat(part).distance_to(point) <= reach { press(part) }
+  }
+
+  let_go()
+}
