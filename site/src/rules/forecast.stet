@@ -1,0 +1,85 @@
+// What will happen if the machine is left alone, found by playing a copy of the game ahead.
+import ./game { Game }
+import ./gears { Tick, cycle }
+import ./hawker { Hawker }
+import ./machine { Machine }
+
+pub type Outlook =
+  | delivery
+  | never_starts
+  // He gets as far as `tube`, and something keeps him from `next`.
+  | stuck(tube: Size, next: Size, snag: Snag)
+
+pub type Snag =
+  | never_let_go
+  | next_never_lit
+  | next_always_lit
+  | early(ticks: Int)
+  | late(ticks: Int)
+  | lured_away
+
+pub data Sighting { tick: Tick, whereabouts: Hawker }
+
+// Where he is now, and after each of the next ticks.
+pub fn trail(take ahead: Game, ticks: Int) -> List<Sighting> {
+  var sightings = List<Sighting>()
+  for _ in 0..ticks {
+    sightings.push(Sighting { tick: ahead.tick, whereabouts: ahead.hawker })
+    if ahead.is_delivered() { break }
+    ahead.advance()
+  }
+
+  sightings
+}
+
+// He's given this long to fall into a routine, which is then watched for as long again.
+const settling_ticks = 2 * cycle
+
+pub fn outlook(played: Game, route: [Size]) -> Outlook {
+  sightings = trail(played, 2 * settling_ticks)
+  if visits(sightings, route[route.size - 1]) { return :delivery }
+  routine = sightings[settling_ticks..]
+  furthest = route.find_last_where(tube => visits(routine, tube)) else return :never_starts
+  (tube, next) = (route[furthest], route[furthest + 1])
+  :stuck(tube, next, find_snag(played.machine, departures(routine, tube), next))
+}
+
+fn visits(sightings: [Sighting], tube: Size) -> Bool {
+  sightings.any(it => it.whereabouts == :in_tube(tube))
+}
+
+// The ticks at which he leaves a tube.
+fn departures(sightings: [Sighting], tube: Size) -> List<Tick> {
+  var ticks = List<Tick>()
+  for i in 1..sightings.size {
+    was_there = sightings[i - 1].whereabouts == :in_tube(tube)
+    if was_there and sightings[i].whereabouts != :in_tube(tube) { ticks.push(sightings[i].tick) }
+  }
+
+  ticks
+}
+
+// The ticks at which a tube lights up.
+fn strikes(clockwork: Machine, tube: Size) -> List<Tick> {
+  var ticks = List<Tick>()
+  for tick in 0..cycle {
+    was_dark = not clockwork.lights(gears.tick_before(tick))[tube]
+    if was_dark and clockwork.lights(tick)[tube] { ticks.push(tick) }
+  }
+
+  ticks
+}
+
+// How long after `from` it is at `to`, going the short way round the cycle.
+fn lag(from: Tick, to: Tick) -> Int { (to - from + cycle / 2).floor_mod(cycle) - cycle / 2 }
+
+fn find_snag(clockwork: Machine, leaves_at: [Tick], next: Size) -> Snag {
+  if leaves_at.is_empty() { return :never_let_go }
+  lights_at = strikes(clockwork, next)
+  misses = leaves_at.flat_map(from => lights_at.map(to => lag(from, to)))
+  match misses.min_by(miss => (miss.abs(), miss)) {
+    none => if clockwork.lights(0)[next] { :next_always_lit } else { :next_never_lit }
+    some(0) => :lured_away
+    some(miss) => if miss < 0 { :early(-miss) } else { :late(miss) }
+  }
+}

@@ -1,0 +1,45 @@
+import ./cams
+import ./machine { Change }
+import ./signs
+import ./streets
+
+fn outlook_after(number: Int, changes: [Change]) -> Outlook {
+  street = streets.all[number]
+  var played = street.start()
+  played.refit(played.machine.after(changes))
+  outlook(played, signs.route(street.signs()))
+}
+
+test "each of Lantern Row's faults is found in turn" {
+  expect outlook_after(0, []) == :stuck(2, 3, :early(3))
+  expect outlook_after(0, [:file(1, 6)]) == :stuck(3, 4, :next_always_lit)
+  expect outlook_after(0, [:file(1, 6), :swap_gears(2, 6)]) == :stuck(5, 6, :early(3))
+}
+
+test "a solution is forecast to deliver" {
+  number = each(0..streets.count)
+  expect outlook_after(number, streets.all[number].solution) == :delivery
+}
+
+test "filing the front of a run of lobes makes its tube late" {
+  expect outlook_after(0, [:file(1, 4)]) == :stuck(1, 2, :late(3))
+}
+
+test "he never starts if the stall's cam is filed smooth" {
+  expect outlook_after(0, [:file(0, 0), :file(0, 1), :file(0, 4), :file(0, 5)]) == :never_starts
+}
+
+test "a stopped cam holds on to him, or never offers him a tube" {
+  expect outlook_after(0, [:swap_gears(0, 2)]) == :stuck(0, 1, :never_let_go)
+  expect outlook_after(0, [:file(1, 6), :file(2, 0)]) == :stuck(3, 4, :next_never_lit)
+}
+
+test "an arrow lures him from a tube that lights on time" {
+  // The arrow and the bus both light as he finishes his second stride.
+  rims = ["##..##..", "....#...", "....##.."].map(rim => cams.cut(rim))
+  row: List<signs.Sign> = [:stall, :arrow, :bus]
+  played = Game(Machine(List.filled(3, some(gears.Gear.medium)), rims), signs.neighbors(row))
+  expect outlook(played, signs.route(row)) == :stuck(1, 4, :lured_away)
+}
+
+expect lag(94, 1) == 3 and lag(1, 94) == -3
