@@ -1,11 +1,20 @@
 // The game that's being played, and the motor that drives it.
-import ./rules/machine { Change }
+import extra/undo
+import ./rules/machine { Change, Machine }
 import ./rules/streets
 
-const ticks_per_second = 7.0
+pub table Speed | label: Str | ticks_per_second: F64 {
+  slow          | "Slow"     | 2.5
+  usual         | "Usual"    | 7.0
+  fast          | "Fast"     | 16.0
+}
 
 pub var street_number: streets.Number = 0
 pub var game = streets.all[0].start()
+var history = undo.History<Machine>.new()
+
+pub var is_running = true
+pub var speed = Speed.usual
 
 // How far the motor has turned toward its next tick, from 0 up to 1.
 var part_tick = 0.0
@@ -20,25 +29,53 @@ pub live lights = @game.lights()
 pub live contacts =
   List.filled_by(@lights.size, contact => @game.machine.is_closed(contact, @game.tick))
 
+pub live can_undo = @history.can_undo() and not @game.is_delivered()
 pub live motor_position = F64(@game.tick) + @part_tick
 
-pub fn tinker(change: Change) { @game.refit(@game.machine.after([change])) }
+pub fn tinker(change: Change) { rebuild(@game.machine.after([change])) }
+
+pub fn put_everything_back() { rebuild(@street.machine()) }
+
+fn rebuild(take changed: Machine) {
+  if changed == @game.machine or @game.is_delivered() { return }
+  @history.record(@game.machine)
+  refit(changed)
+}
+
+pub fn take_back() {
+  var earlier = copy @game.machine
+  if @history.undo(edit earlier) { refit(earlier) }
+}
+
+fn refit(take changed: Machine) { @game.refit(changed) }
+
+pub fn start_or_stop() { @is_running = not @is_running }
+
+pub fn set_speed(chosen: Speed) { @speed = chosen }
+
+// Stops the motor, and turns it on by one tick.
+pub fn crank() {
+  @is_running = false
+  advance()
+}
+
+fn advance() { @game.advance() }
 
 pub fn throw_switch() { @is_switch_closed = not @is_switch_closed }
 
 task run_motor {
-  run while not @game.is_delivered()
+  run while @is_running and not @game.is_delivered()
 
   var last_frame = await Window.next_frame()
   loop {
     now = await Window.next_frame()
 
     // A hidden tab gets no frames, so a long gap counts as a short one.
-    @part_tick += min(now - last_frame, 250.0) / 1000.0 * ticks_per_second
+    @part_tick += min(now - last_frame, 250.0) / 1000.0 * @speed.ticks_per_second
     last_frame = now
     while @part_tick >= 1.0 {
       @part_tick -= 1.0
-      @game.advance()
+      advance()
     }
   }
 }

@@ -1,0 +1,1 @@
+.desk { display: flex; flex-wrap: wrap; align-items: center; gap: 0.4rem 1rem; padding: 0.45rem 0.5rem; }

@@ -1,0 +1,1 @@
+.controls { display: flex; flex-flow: row wrap; align-items: center; gap: 0.2rem; margin: 0; padding: 0; border: 0; }

@@ -1,0 +1,55 @@
+import test_tabs { css, wait }
+import ../reading { lit_tubes, numbers_in, open_page }
+
+with test_tabs
+
+test "a stopped motor stays still, and can be cranked a tick at a time" {
+  tab = open_page()
+  tab.click("Stop the motor")
+  wait(5s)
+  expect lit_tubes(tab) == [1, 4, 5, 9]
+  tab.click("Crank one tick")
+  tab.press(".")
+  expect lit_tubes(tab) == [1, 4, 5, 9]
+  tab.press(".")
+  expect lit_tubes(tab) == [1, 3, 5, 8, 9]
+  tab.press("p")
+  expect tab.is_visible("Stop the motor")
+}
+
+test "the motor runs at the speed that's chosen" {
+  (label, ticks) = each(("Slow", 5.0), ("Usual", 14.0), ("Fast", 32.0))
+  tab = open_page()
+  tab.click(label)
+  wait(500ms)
+  before = numbers_in(tab, ".windings", "transform")[0]
+  wait(2s)
+  expect ((numbers_in(tab, ".windings", "transform")[0] - before) / 30.0).round() == ticks
+}
+
+test "changes are undone one at a time, and so is putting everything back" {
+  tab = open_page()
+  tab.click("Put everything back")
+  expect tab.is_disabled("Undo")
+  tab.click("Noodles cam: file off lobe 2")
+  tab.click("Noodles cam: file off lobe 3")
+  tab.click("Put everything back")
+  expect tab.count(css(".lobe-filed")) == 0
+  for filed in [2, 1, 0, 0] {
+    tab.press("ctrl+z")
+    expect tab.count(css(".lobe-filed")) == filed
+  }
+
+  expect tab.is_disabled("Undo")
+}
+
+test "an undo makes the player let go of a gear that it may have moved" {
+  tab = open_page()
+  for label in ["Spare gear 1: 8 teeth", "Noodles gear: 16 teeth", "Noodles gear: 8 teeth"] {
+    tab.press_in(label, "enter")
+  }
+
+  expect tab.count(css(".held")) == 1
+  tab.click("Undo")
+  expect tab.count(css(".held")) == 0 and tab.is_visible("Noodles gear: 16 teeth")
+}
