@@ -1,6 +1,8 @@
 // The game that's being played, and the motor that drives it.
 import extra/undo
+import ./rules/forecast
 import ./rules/machine { Change, Machine }
+import ./rules/signs { route }
 import ./rules/streets
 
 pub table Speed | label: Str | ticks_per_second: F64 {
@@ -12,6 +14,10 @@ pub table Speed | label: Str | ticks_per_second: F64 {
 pub var street_number: streets.Number = 0
 pub var game = streets.all[0].start()
 var history = undo.History<Machine>.new()
+
+// The game as it was at the last change, or the start of this cycle. Forecasts are made from here,
+// so they needn't be made again at every tick.
+pub var checkpoint = streets.all[0].start()
 
 pub var is_running = true
 pub var speed = Speed.usual
@@ -29,6 +35,7 @@ pub live lights = @game.lights()
 pub live contacts =
   List.filled_by(@lights.size, contact => @game.machine.is_closed(contact, @game.tick))
 
+pub live outlook = forecast.outlook(@checkpoint, route(@signs))
 pub live can_undo = @history.can_undo() and not @game.is_delivered()
 pub live motor_position = F64(@game.tick) + @part_tick
 
@@ -47,7 +54,10 @@ pub fn take_back() {
   if @history.undo(edit earlier) { refit(earlier) }
 }
 
-fn refit(take changed: Machine) { @game.refit(changed) }
+fn refit(take changed: Machine) {
+  @game.refit(changed)
+  @checkpoint = @game
+}
 
 pub fn start_or_stop() { @is_running = not @is_running }
 
@@ -59,7 +69,10 @@ pub fn crank() {
   advance()
 }
 
-fn advance() { @game.advance() }
+fn advance() {
+  @game.advance()
+  if @game.tick == 0 { @checkpoint = @game }
+}
 
 pub fn throw_switch() { @is_switch_closed = not @is_switch_closed }
 

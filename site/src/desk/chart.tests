@@ -1,0 +1,46 @@
+import test_tabs { BrowserTab, css }
+import ../reading { open_page }
+import ../rules/streets
+
+// Whether a row has a lit block that starts at this tick and lasts this long.
+fn has_block(tab: BrowserTab, tag: Int, start: Int, ticks: Int) -> Bool {
+  block = "rect[x='{212 + start * 11}'][width='{ticks * 11}']"
+  tab.count(css("[data-row='{tag - 1}'] .block-raised {block}")) == 1
+}
+
+test "his line is made of whole stays, each with the way that it ends" {
+  expect tape.stays(forecast.trail(streets.all[0].start(), 30)) == [
+    Stay { tube: 0, start: 0, end: 6, ending: :steps_to(1) },
+    Stay { tube: 1, start: 6, end: 12, ending: :steps_to(2) },
+    Stay { tube: 2, start: 12, end: 21, ending: :falls },
+  ]
+}
+
+test "the chart shows each lobe at its time, and follows a change of gear" with test_tabs {
+  tab = open_page()
+  expect tab.texts(css("[data-row='2'] .block-raised")).join("") == "23567".repeat(4)
+  expect has_block(tab, 3, 3, 3) and has_block(tab, 3, 18, 3) and not has_block(tab, 3, 9, 3)
+  tab.press_in("Spare gear 1: 8 teeth", "enter")
+  tab.press_in("Noodles gear: 16 teeth", "enter")
+  expect tab.texts(css("[data-row='2'] .block-raised")).join("") == "23567".repeat(2)
+  expect has_block(tab, 3, 6, 6) and has_block(tab, 4, 18, 6)
+}
+
+test "the chart marks where he'll fall, and the report says why" with test_tabs {
+  tab = open_page()
+  expect tab.count(css(".fall[d^='M{212 + 21 * 11} 77 ']")) == 1
+  expect tab.texts(css(".outlook"))
+    == ["He reaches tube 3, the dipped chopsticks. Tube 4 lights 3 ticks too soon."]
+  tab.click("Noodles cam: file off lobe 7")
+  expect tab.count(css(".fall[d^='M{212 + 24 * 11} 97 ']")) == 1
+  expect tab.texts(css(".outlook"))
+    == ["He reaches tube 4, the raised chopsticks. Tube 5 is stuck on."]
+}
+
+test "a click on a block files the cam that the tube is wired to" with test_tabs {
+  tab = open_page()
+  tab.press_in("Wire 1: his left stride", "enter")
+  tab.press_in("Wire 3: the dipped chopsticks", "enter")
+  tab.click(css("[data-row='0'] rect[x='{212 + 18 * 11}']"))
+  expect tab.is_visible("Noodles cam: put back lobe 7")
+}

@@ -1,0 +1,5 @@
+.report { flex: 1 1 22rem; line-height: 1.35; }
+p { margin: 0; }
+.outlook { color: var(--paper); font: 1.08rem/1.3 var(--font-heading); }
+.outlook.good { color: #7df0ab; }
+.advice { color: #a49cb6; font-size: 0.8rem; }

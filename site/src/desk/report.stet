@@ -1,0 +1,46 @@
+// Says in words how the hawker is getting on, and what the player can do next.
+import ../cellar/hand
+import ../play
+import ../rules/forecast { Outlook, Snag }
+import ../rules/signs { Sign, tube_name }
+
+fn explain(snag: Snag, next: Int) -> Text {
+  match snag {
+    :never_let_go => "It never goes dark."
+    :next_never_lit => "Tube {next} never lights."
+    :next_always_lit => "Tube {next} is stuck on."
+    :early(ticks) => "Tube {next} lights {ticks.with_noun("tick", "ticks")} too soon."
+    :late(ticks) => "Tube {next} lights {ticks.with_noun("tick", "ticks")} too late."
+    :lured_away => "Tube {next} is on time, but he follows the arrow."
+  }
+}
+
+fn describe(outlook: Outlook, row: [Sign]) -> Text {
+  match outlook {
+    :delivery => "That’s the timing. Hands off, and watch him go."
+    :never_starts => "He can’t set off, since tube 1 never lights."
+    :stuck(tube, next, snag) =>
+      "He reaches tube {tube + 1}, {tube_name(row, tube)}. {explain(snag, next + 1)}"
+  }
+}
+
+live advice: Text = match hand.held {
+  some(:gear(_)) => "Now choose the gear, stud or peg to swap it with. Escape puts it back."
+  some(:plug(_)) => "Now choose the plug to swap it with. Escape puts it back."
+  none => "The next tube must light just as his goes dark. Click a lobe to file it. Drag gears or plugs to swap them."
+}
+
+pub view Report() {
+  <div class="report">
+    <p class="outlook" class.good={play.outlook == :delivery} role="status">
+      if play.game.is_delivered() {
+        "He has reached the window."
+      } else {
+        {describe(play.outlook, play.signs)}
+      }
+    </p>
+    <p class="advice" aria-live="polite">{@advice}</p>
+  </div>
+}
+
+expect explain(:late(1), 7) == "Tube 7 lights 1 tick too late."

@@ -1,0 +1,50 @@
+// What the timing chart shows, measured in ticks along and tubes down.
+import ../rules/cams { Lobe, Place }
+import ../rules/forecast { Sighting }
+import ../rules/gears { cycle }
+import ../rules/machine { Machine }
+
+// The time for which one lobe is under a tube's follower, or would be if it hadn't been filed.
+pub data Block { start: Int, ticks: Int, place: Place, lobe: Lobe }
+
+pub fn blocks(clockwork: Machine, tube: Int) -> List<Block> {
+  contact = clockwork.wires[tube]
+  var found = List<Block>()
+  for tick in 0..cycle {
+    place = clockwork.place_at(contact, tick)
+    if found.last()?.place == place {
+      found[found.size - 1].ticks += 1
+    } else {
+      found.push(Block { start: tick, ticks: 1, place, lobe: clockwork.lobe_at(contact, tick) })
+    }
+  }
+
+  found.filter(block => block.lobe != :blank)
+}
+
+pub type Ending = steps_to(tube: Int) | falls | goes_on
+
+// The time that the hawker spends in one tube. It's split where the cycle starts again.
+pub data Stay { tube: Int, start: Int, end: Int, ending: Ending }
+
+pub fn stays(trail: [Sighting]) -> List<Stay> {
+  var found = List<Stay>()
+  for i, sighting in trail {
+    :in_tube(tube) = sighting.whereabouts else continue
+    ending: Ending = match trail.get(i + 1)?.whereabouts {
+      some(:in_tube(next)) if next != tube => :steps_to(next)
+      some(:fallen(_, _)) => :falls
+      else => :goes_on
+    }
+
+    var start: Int = sighting.tick
+    if found.last() is some(last) and last.tube == tube and last.end == start {
+      start = last.start
+      _ = found.pop()
+    }
+
+    found.push(Stay { tube, start, end: sighting.tick + 1, ending })
+  }
+
+  found
+}
