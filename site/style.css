@@ -46,6 +46,7 @@ main {
 .hotspot { cursor: pointer; outline: none; }
 .hotspot .ring { fill: transparent; stroke: transparent; stroke-width: 2; }
 .hotspot:hover .ring { stroke: #ffffff88; }
-.hotspot:focus-visible .ring { stroke: #fff; stroke-width: 3; }
 .hotspot.target .ring { stroke: #9fe3ff99; stroke-dasharray: 4 4; }
+.hotspot.hinted .ring { stroke: #7df0ab; stroke-width: 3.5; stroke-dasharray: none; }
 .hotspot.held .ring { fill: #9fe3ff22; stroke: #9fe3ff; stroke-width: 3; stroke-dasharray: none; }
+.hotspot:focus-visible .ring { stroke: #fff; stroke-width: 3; }

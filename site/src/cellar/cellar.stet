@@ -1,4 +1,5 @@
 // The cellar under the street: the motor, a bay for each sign, and the board of spares.
+import ../fitter
 import ../play
 import ../rules/signs
 import ./cam
@@ -85,6 +86,14 @@ view Seal() {
   </g>
 }
 
+fn is_hinted(part: Part) -> Bool {
+  match fitter.hint {
+    some(:swap_gears(a, b)) => part == :gear(a) or part == :gear(b)
+    some(:swap_wires(a, b)) => part == :plug(a) or part == :plug(b)
+    else => false
+  }
+}
+
 view Movable(part: Part, label: Str, radius: F64, children: view(), ...g) {
   <g transform="translate({hand.position(part).svg()})" ...>
     <Hotspot
@@ -92,6 +101,7 @@ view Movable(part: Part, label: Str, radius: F64, children: view(), ...g) {
       aria-pressed={hand.held == part}
       class.held={hand.held == part}
       class.target={hand.targets.has(part)}
+      class.hinted={is_hinted(part)}
       on.press={hand.press(part)}
       on.pointerdown={hand.grab(part, event)}
     >

@@ -1,14 +1,16 @@
 // The buttons that work the motor and take changes back, and their keys.
 import icons { Icon }
 import widgets/shortcuts { Command }
+import ../fitter
 import ../play { Speed }
 
-pub type Shortcut = start_or_stop | crank | undo
+pub type Shortcut = start_or_stop | crank | undo | hint
 
 pub live commands = [
   Command { id: Shortcut.start_or_stop, label: "Stop or start the motor", keys: "p" },
   Command { id: Shortcut.crank, label: "Crank one tick", keys: "." },
   Command { id: Shortcut.undo, label: "Undo", keys: "mod+z" },
+  Command { id: Shortcut.hint, label: "Hint", keys: "h" },
 ]
 
 var listener = shortcuts.Listener()
@@ -19,11 +21,13 @@ pub fn press_key(event: KeyEvent) {
     :start_or_stop => play.start_or_stop()
     :crank => play.crank()
     :undo => play.take_back()
+    :hint => fitter.ask()
   }
 }
 
 pub view Controls() {
   <fieldset class="controls" aria-label="Controls" disabled={play.game.is_delivered()}>
+    <button class="small" disabled={not fitter.is_needed} on.click={fitter.ask()}><Icon name={icons.wrench}/>"Hint"</button>
     <IconButton label="Undo" disabled={not play.can_undo} on.click={play.take_back()}>
       <Icon name={icons.undo_2}/>
     </IconButton>

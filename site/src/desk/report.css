@@ -3,3 +3,4 @@ p { margin: 0; }
 .outlook { color: var(--paper); font: 1.08rem/1.3 var(--font-heading); }
 .outlook.good { color: #7df0ab; }
 .advice { color: #a49cb6; font-size: 0.8rem; }
+.advice.hint { color: #7df0ab; font-weight: 600; }

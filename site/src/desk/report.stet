@@ -1,5 +1,6 @@
 // Says in words how the hawker is getting on, and what the player can do next.
 import ../cellar/hand
+import ../fitter
 import ../play
 import ../rules/forecast { Outlook, Snag }
 import ../rules/signs { Sign, tube_name }
@@ -27,6 +28,7 @@ fn describe(outlook: Outlook, row: [Sign]) -> Text {
 live advice: Text = match hand.held {
   some(:gear(_)) => "Now choose the gear, stud or peg to swap it with. Escape puts it back."
   some(:plug(_)) => "Now choose the plug to swap it with. Escape puts it back."
+  none if fitter.hint is some(hint) => "The night fitter says: “{fitter.put_in_words(hint)}”"
   none => "The next tube must light just as his goes dark. Click a lobe to file it. Drag gears or plugs to swap them."
 }
 
@@ -39,7 +41,7 @@ pub view Report() {
         {describe(play.outlook, play.signs)}
       }
     </p>
-    <p class="advice" aria-live="polite">{@advice}</p>
+    <p class="advice" class.hint={fitter.hint is not none} aria-live="polite">{@advice}</p>
   </div>
 }
 

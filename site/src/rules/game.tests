@@ -1,6 +1,7 @@
 import ./cams
 import ./gears { Gear }
 import ./signs
+import ./streets
 
 // The shortest street has only the stall and the bus. Each lobe lasts three ticks.
 fn short_street(bus_rim: Str) -> Game {
@@ -41,4 +42,22 @@ test "a wire that's moved can hand him on, as a cam can" {
   var game = short_street("....##..")
   game.refit(game.machine.after([:swap_wires(0, 1)]))
   expect game.hawker == :in_tube(1)
+}
+
+// The hints end at a street's solution, so that mustn't leave him going round in a sign for ever.
+test "a mended street delivers him from every tube, at every tick" {
+  street = streets.all[each(0..streets.count)]
+  (mended, beside) = (street.mended_machine(), signs.neighbors(street.signs()))
+  for tick in 0..gears.cycle {
+    var starts: List<Hawker> = [:fallen(0, 0)]
+    for tube, is_lit in mended.lights(tick) {
+      if is_lit { starts.push(:in_tube(tube)) }
+    }
+
+    for start in starts {
+      var game = Game { machine: mended, beside, tick, hawker: start }
+      for _ in 0..3 * gears.cycle { game.advance() }
+      expect game.is_delivered()
+    }
+  }
 }

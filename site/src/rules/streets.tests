@@ -1,3 +1,5 @@
+import ./meddling { meddle }
+
 fn is_delivered_within(take played: Game, ticks: Int) -> Bool {
   for _ in 0..ticks { played.advance() }
   played.is_delivered()
@@ -15,15 +17,6 @@ test "every step of a solution is needed" {
     var played = street.start()
     played.refit(street.machine().after(changes))
     expect not is_delivered_within(played, 500)
-  }
-}
-
-// Turns any numbers into a change that's likely to be allowed.
-fn meddle(clockwork: Machine, kind: u8, a: u8, b: u8) -> Change {
-  match kind % 3 {
-    0 => :swap_gears(Int(a) % clockwork.mounts.size, Int(b) % clockwork.mounts.size)
-    1 => :file(Int(a) % clockwork.cams.size, Int(b) % cams.places)
-    else => :swap_wires(Int(a) % clockwork.wires.size, Int(b) % clockwork.wires.size)
   }
 }
 

@@ -1,0 +1,37 @@
+// The night fitter, who gives one hint each time that he's asked.
+import ./play
+import ./rules/hints
+import ./rules/machine { Change, Machine }
+
+var asked_about: Machine? = none
+
+live clockwork = play.game.machine
+
+pub live is_needed = play.outlook != :delivery
+
+// A hint lasts until the machine is changed.
+pub live hint: Change? = if @is_needed and @asked_about == @clockwork {
+  hints.next_step(@clockwork, play.street.mended_machine())
+} else {
+  none
+}
+
+pub fn ask() { @asked_about = @clockwork }
+
+pub fn put_in_words(change: Change) -> Text {
+  match change {
+    :swap_wires(a, b) => "Swap plugs {a + 1} and {b + 1}."
+    :swap_gears(bay, source) => gear_advice(bay, source)
+    :file(bay, place) => if @clockwork.cams[bay][place] == :raised {
+      "File lobe {place + 1} off the {play.signs[bay].title} cam."
+    } else {
+      "Put lobe {place + 1} back on the {play.signs[bay].title} cam."
+    }
+  }
+}
+
+fn gear_advice(bay: Int, source: Int) -> Text {
+  gear = @clockwork.mounts[source] else panic("every solution has a gear in each bay")
+  home = if source < play.signs.size { "{play.signs[source].title} bay" } else { "spares" }
+  "Give the {play.signs[bay].title} bay the {gear.teeth}-tooth gear from the {home}."
+}

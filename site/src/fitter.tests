@@ -1,0 +1,33 @@
+import test_tabs { css }
+import ./reading { open_page }
+
+with test_tabs
+
+test "each hint rings the parts that it names, and doing as he says mends the street" {
+  tab = open_page()
+  steps: List<(Text, List<Text>)> = [
+    ("File lobe 7 off the Noodles cam.", ["Noodles cam: file off lobe 7"]),
+    (
+      "Give the Tea room bay the 16-tooth gear from the spares.",
+      ["Tea room gear: none", "Spare gear 2: 16 teeth"],
+    ),
+    ("Swap plugs 7 and 8.", ["Wire 7: the bent toothbrush", "Wire 8: the flicked toothbrush"]),
+  ]
+
+  for (words, parts) in steps {
+    expect tab.count(css(".hinted")) == 0
+    tab.click("Hint")
+    expect tab.texts(css(".advice")) == ["The night fitter says: “{words}”"]
+    expect tab.count(css(".hinted")) == parts.size
+    for part in parts { tab.press_in(css(".hinted[aria-label='{part}']"), "enter") }
+  }
+
+  expect tab.has_text(css(".outlook"), "That’s the timing") and tab.is_disabled("Hint")
+}
+
+test "he notices a lobe that shouldn't have been filed" {
+  tab = open_page()
+  tab.click("Bun stall cam: file off lobe 2")
+  tab.press("h")
+  expect tab.has_text(css(".advice"), "Put lobe 2 back on the Bun stall cam.")
+}
