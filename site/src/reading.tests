@@ -1,5 +1,5 @@
-// Helpers that read the drawings back, as a player would see them.
-import test_tabs { BrowserTab, css, open_tab }
+// Helpers that work the page and read its drawings back, as a player would.
+import test_tabs { BrowserTab, becomes_true, css, open_tab }
 
 // The page gets about one frame for each tick, which keeps the tests quick.
 pub fn open_page() -> BrowserTab {
@@ -29,4 +29,22 @@ pub fn fed_tubes(tab: BrowserTab) -> List<Int> {
   closed = tags.filter(n => tab.count(css(".closed[data-contact='{n - 1}']")) > 0)
   sockets = closed.map(n => tab.attribute(css("[data-contact='{n - 1}']"), "transform"))
   tags.filter(tag => sockets.has(tab.attribute(css("[data-plug='{tag - 1}']"), "transform")))
+}
+
+// Does whatever the night fitter says, until he has nothing more to say.
+pub fn follow_hints(tab: BrowserTab) {
+  while tab.is_enabled("Hint") {
+    tab.click("Hint")
+    var ringed = List<Text>()
+    for n in 0..14 {
+      ringed += ["[data-mount='{n}'] .hinted", "[data-plug='{n}'] .hinted"]
+    }
+
+    ringed.push(".rim .hinted")
+    for part in ringed.filter(it => tab.count(css(it)) == 1) { tab.press_in(css(part), "enter") }
+  }
+}
+
+pub fn wait_for_delivery(tab: BrowserTab) {
+  expect becomes_true(45s, () => tab.count(css(".subtitle")) == 1)
 }

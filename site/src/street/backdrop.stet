@@ -30,9 +30,6 @@ pub view Backdrop(row: [Plot]) {
   <path d={skyline} fill="url(#far-windows)"/>
   for i, plot in row key i {
     if plot.is_shop() { <Building plot={plot} roof={F64(8 + i * 17 % 16)}/> }
-    if plot.sign == :bus {
-      <rect class="fascia" x={plot.left + 7.0} y="192" width="220" height="126" rx="20"/>
-    }
   }
   <rect class="road" y={pavement} width={plots.width} height={plots.height - pavement}/>
   <rect class="pavement" y={pavement} width={plots.width} height="9"/>

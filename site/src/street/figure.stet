@@ -4,6 +4,7 @@ import ../rules/hawker { Hawker, home_tube, walk_ticks }
 import ./art { Perch, Pose }
 import ./neon { Stroke, Strokes, fine }
 import ./plots { Plot, pavement }
+import ./props { Prop }
 
 const head = ring(0, -19, 10.5)
 const hat = "M-12 -26 H15 M-9 -26 l2 -8 h13 l3 8"
@@ -16,12 +17,7 @@ table limbs(pose: Pose) -> Str {
   :sitting  => "M-2 13 h17 v12 h5 M9 13 v14 h3 M-6 -5 l-7 16"
 }
 
-fn strokes(pose: Pose) -> List<Stroke> {
-  [
-    fine(:white, "{head} {hat} {apron} M5 -4 h18 {limbs(pose)}"),
-    fine(:gold, "{ring(29, -5, 5.5)} M29 -7 v4"),
-  ]
-}
+fn body(pose: Pose) -> Stroke { fine(:white, "{head} {hat} {apron} M5 -4 h18 {limbs(pose)}") }
 
 // A tube's perch, measured in the street and not in its sign.
 pub fn perch_of(row: [Plot], tube: Int) -> Perch {
@@ -51,7 +47,7 @@ fn perch_after_fall(row: [Plot], from: Int, ticks_left: Int) -> Perch {
   Perch { center: Point(x, pavement - 33.0), tilt: 0, pose }
 }
 
-pub data Stance { perch: Perch, is_mirrored: Bool, is_lit: Bool }
+pub data Stance { perch: Perch, is_mirrored: Bool, is_lit: Bool, holding: Prop = :coin }
 
 pub fn stance_of(row: [Plot], whereabouts: Hawker) -> Stance {
   match whereabouts {
@@ -82,7 +78,8 @@ pub view Figure(stance: Stance) {
     <g transform={if stance.is_mirrored { "scale(-1.1 1.1)" } else { "scale(1.1)" }}>
       if stance.is_lit { <circle r="46" fill="url(#halo)"/> }
       <path class="backing" d="{head} {hat} {apron}"/>
-      <Strokes strokes={strokes(stance.perch.pose)} is_lit={stance.is_lit}/>
+      <Strokes strokes={[body(stance.perch.pose)]} is_lit={stance.is_lit}/>
+      <g transform="translate(29 -5)"><Strokes strokes={props.strokes(stance.holding)} is_lit={stance.is_lit}/></g>
       <path class="face" class.lit={stance.is_lit} d="M-2 -21 v1 M5 -21 v1 M-2 -14.5 h7"/>
     </g>
   </g>

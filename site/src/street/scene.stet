@@ -1,10 +1,12 @@
 // The street. It's a stack of pictures, so that what moves doesn't repaint what's still.
+import ../ending
 import ../play
 import ../point { Point }
+import ../rules/hawker
 import ../rules/signs
 import ./art
 import ./backdrop { Backdrop }
-import ./figure { Figure }
+import ./figure { Figure, Stance }
 import ./neon { Strokes }
 import ./passenger { Passenger }
 import ./plots { Plot }
@@ -15,25 +17,35 @@ const view_box = "0 0 {plots.width} {plots.height}"
 
 live row = plots.divide(play.signs)
 live whereabouts = play.game.hawker
-live stance = figure.stance_of(@row, @whereabouts)
 live perches = List.filled_by(@row.size * 2, tube => figure.perch_of(@row, tube).center)
 
+live stance = match ending.act {
+  :chasing => figure.stance_of(@row, @whereabouts)
+  :returning_the_coin => Stance { ..figure.stance_of(@row, @whereabouts), holding: :nothing }
+  :selling_a_bun => Stance { ..figure.stance_of(@row, @whereabouts), holding: :note }
+  :left_behind => figure.stance_of(@row, :fallen(@perches.size - 1, hawker.walk_ticks))
+}
+
+// On a narrow screen only part of the street fits, and the camera pans from 0 to 1 to follow him.
+live pan = ((@stance.perch.center.x - 200.0) / (plots.width - 400.0)).clamp(0.0, 1.0)
+
 pub view Scene() {
-  <div class="scene" role="img" aria-label="{play.street.name}, at night, in the rain">
-    <div class="camera">
+  <div id="scene" class="scene" class.bus-gone={ending.act == :left_behind} class.over={ending.act != :chasing} role="img" aria-label="{play.street.name}, at night, in the rain">
+    <div class="camera" class.close-up={ending.subtitle is not none} style.--pan={@pan}>
       <svg viewBox={view_box}><Backdrop row={@row}/></svg>
       <Reflections/>
       <svg viewBox={view_box}><weather.Tarmac/><Route/></svg>
       <svg class="bloom" viewBox={view_box}><use href="#signs"/></svg>
       <svg viewBox={view_box}>
         <g id="signs">
-          for bay, plot in @row key bay { <Business bay={bay} plot={plot}/> }
+          for bay, plot in @row key bay { <g class.bus={plot.sign == :bus}><Business bay={bay} plot={plot}/></g> }
         </g>
         <Tags/>
       </svg>
       <svg class="hawker" viewBox={view_box}><Figure stance={@stance}/></svg>
       <weather.Rain/>
     </div>
+    if ending.subtitle is some(line) { <p class="subtitle">"“{line}”"</p> }
   </div>
 }
 
@@ -85,6 +97,7 @@ view Business(bay: Int, plot: Plot) {
   <g class="steady">
     <shops.Name plot={plot} is_lit={play.is_switch_closed}/>
     <g transform={art_transform(plot)}>
+      if plot.sign == :bus { <path class="coachwork" d="M-12 172 V70 L2 58 H176 L190 70 L197 130 V172 Z"/> }
       <Strokes strokes={art.of(plot.sign).steady} is_lit={play.is_switch_closed}/>
       if plot.sign == :bus { <Passenger is_lit={play.is_switch_closed}/> }
     </g>
