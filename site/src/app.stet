@@ -1,20 +1,33 @@
+// Your Change, Sir: a street of neon signs, and the clockwork underneath that flashes them.
+import widgets/tabs
 import widgets/toasts
 import widgets/tooltips
-import ./cellar/cellar
+import ./cellar/cellar { Cellar }
 import ./cellar/hand
-import ./desk/chart
-import ./desk/controls
-import ./desk/report
+import ./desk/chart { Chart }
+import ./desk/controls { Controls }
+import ./desk/receipt { Receipt }
+import ./desk/report { Report }
+import ./ending
+import ./masthead { Masthead }
 import ./play
-import ./street/scene
+import ./street/scene { Scene }
 
 view Page() {
   <main class="dark" on.keydown.escape={hand.let_go()} on.keydown={controls.press_key(event)}>
-    <scene.Scene/>
-    <cellar.Cellar/>
-    <div class="desk"><report.Report/><controls.Controls/></div>
-    <chart.Chart key={play.street_number}/>
+    <Masthead/>
+    <tabs.Panel id="streets" class="stage"><Stage key={play.street_number}/></tabs.Panel>
     <toasts.ToastList/>
     <tooltips.Tooltips delay={500ms}/>
   </main>
+}
+
+view Stage() {
+  <Scene/>
+  <div class="underground">
+    <Cellar/>
+    if ending.act == :left_behind { <Receipt/> }
+  </div>
+  <div class="desk"><Report/><Controls/></div>
+  <Chart/>
 }

@@ -1,8 +1,10 @@
 // The game that's being played, and the motor that drives it.
 import extra/undo
+import ./progress
 import ./rules/forecast
+import ./rules/game { Game }
 import ./rules/machine { Change, Machine }
-import ./rules/signs { route }
+import ./rules/signs { neighbors, route }
 import ./rules/streets
 
 pub table Speed | label: Str | ticks_per_second: F64 {
@@ -11,13 +13,16 @@ pub table Speed | label: Str | ticks_per_second: F64 {
   fast          | "Fast"     | 16.0
 }
 
-pub var street_number: streets.Number = 0
-pub var game = streets.all[0].start()
+pub var street_number: streets.Number = progress.next_street
+pub var game = streets.all[@street_number].start()
 var history = undo.History<Machine>.new()
+
+// The machines of the streets that were left half mended, by their numbers.
+var unfinished = Map<Int, Machine>()
 
 // The game as it was at the last change, or the start of this cycle. Forecasts are made from here,
 // so they needn't be made again at every tick.
-pub var checkpoint = streets.all[0].start()
+pub var checkpoint = @game
 
 pub var is_running = true
 pub var speed = Speed.usual
@@ -38,6 +43,16 @@ pub live contacts =
 pub live outlook = forecast.outlook(@checkpoint, route(@signs))
 pub live can_undo = @history.can_undo() and not @game.is_delivered()
 pub live motor_position = F64(@game.tick) + @part_tick
+
+pub fn open_street(number: streets.Number) {
+  if not @game.is_delivered() { @unfinished[@street_number] = @game.machine }
+  @street_number = number
+  @game = Game(@unfinished.swap_remove(number) else @street.machine(), neighbors(@signs))
+  @checkpoint = @game
+  @history.clear()
+  @part_tick = 0.0
+  @is_running = true
+}
 
 pub fn tinker(change: Change) { rebuild(@game.machine.after([change])) }
 
@@ -72,6 +87,7 @@ pub fn crank() {
 fn advance() {
   @game.advance()
   if @game.tick == 0 { @checkpoint = @game }
+  if @game.is_delivered() { progress.record_delivery(@street_number) }
 }
 
 pub fn throw_switch() { @is_switch_closed = not @is_switch_closed }

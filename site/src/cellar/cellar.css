@@ -18,3 +18,5 @@
 
 .seal rect { fill: #a3282b; stroke: #4c1113; }
 .seal { pointer-events: none; }
+
+.cellar[inert] { opacity: 0.45; transition: opacity 1s; }

@@ -1,0 +1,32 @@
+// The page's title, and the stops on the bus's route.
+import widgets/tabs
+import ./play
+import ./point { Point }
+import ./progress
+import ./rules/streets
+import ./street/neon
+
+const numbers: List<streets.Number> = List.filled_by(streets.count, number => number)
+
+live not_reached: List<Int> = numbers.filter(it => it > progress.streets_done).map(it => Int(it))
+
+fn choose(number: streets.Number) {
+  if number != play.street_number or play.game.is_delivered() { play.open_street(number) }
+}
+
+pub view Masthead() {
+  <header>
+    <h1>
+      <svg viewBox="-156 -18 312 36" role="img" aria-label="Your Change, Sir">
+        <neon.Words words="YOUR CHANGE, SIR" center={Point(0, 0)} scale={2.1} gas={:gold} is_lit={play.is_switch_closed}/>
+      </svg>
+    </h1>
+    <p class="street-name"><strong>{play.street.name}</strong>" "{play.street.rumor}</p>
+    <tabs.Tabs id="streets" class="stops" aria-label="Streets" items={numbers} selected={play.street_number} disabled={@not_reached} on.select={choose(value)}>
+      view label(number) {
+        <span class="stop" class.paid={number < progress.streets_done} aria-hidden="true">{number + 1}</span>
+        <span class="sr-only">{streets.all[number].name}</span>
+      }
+    </tabs.Tabs>
+  </header>
+}

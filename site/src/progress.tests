@@ -1,0 +1,58 @@
+import test_tabs { BrowserTab, css, role, wait }
+import ./reading { fed_tubes, follow_hints, lit_tubes, open_page, wait_for_delivery }
+
+with test_tabs
+
+fn street_shown(tab: BrowserTab) -> Text { tab.texts(css(".street-name strong"))[0] }
+
+fn open_with_save(text: Str) -> BrowserTab {
+  tab = open_page()
+  tab.store(:local, "progress", text)
+  tab.reload()
+  tab
+}
+
+test "each street can be played to its receipt, which leads to the next" {
+  set_time_limit(3m)
+  done = each(0..5)
+  names = [
+    "Lantern Row", "Wet Market", "Diversion Road", "Mangle Lane", "Terminus Parade", "Lantern Row",
+  ]
+  sums = ["19 20 1", "99 100 1", "499 500 1", "4,999 5,000 1", "999,999 1,000,000 1"]
+  tab = open_with_save("\{\"streets_done\": {done}}")
+  expect street_shown(tab) == names[done]
+  follow_hints(tab)
+  tab.click("Fast")
+  wait_for_delivery(tab)
+  expect lit_tubes(tab) == fed_tubes(tab)
+  wait(6s)
+  expect tab.texts(css(".receipt dd")).join(" ") == sums[done]
+  tab.click("Follow the bus to {names[done + 1]}")
+  expect street_shown(tab) == names[done + 1] and tab.count(css(".receipt")) == 0
+  expect tab.is_disabled("Undo") and tab.is_enabled("Hint")
+  tab.reload()
+  expect street_shown(tab) == names[done + 1] and tab.count(css(".stop.paid")) == done + 1
+}
+
+test "a street can't be chosen until the bus has gone there" {
+  tab = open_with_save(`{"streets_done": 1}`)
+  expect tab.is_enabled(role(:tab, "Wet Market")) and tab.is_disabled(role(:tab, "Diversion Road"))
+}
+
+test "a look at an earlier street loses no work, and replaying it loses no progress" {
+  tab = open_with_save(`{"streets_done": 4}`)
+  tab.click("Gym cam: file off lobe 6")
+  tab.press_in("Wire 12: the flicked toothbrush", "enter")
+  tab.click(role(:tab, "Lantern Row"))
+  expect tab.count(css(".lobe-filed")) == 0 and tab.count(css(".held")) == 0
+  follow_hints(tab)
+  wait_for_delivery(tab)
+  tab.click(role(:tab, "Terminus Parade"))
+  wait(7s)
+  expect tab.is_visible("Gym cam: put back lobe 6") and tab.count(css(".stop.paid")) == 4
+  expect tab.count(css(".subtitle")) == 0 and tab.count(css(".receipt")) == 0
+}
+
+test "a save that makes no sense starts the route again" {
+  expect street_shown(open_with_save(each("bun", `{"streets_done": 9}`))) == "Lantern Row"
+}
