@@ -45,3 +45,11 @@ test "the steady tubes are lit only while the knife switch is closed" {
   tab.press_in("Knife switch for the steady tubes", "space")
   expect tab.count(css(".steady .lit")) == tab.count(css(".steady .neon"))
 }
+
+test "the sound is off until it's asked for" {
+  tab = open_page()
+  expect tab.attribute("Sound", "aria-pressed") == "false"
+  tab.click("Sound")
+  wait(4s)
+  expect tab.attribute("Sound", "aria-pressed") == "true"
+}

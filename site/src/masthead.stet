@@ -1,9 +1,12 @@
 // The page's title, and the stops on the bus's route.
+import icons { Icon }
 import widgets/tabs
+import ./desk/controls { IconButton }
 import ./play
 import ./point { Point }
 import ./progress
 import ./rules/streets
+import ./sound
 import ./street/neon
 
 const numbers: List<streets.Number> = List.filled_by(streets.count, number => number)
@@ -28,5 +31,8 @@ pub view Masthead() {
         <span class="sr-only">{streets.all[number].name}</span>
       }
     </tabs.Tabs>
+    <IconButton label="Sound" aria-pressed={sound.is_on} on.click={sound.toggle()}>
+      <Icon name={if sound.is_on { icons.volume_2 } else { icons.volume_x }}/>
+    </IconButton>
   </header>
 }
