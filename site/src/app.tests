@@ -53,3 +53,11 @@ test "the sound is off until it's asked for" {
   wait(4s)
   expect tab.attribute("Sound", "aria-pressed") == "true"
 }
+
+test "the help opens and closes" {
+  tab = open_page()
+  tab.click("How it works")
+  expect tab.has_text(css("dialog"), "Crank one tick")
+  tab.click("Back to work")
+  expect tab.count(css("dialog")) == 0
+}

@@ -2,6 +2,7 @@
 import icons { Icon }
 import widgets/tabs
 import ./desk/controls { IconButton }
+import ./help { Help }
 import ./play
 import ./point { Point }
 import ./progress
@@ -18,6 +19,8 @@ fn choose(number: streets.Number) {
 }
 
 pub view Masthead() {
+  var is_helping = false
+
   <header>
     <h1>
       <svg viewBox="-156 -18 312 36" role="img" aria-label="Your Change, Sir">
@@ -34,5 +37,7 @@ pub view Masthead() {
     <IconButton label="Sound" aria-pressed={sound.is_on} on.click={sound.toggle()}>
       <Icon name={if sound.is_on { icons.volume_2 } else { icons.volume_x }}/>
     </IconButton>
+    <IconButton label="How it works" on.click={@is_helping = true}><Icon name={icons.circle_question_mark}/></IconButton>
   </header>
+  if @is_helping { <Help on.close={@is_helping = false}/> }
 }
