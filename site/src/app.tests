@@ -61,3 +61,18 @@ test "the help opens and closes" {
   tab.click("Back to work")
   expect tab.count(css("dialog")) == 0
 }
+
+test "the page fits a phone, and the controls are on a laptop's first screen" {
+  tab = open_page()
+  box = tab.bounding_box(css(".desk"))
+  expect box.y + box.height <= 802.0
+  tab.resize(390, 800)
+  expect not tab.overflows_horizontally(css("html"))
+}
+
+test "the Chart button brings the chart into view" {
+  tab = open_page()
+  tab.click("Chart")
+  wait(1s)
+  expect tab.bounding_box(css("#chart")).y < 600.0
+}

@@ -80,8 +80,12 @@ pub fn set_speed(chosen: Speed) { @speed = chosen }
 
 // Stops the motor, and turns it on by one tick.
 pub fn crank() {
+  if @game.is_delivered() { return }
   @is_running = false
   advance()
+
+  // In the middle of a tick, no follower is on the very edge of a lobe.
+  @part_tick = 0.5
 }
 
 fn advance() {

@@ -20,7 +20,7 @@ fn x_of(tick: Int) -> F64 { left + F64(tick) * tick_width }
 fn y_of(tube: Int) -> F64 { 30.0 + F64(tube) * row_height }
 
 pub view Chart() {
-  <section class="chart">
+  <section id="chart" class="chart">
     <h2>"Timing chart"</h2>
     <p>
       "Each block is a lobe going past a contact, and a click files it. The white line is where he’ll go, and × is a fall."

@@ -27,7 +27,12 @@ pub fn press_key(event: KeyEvent) {
 
 pub view Controls() {
   <fieldset class="controls" aria-label="Controls" disabled={play.game.is_delivered()}>
-    <button class="small" disabled={not fitter.is_needed} on.click={fitter.ask()}><Icon name={icons.wrench}/>"Hint"</button>
+    <button class="small" disabled={not fitter.is_needed} on.click={fitter.ask()}>
+      <Icon name={icons.wrench}/>"Hint"
+    </button>
+    <button class="small" on.click={Window.scroll_into_view("chart")}>
+      <Icon name={icons.arrow_down}/>"Chart"
+    </button>
     <IconButton label="Undo" disabled={not play.can_undo} on.click={play.take_back()}>
       <Icon name={icons.undo_2}/>
     </IconButton>

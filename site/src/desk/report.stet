@@ -1,5 +1,6 @@
 // Says in words how the hawker is getting on, and what the player can do next.
 import ../cellar/hand
+import ../ending
 import ../fitter
 import ../play
 import ../rules/forecast { Outlook, Snag }
@@ -28,8 +29,9 @@ fn describe(outlook: Outlook, row: [Sign]) -> Text {
 live advice: Text = match hand.held {
   some(:gear(_)) => "Now choose the gear, stud or peg to swap it with. Escape puts it back."
   some(:plug(_)) => "Now choose the plug to swap it with. Escape puts it back."
+  none if play.game.is_delivered() => ending.subtitle else "The bus has gone, and he owes the passenger one coin."
   none if fitter.hint is some(hint) => "The night fitter says: “{fitter.put_in_words(hint)}”"
-  none => "The next tube must light just as his goes dark. Click a lobe to file it. Drag gears or plugs to swap them."
+  none => "To reach the bus, he needs each tube to light just as his goes dark. Click lobes, or drag gears and plugs."
 }
 
 pub view Report() {

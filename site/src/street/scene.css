@@ -11,7 +11,11 @@
 
 .coachwork { fill: #08070f; }
 .over .tag, .over .route { opacity: 0; }
-.bus-gone .bus { transform: translateX(280px); transition: transform 1.6s ease-in; }
+
+/* The glow and the reflection are copies of the signs, and can't see a class on anything outside. */
+.bus-gone { transform: translateX(300px); animation: drive-off 1.6s ease-in; }
+
+@keyframes drive-off { from { transform: none; } }
 
 .camera {
   position: relative;
@@ -29,7 +33,7 @@
 
 .subtitle {
   position: absolute;
-  inset: auto 0 0.6rem;
+  inset: 0.8rem 0 auto;
   width: fit-content;
   margin: 0 auto;
   padding: 0.2em 0.8em;
@@ -44,5 +48,6 @@
 }
 
 @media (prefers-reduced-motion: reduce) {
-  .camera, .bus-gone .bus { transition: none; }
+  .camera { transition: none; }
+  .bus-gone { animation: none; }
 }
