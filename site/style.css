@@ -19,6 +19,9 @@ main {
   margin-inline: auto;
 }
 
+/* If this were inherited, every tube would be restyled whenever the camera moved. */
+@property --pan { syntax: "<number>"; inherits: false; initial-value: 0; }
+
 .gas-red { color: #ff4d5e; }
 .gas-orange { color: #ff9440; }
 .gas-gold { color: #ffd84d; }

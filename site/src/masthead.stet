@@ -24,20 +24,38 @@ pub view Masthead() {
   <header>
     <h1>
       <svg viewBox="-156 -18 312 36" role="img" aria-label="Your Change, Sir">
-        <neon.Words words="YOUR CHANGE, SIR" center={Point(0, 0)} scale={2.1} gas={:gold} is_lit={play.is_switch_closed}/>
+        <neon.Words
+          words="YOUR CHANGE, SIR"
+          center={Point(0, 0)}
+          scale={2.1}
+          gas={:gold}
+          is_lit={play.is_switch_closed}
+        />
       </svg>
     </h1>
     <p class="street-name"><strong>{play.street.name}</strong>" "{play.street.rumor}</p>
-    <tabs.Tabs id="streets" class="stops" aria-label="Streets" items={numbers} selected={play.street_number} disabled={@not_reached} on.select={choose(value)}>
+    <tabs.Tabs
+      id="streets"
+      class="stops"
+      aria-label="Streets"
+      items={numbers}
+      selected={play.street_number}
+      disabled={@not_reached}
+      on.select={choose(value)}
+    >
       view label(number) {
-        <span class="stop" class.paid={number < progress.streets_done} aria-hidden="true">{number + 1}</span>
+        <span class="stop" class.paid={number < progress.streets_done} aria-hidden="true">
+          {number + 1}
+        </span>
         <span class="sr-only">{streets.all[number].name}</span>
       }
     </tabs.Tabs>
     <IconButton label="Sound" aria-pressed={sound.is_on} on.click={sound.toggle()}>
       <Icon name={if sound.is_on { icons.volume_2 } else { icons.volume_x }}/>
     </IconButton>
-    <IconButton label="How it works" on.click={@is_helping = true}><Icon name={icons.circle_question_mark}/></IconButton>
+    <IconButton label="How it works" on.click={@is_helping = true}>
+      <Icon name={icons.circle_question_mark}/>
+    </IconButton>
   </header>
   if @is_helping { <Help on.close={@is_helping = false}/> }
 }

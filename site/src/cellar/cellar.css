@@ -6,7 +6,7 @@
   user-select: none;
 }
 
-.cellar > svg { display: block; width: 100%; min-width: 60rem; max-width: none; }
+.cellar > svg { display: block; width: 100%; min-width: 60rem; max-width: none; will-change: transform; }
 
 .panel { fill: #171b1d; stroke: #343b3f; stroke-width: 1.5; }
 .panel.sealed { fill: #251718; stroke: #59302f; }

@@ -18,7 +18,8 @@ live layout = Floor { bays: play.signs.size }
 pub view Cellar() {
   <div
     id="cellar-frame"
-    class="cellar" inert={play.game.is_delivered()}
+    class="cellar"
+    inert={play.game.is_delivered()}
     on.touchmove={if hand.is_dragging { event.prevent_default() }}
   >
     <svg

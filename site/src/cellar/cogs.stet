@@ -24,19 +24,18 @@ pub view ChangeGear(gear: Gear, angle: F64) {
 }
 
 pub view Wheel(angle: F64) {
-  <path class="wheel" d={train.outline(gears.wheel_teeth)} transform="rotate({angle.to_fixed(2)})"/>
+  live shape = train.outline(gears.wheel_teeth)
+
+  <path class="wheel" d={@shape} transform="rotate({angle.to_fixed(2)})"/>
 }
 
 pub view Idler(cog: train.Cog) {
+  live shape = pierced(train.idler_teeth, 3)
   live center = cog.center
 
   <path class="arm" d="M0 0 L{@center.svg()}"/>
   <g transform="translate({@center.svg()})">
-    <path
-      class="idler"
-      d={pierced(train.idler_teeth, 3)}
-      transform="rotate({cog.angle.to_fixed(2)})"
-    />
+    <path class="idler" d={@shape} transform="rotate({cog.angle.to_fixed(2)})"/>
     <circle class="hub" r="4"/>
   </g>
 }

@@ -33,7 +33,8 @@ pub view Rim(bay: Int, width: F64) {
       <Hotspot
         label={label(bay, place, lobe)}
         transform="translate({F64(place) * @cell} 0)"
-        class.hinted={fitter.hint == :file(bay, place)} on.press={file(bay, place)}
+        class.hinted={fitter.hint == :file(bay, place)}
+        on.press={file(bay, place)}
       >
         <rect class="tooth-{lobe.name}" width={@cell} height="18"/>
         <text class="number-{lobe.name}" x={@cell / 2.0} y="13">{place + 1}</text>

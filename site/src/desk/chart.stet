@@ -45,7 +45,8 @@ view Row(tube: Int) {
     <text class="tube-name" x="28" y="4">{tube_name(play.signs, tube)}</text>
     for block in tape.blocks(@clockwork, tube) key block.start {
       <g
-        class="block-{block.lobe.name}" role="presentation"
+        class="block-{block.lobe.name}"
+        role="presentation"
         on.click={rim.file(@clockwork.wires[tube] / 2, block.place)}
       >
         <rect

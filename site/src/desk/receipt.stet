@@ -14,6 +14,8 @@ pub view Receipt() {
       <div class="total"><dt>"Change due"</dt><dd>"1"</dd></div>
     </dl>
     <p>{ending.sale.remark}</p>
-    <button class="primary" autofocus on.click={play.open_street(@next)}>"Follow the bus to {streets.all[@next].name}"</button>
+    <button class="primary" autofocus on.click={play.open_street(@next)}>
+      "Follow the bus to {streets.all[@next].name}"
+    </button>
   </section>
 }

@@ -79,7 +79,9 @@ pub view Figure(stance: Stance) {
       if stance.is_lit { <circle r="46" fill="url(#halo)"/> }
       <path class="backing" d="{head} {hat} {apron}"/>
       <Strokes strokes={[body(stance.perch.pose)]} is_lit={stance.is_lit}/>
-      <g transform="translate(29 -5)"><Strokes strokes={props.strokes(stance.holding)} is_lit={stance.is_lit}/></g>
+      <g transform="translate(29 -5)">
+        <Strokes strokes={props.strokes(stance.holding)} is_lit={stance.is_lit}/>
+      </g>
       <path class="face" class.lit={stance.is_lit} d="M-2 -21 v1 M5 -21 v1 M-2 -14.5 h7"/>
     </g>
   </g>

@@ -19,6 +19,8 @@ pub view Passenger(is_lit: Bool) {
     is_lit={is_lit}
   />
   <g transform="translate(98 117)">
-    <g class="handed-over" key={@holding}><Strokes strokes={props.strokes(@holding)} is_lit={is_lit}/></g>
+    <g class="handed-over" key={@holding}>
+      <Strokes strokes={props.strokes(@holding)} is_lit={is_lit}/>
+    </g>
   </g>
 }

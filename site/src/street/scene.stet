@@ -30,7 +30,13 @@ live stance = match ending.act {
 live pan = ((@stance.perch.center.x - 200.0) / (plots.width - 400.0)).clamp(0.0, 1.0)
 
 pub view Scene() {
-  <div id="scene" class="scene" class.over={ending.act != :chasing} role="img" aria-label="{play.street.name}, at night, in the rain">
+  <div
+    id="scene"
+    class="scene"
+    class.over={ending.act != :chasing}
+    role="img"
+    aria-label="{play.street.name}, at night, in the rain"
+  >
     <div class="camera" class.close-up={ending.subtitle is not none} style.--pan={@pan}>
       <svg viewBox={view_box}><Backdrop row={@row}/></svg>
       <Reflections/>
@@ -38,7 +44,11 @@ pub view Scene() {
       <svg class="bloom" viewBox={view_box}><use href="#signs"/></svg>
       <svg viewBox={view_box}>
         <g id="signs">
-          for bay, plot in @row key bay { <g class.bus-gone={plot.sign == :bus and ending.act == :left_behind}><Business bay={bay} plot={plot}/></g> }
+          for bay, plot in @row key bay {
+            <g class.bus-gone={plot.sign == :bus and ending.act == :left_behind}>
+              <Business bay={bay} plot={plot}/>
+            </g>
+          }
         </g>
         <Tags/>
       </svg>
@@ -96,7 +106,9 @@ fn art_transform(plot: Plot) -> Text {
 view Business(bay: Int, plot: Plot) {
   <g class="steady">
     <g transform={art_transform(plot)}>
-      if plot.sign == :bus { <path class="coachwork" d="M-12 172 V70 L2 58 H176 L190 70 L197 130 V172 Z"/> }
+      if plot.sign == :bus {
+        <path class="coachwork" d="M-12 172 V70 L2 58 H176 L190 70 L197 130 V172 Z"/>
+      }
       <Strokes strokes={art.of(plot.sign).steady} is_lit={play.is_switch_closed}/>
       if plot.sign == :bus { <Passenger is_lit={play.is_switch_closed}/> }
     </g>
