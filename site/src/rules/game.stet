@@ -28,8 +28,32 @@ pub fn Game.is_delivered(self) -> Bool { @hawker is :in_tube(tube) and tube == @
 
 pub fn Game.lights(self) -> List<Bool> { @machine.lights(@tick) }
 
+spec fn is_fed(game: Game, tube: Int) -> Bool {
+  0 <= tube < game.machine.wires.size
+    and game.machine.is_closed(game.machine.wires[tube], game.tick)
+}
+
+spec fn lit_up(before: Game, after: Game, tube: Int) -> Bool {
+  not is_fed(before, tube) and is_fed(after, tube)
+}
+
+// He stays in a tube while it's lit. When it goes dark, he steps into one beside it that has just
+// lit up, and he falls only if there's none.
+spec fn obeys_the_lights(before: Game, after: Game) -> Bool {
+  :in_tube(tube) = before.hawker else return true
+  if is_fed(after, tube) { return after.hawker == before.hawker }
+  match after.hawker {
+    :in_tube(next) => before.beside[tube].has(next) and lit_up(before, after, next)
+    :fallen(_, _) => every other in before.beside[tube] { not lit_up(before, after, other) }
+  }
+}
+
 // Turns the motor by one tick. It stops once he's at the window, which keeps the window lit.
 pub fn Game.advance(edit self) {
+  claim obeys_the_lights(old self, self)
+
+  // A fall is never a shortcut.
+  claim if old @hawker is :fallen(_, _) and @hawker is :in_tube(tube) { tube == 0 }
   claim identical(@machine, old @machine)
   claim if old @is_delivered() {
     identical(self, old self)
@@ -52,6 +76,8 @@ pub fn Game.advance(edit self) {
 // hand from a cam, so he goes by the same rule if his tube goes dark.
 pub fn Game.refit(edit self, take changed: Machine) {
   require changed.wires.size == @machine.wires.size
+  claim obeys_the_lights(old self, self)
+  claim if old @hawker is :fallen(_, _) { @hawker == old @hawker }
   claim @tick == old @tick
   claim if old @is_delivered() { identical(self, old self) } else { @machine == old changed }
 

@@ -57,6 +57,11 @@ pub fn Machine.lights(self, tick: Tick) -> List<Bool> {
   claim result.size == @wires.size
   claim every tube in 0..@wires.size { result[tube] == @is_closed(@wires[tube], tick) }
 
+  // A tube that's wired to a smooth cam stays dark, whatever the other cams are doing.
+  claim every tube in 0..@wires.size {
+    not result[tube] or @cams[@wires[tube] / followers].has(:raised)
+  }
+
   @wires.map(contact => @is_closed(contact, tick))
 }
 
