@@ -76,3 +76,8 @@ test "the Chart button brings the chart into view" {
   wait(1s)
   expect tab.bounding_box(css("#chart")).y < 600.0
 }
+
+test "random use never breaks the page" {
+  set_time_limit(5m)
+  open_page().run_random_steps(40)
+}

@@ -131,3 +131,16 @@ test "a gear that's swapped in while the motor runs turns its cam at the true ra
   expect turned.map(angle => (angle / turned[0]).to_fixed(3))
     == ["1.000", "1.000", "0.500", "0.250", "0.000"]
 }
+
+test "a finger can swap gears by tapping, and an interrupted drag changes nothing" {
+  tab = open_page()
+  tab.finger_down(css("#cellar"), 1220, 252)
+  wait(1s)
+  tab.finger_move(css("#cellar"), 650, 280)
+  expect tab.count(css(".held")) == 1
+  tab.cancel_touch()
+  expect gears_shown(tab) == gears_as_found and tab.count(css(".held")) == 0
+  tab.tap("Spare gear 2: 16 teeth")
+  tab.tap("Tea room gear: none")
+  expect gears_shown(tab) == "16 16 16 16 16 8 -"
+}

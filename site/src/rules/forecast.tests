@@ -1,5 +1,6 @@
 import ./cams
 import ./machine { Change }
+import ./meddling { meddle }
 import ./signs
 import ./streets
 
@@ -43,3 +44,19 @@ test "an arrow lures him from a tube that lights on time" {
 }
 
 expect lag(94, 1) == 3 and lag(1, 94) == -3
+
+test "a delivery is forecast just when one is coming" (
+  number: streets.Number,
+  steps: List<(u8, u8, u8)>,
+) {
+  street = streets.all[number]
+  var played = street.start()
+  played.refit(street.mended_machine())
+  for (kind, a, b) in steps {
+    played.refit(played.machine.after([meddle(played.machine, kind, a, b)]))
+  }
+
+  foretold = outlook(played, signs.route(street.signs()))
+  for _ in 0..10 * cycle { played.advance() }
+  expect played.is_delivered() == (foretold == :delivery)
+}
