@@ -9,7 +9,7 @@ test "on a mended street he passes through every tube, each of them lit" {
   follow_hints(tab)
   for tag in 1..=10 {
     expect tab.count(css(".tag.taken")) == 1
-    expect tab.count(css(".tag.taken:nth-child({tag + 1})")) == 1 and lit_tubes(tab).has(tag)
+    expect tab.texts(css(".tag.taken")) == ["{tag}"] and lit_tubes(tab).has(tag)
     for _ in 0..6 { tab.press(".") }
   }
 }
@@ -25,7 +25,9 @@ test "the coin is returned, a bun is bought with a note, and he's left holding a
   expect tab.count(css(".hawker .gas-green")) == 1
     and tab.count(css(".handed-over .gas-white")) == 1
   wait(3s)
-  expect tab.count(css(".bus-gone")) == 1 and tab.count(css(".hawker .gas-gold")) == 1
+
+  // The bus takes its glow and its reflection with it.
+  expect tab.count(css(".bus-gone")) == 3 and tab.count(css(".hawker .gas-gold")) == 1
 }
 
 test "a delivery can't be undone" {

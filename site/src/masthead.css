@@ -7,7 +7,7 @@ h1 svg { display: block; width: 14.5rem; filter: drop-shadow(0 0 5px #ffb02e55);
 
 .stops { gap: 0; border: 0; box-shadow: none; }
 .stops :global([role="tab"]) { padding: 0.3rem; }
-.stop { display: grid; place-items: center; width: 1.5rem; height: 1.5rem; border: 1.5px solid; border-radius: 50%; font-size: 0.75rem; }
+.stop { display: grid; place-items: center; width: 1.5rem; height: 1.5rem; border: 1.5px solid; border-radius: 50%; font-size: 0.75rem; line-height: 1; }
 .stop.paid { border-color: #a87a1c; background: var(--coin); color: #3a2908; }
 
 @media (max-width: 52rem) {

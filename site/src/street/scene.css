@@ -12,7 +12,6 @@
 .coachwork { fill: #08070f; }
 .over .tag, .over .route { opacity: 0; }
 
-/* The glow and the reflection are copies of the signs, and can't see a class on anything outside. */
 .bus-gone { transform: translateX(300px); animation: drive-off 1.6s ease-in; }
 
 @keyframes drive-off { from { transform: none; } }

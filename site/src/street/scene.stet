@@ -41,22 +41,30 @@ pub view Scene() {
       <svg viewBox={view_box}><Backdrop row={@row}/></svg>
       <Reflections/>
       <svg viewBox={view_box}><weather.Tarmac/><Route/></svg>
-      <svg class="bloom" viewBox={view_box}><use href="#signs"/></svg>
-      <svg viewBox={view_box}>
-        <g id="signs">
-          for bay, plot in @row key bay {
-            <g class.bus-gone={plot.sign == :bus and ending.act == :left_behind}>
-              <Business bay={bay} plot={plot}/>
-            </g>
-          }
-        </g>
-        <Tags/>
-      </svg>
+      <svg class="bloom" viewBox={view_box}><CopyOfSigns/></svg>
+      <svg id="signs" viewBox={view_box}><Signs/><Tags/></svg>
       <svg class="hawker" viewBox={view_box}><Figure stance={@stance}/></svg>
       <weather.Rain/>
     </div>
     if ending.subtitle is some(line) { <p class="subtitle">"“{line}”"</p> }
   </div>
+}
+
+view Signs() {
+  live bus_bay = @row.size - 1
+
+  <g id="shops">
+    for bay in 0..@bus_bay { <Business bay={bay} plot={@row[bay]}/> }
+  </g>
+  <g class.bus-gone={ending.act == :left_behind}>
+    <g id="bus"><Business bay={@bus_bay} plot={@row[@bus_bay]}/></g>
+  </g>
+}
+
+// An animation inside a <use> keeps its own time, so each copy of the bus is moved from outside.
+view CopyOfSigns() {
+  <use href="#shops"/>
+  <use href="#bus" class.bus-gone={ending.act == :left_behind}/>
 }
 
 // The road is seen at a slant, so the signs are squashed into it. The hawker keeps more of his
@@ -65,7 +73,7 @@ view Reflections() {
   live depth = 366.0 + (plots.pavement - @stance.perch.center.y) * 0.06
 
   <svg class="mirrored-signs" viewBox={view_box}>
-    <use href="#signs" transform="translate(0 339) scale(1 -0.3) translate(0 {-plots.pavement})"/>
+    <g transform="translate(0 339) scale(1 -0.3) translate(0 {-plots.pavement})"><CopyOfSigns/></g>
   </svg>
   <svg class="mirrored-hawker" viewBox={view_box}>
     <g transform="translate(0 {@depth}) scale(1 -0.62)">
