@@ -37,6 +37,16 @@ test "a tube is drawn lit just when its plug is on a relay that's drawn closed" 
   }
 }
 
+test "the followers, wires and plugs that are drawn live are the right ones" {
+  tab = open_page()
+  for _ in 0..3 { tab.press(".") }
+
+  // The dentist's left follower has just closed, and his crossed wires take that to tube 8.
+  expect tab.attribute(css("[data-bay='3'] .follower.closed"), "transform") == "rotate(-45)"
+  expect tab.texts(css(".plug.live")) == ["1", "3", "5", "8", "9"]
+  expect tab.count(css(".live[data-wire='7']")) == 1 and tab.count(css(".live[data-wire='6']")) == 0
+}
+
 test "the steady tubes are lit only while the knife switch is closed" {
   tab = open_page()
   expect tab.count(css("#signs .lit")) > tab.count(css(".tube .lit"))

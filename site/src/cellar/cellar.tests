@@ -75,6 +75,12 @@ test "the lobe that's drawn under a follower is the one that closes it" {
   tab.pointer_down()
   tab.pointer_up()
   expect lit_tubes(tab) == [1, 4, 9]
+
+  // The cam turns clockwise, so the next lobe to arrive is the one below.
+  tab.point_at(css("#cellar"), 609, 172)
+  tab.pointer_down()
+  tab.pointer_up()
+  expect tab.is_visible("Tea room cam: put back lobe 2")
 }
 
 test "the bus's bay says that it's sealed" {
