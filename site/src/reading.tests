@@ -8,6 +8,25 @@ pub fn open_page() -> BrowserTab {
   tab
 }
 
+// Opens a street with its motor stopped at tick 0.
+pub fn open_street(number: Int) -> BrowserTab {
+  tab = open_page()
+  tab.store(:local, "progress", "\{\"streets_done\": {number}}")
+  tab.reload()
+  tab.click("Stop the motor")
+  tab
+}
+
+pub fn crank(tab: BrowserTab, ticks: Int) {
+  for _ in 0..ticks { tab.press(".") }
+}
+
+// Swaps two gears or two plugs, by their labels.
+pub fn swap(tab: BrowserTab, part: Str, other: Str) {
+  tab.press_in(part, "enter")
+  tab.press_in(other, "enter")
+}
+
 // The numbers in an attribute such as "translate(3px, 4px) rotate(5deg)".
 pub fn numbers_in(tab: BrowserTab, selector: Str, attribute: Str) -> List<F64> {
   text = tab.attribute(css(selector), attribute) else panic("{selector} has no {attribute}")

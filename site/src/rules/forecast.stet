@@ -7,6 +7,10 @@ import ./machine { Machine }
 pub type Outlook =
   | delivery
   | never_starts
+  // An arrow has led him off the route, and into a tube that never goes dark.
+  | held_aside(tube: Size)
+  // Two tubes that are off the route pass him to and fro for ever.
+  | bounced_aside(first: Size, second: Size)
   // He gets as far as `tube`, and something keeps him from `next`.
   | stuck(tube: Size, next: Size, snag: Snag)
 
@@ -39,9 +43,16 @@ pub fn outlook(played: Game, route: [Size]) -> Outlook {
   sightings = trail(played, 2 * settling_ticks)
   if visits(sightings, route[route.size - 1]) { return :delivery }
   routine = sightings[settling_ticks..]
-  furthest = route.find_last_where(tube => visits(routine, tube)) else return :never_starts
+  furthest = route.find_last_where(tube => visits(routine, tube)) else return off_route(routine)
   (tube, next) = (route[furthest], route[furthest + 1])
   :stuck(tube, next, find_snag(played.machine, departures(routine, tube), next))
+}
+
+// What has become of him, if his routine has no tube of the route in it.
+fn off_route(routine: [Sighting]) -> Outlook {
+  tubes = routine.filter_map(it => if it.whereabouts is :in_tube(tube) { some(tube) } else { none })
+  (some(first), some(last)) = (tubes.min(), tubes.max()) else return :never_starts
+  if first == last { :held_aside(first) } else { :bounced_aside(first, last) }
 }
 
 fn visits(sightings: [Sighting], tube: Size) -> Bool {
