@@ -1,5 +1,10 @@
 import test_tabs { BrowserTab, css }
 import ../reading { crank, lit_tubes, open_street, swap }
+import ../rules/game { Game }
+import ../rules/gears { cycle }
+import ../rules/machine { Change }
+import ../rules/meddling { Move, after_moves, all_at_once, random_moves }
+import ../rules/streets { Street }
 
 fn his_tube(tab: BrowserTab) -> List<Text> { tab.texts(css(".tag.taken")) }
 
@@ -30,4 +35,133 @@ test "the report says so when the arrows pass him back and forth" with test_tabs
     expect his_tube(tab) == [tag]
     crank(tab, 6)
   }
+}
+
+// What a player sees at one tick. The tube is none while he's on the pavement.
+data Glance { tube: Int?, lights: List<Bool> }
+
+// Leaves the machine alone for far longer than he has been known to need, and then watches it.
+fn watch(take played: Game) -> List<Glance> {
+  for _ in 0..8 * cycle { played.advance() }
+  var glances = List<Glance>()
+  for _ in 0..10 * cycle {
+    tube: Int? = if played.hawker is :in_tube(number) { number } else { none }
+    glances.push(Glance { tube, lights: played.lights() })
+    played.advance()
+  }
+
+  glances
+}
+
+// A slow model of the report, which shares no code with it and says only what it has seen.
+fn sentence_from_watching(played: Game, row: [Sign]) -> Text {
+  glances = watch(played)
+  visited = glances.filter_map(it => it.tube)
+  if visited.has(row.size * 2 - 1) { return "That’s the timing. Hands off, and watch him go." }
+  if visited.filter(tube => row[tube / 2] != :arrow).max() is some(tube) {
+    next = if row[(tube + 1) / 2] == :arrow { tube + 3 } else { tube + 1 }
+    return "He reaches tube {tube + 1}, {tube_name(row, tube)}. {snag_seen(glances, tube, next)}"
+  }
+
+  if visited.is_empty() {
+    expect glances.all(it => not it.lights[0])
+    return "He can’t set off, since tube 1 never lights."
+  }
+
+  tube = visited.sorted()[0]
+  if glances.all(it => it.tube == tube and it.lights[tube]) {
+    return "He’s held in tube {tube + 1}, {tube_name(row, tube)}. It never goes dark."
+  }
+
+  expect glances.all(it => it.tube == tube or it.tube == tube + 1) and visited.has(tube + 1)
+  "He’s held in the arrows. Tubes {tube + 1} and {tube + 2} pass him back and forth."
+}
+
+fn snag_seen(glances: [Glance], tube: Int, next: Int) -> Text {
+  if glances.all(it => it.lights[tube]) { return "It never goes dark." }
+  if glances.all(it => not it.lights[next]) { return "Tube {next + 1} never lights." }
+  if glances.all(it => it.lights[next]) { return "Tube {next + 1} is stuck on." }
+
+  // The first and last cycles are left out, so that there's room to look either way.
+  exits = List
+    .filled_by(glances.size - 2 * cycle, i => cycle + i)
+    .filter(i => glances[i - 1].tube == tube and glances[i].tube != tube)
+  if exits.first_where(i => lights_up(glances, next, i)) is some(exit) {
+    expect next != tube + 1 and glances[exit].tube == tube + 1
+    return "Tube {next + 1} is on time, but he follows the arrow."
+  }
+
+  for gap in 1..cycle {
+    start = "Tube {next + 1} lights {if gap == 1 { "1 tick" } else { "{gap} ticks" }}"
+    if exits.any(i => lights_up(glances, next, i - gap)) { return "{start} too soon." }
+    if exits.any(i => lights_up(glances, next, i + gap)) { return "{start} too late." }
+  }
+
+  panic("a tube that flashes lights up in every cycle")
+}
+
+fn lights_up(glances: [Glance], tube: Int, at: Int) -> Bool {
+  glances[at].lights[tube] and not glances[at - 1].lights[tube]
+}
+
+// The report's sentence after these moves, which is expected to be true.
+fn checked_sentence(street: Street, moves: [Move]) -> Text {
+  (played, row) = (after_moves(street, moves), street.signs())
+  sentence = describe(forecast.outlook(played, signs.route(row)), row)
+  expect sentence == sentence_from_watching(played, row)
+  sentence
+}
+
+// Makes these changes on Diversion Road, just as he has stepped into the first arrow.
+fn sentence_in_the_arrow(changes: [Change]) -> Text {
+  var moves = all_at_once([Change.file(1, 0)]) + all_at_once(changes)
+  moves[1].ticks = 24
+  checked_sentence(streets.all[2], moves)
+}
+
+test "the report is true after any meddling" (number: streets.Number, seed: u64) {
+  street = streets.all[number]
+  _ = checked_sentence(street, random_moves(street, seed))
+}
+
+test "the report is true of a thousand machines, which between them get every sentence" {
+  set_time_limit(2m)
+  var sentences = List.filled_by(1000, seed => {
+    street = streets.all[seed % streets.count]
+    checked_sentence(street, random_moves(street, u64(seed)))
+  })
+
+  // Chance seldom traps him in an arrow, so try each way to regear or rewire it while he's inside.
+  for mount in 0..8 {
+    sentences.push(sentence_in_the_arrow([:swap_gears(2, mount)]))
+  }
+
+  for first in 0..10 {
+    for second in 0..10 {
+      sentences.push(sentence_in_the_arrow([:swap_wires(4, first), :swap_wires(5, second)]))
+    }
+  }
+
+  phrases = [
+    "That’s the timing",
+    "can’t set off",
+    "held in tube",
+    "back and forth",
+    "stride. It never goes dark",
+    "Tube 4 never lights",
+    "stuck on",
+    "too soon",
+    "too late",
+    "follows the arrow",
+  ]
+  expect phrases.filter(phrase => not sentences.any(it => it.contains(phrase))) == []
+}
+
+test "the report is true when his routine lasts for more than two cycles" {
+  (diversion_road, mangle_lane) = (streets.all[2], streets.all[3])
+  crossed = all_at_once(diversion_road.solution + [:swap_wires(3, 1), :swap_wires(0, 2)])
+  expect checked_sentence(diversion_road, crossed)
+    == "He reaches tube 7, the cat’s low paw. Tube 8 lights 4 ticks too soon."
+  expect checked_sentence(mangle_lane, random_moves(mangle_lane, 8))
+    == "He reaches tube 5, the furled umbrella. Tube 6 lights 1 tick too late."
 }

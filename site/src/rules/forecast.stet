@@ -36,13 +36,23 @@ pub fn trail(take ahead: Game, ticks: Int) -> List<Sighting> {
   sightings
 }
 
-// He's given this long to fall into a routine, which is then watched for as long again.
-const settling_ticks = 2 * cycle
+// The round that he'll make for ever, which ends as it began, or none if he reaches the window. He
+// may take several cycles to settle into it, and several more to go round.
+fn find_routine(take ahead: Game) -> List<Sighting>? {
+  var sightings = List<Sighting>()
+  while not ahead.is_delivered() {
+    now = Sighting { tick: ahead.tick, whereabouts: ahead.hawker }
+    seen_at = if sightings.size % cycle == 0 { sightings.find(now) } else { none }
+    sightings.push(now)
+    if seen_at is some(start) { return sightings[start..] }
+    ahead.advance()
+  }
+
+  none
+}
 
 pub fn outlook(played: Game, route: [Size]) -> Outlook {
-  sightings = trail(played, 2 * settling_ticks)
-  if visits(sightings, route[route.size - 1]) { return :delivery }
-  routine = sightings[settling_ticks..]
+  routine = find_routine(played) else return :delivery
   furthest = route.find_last_where(tube => visits(routine, tube)) else return off_route(routine)
   (tube, next) = (route[furthest], route[furthest + 1])
   :stuck(tube, next, find_snag(played.machine, departures(routine, tube), next))
