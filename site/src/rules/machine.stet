@@ -2,7 +2,7 @@
 //
 // Each sign has a bay, which holds a gear, a cam and two contacts. Bay 0 has contacts 0 and 1, bay
 // 1 has contacts 2 and 3, and so on. The last bay is the bus company's, and is sealed.
-import ./cams { Cam, Lobe, Place, followers }
+import ./cams { Cam, Follower, Lobe, Place, followers }
 import ./gears { Gear, Tick }
 
 pub type Change =
@@ -65,6 +65,39 @@ pub fn Machine.lights(self, tick: Tick) -> List<Bool> {
   @wires.map(contact => @is_closed(contact, tick))
 }
 
+// How many places of a cam a gear has driven past a follower. The cam's wheel has four teeth to a
+// place, and a twelfth of the gear's teeth go by in each tick.
+spec fn places_driven(gear: Gear?, tick: Int) -> Int {
+  driver = gear else return 0
+  tick * driver.teeth / (12 * 4)
+}
+
+// The first follower starts over place 0, and the second is two places behind it.
+spec fn place_brought(gear: Gear?, follower: Int, tick: Int) -> Int {
+  (places_driven(gear, tick) + if follower == 0 { 0 } else { 6 }) % 8
+}
+
+// The lobe under a contact is the one that its own bay's gear has brought there, on its own bay's
+// cam. The tube that's wired to that contact is lit just when that lobe is raised.
+pub proof fn each_bay_drives_its_own_contacts(
+  machine: Machine,
+  bay: Size,
+  follower: Follower,
+  tick: Tick,
+) {
+  require bay < machine.cams.size
+
+  spec contact = bay * 2 + follower
+  spec place = place_brought(machine.mounts[bay], follower, tick)
+  spec lobe = machine.cams[bay][place]
+
+  claim machine.place_at(contact, tick) == place and machine.lobe_at(contact, tick) == lobe
+  claim machine.is_closed(contact, tick) == (lobe == :raised)
+  claim every tube in 0..machine.wires.size {
+    if machine.wires[tube] == contact { machine.lights(tick)[tube] == (lobe == :raised) }
+  }
+}
+
 pub fn Machine.can_move_gear(self, mount: Int) -> Bool {
   0 <= mount < @mounts.size and mount != @sealed_bay()
 }
@@ -79,8 +112,52 @@ pub fn Machine.allows(self, change: Change) -> Bool {
   }
 }
 
+spec fn partner(of: Int, a: Int, b: Int) -> Int {
+  if of == a { b } else if of == b { a } else { of }
+}
+
+// The parts that a change names have changed as it says, and no others have.
+spec fn is_carried_out(change: Change, before: Machine, after: Machine) -> Bool {
+  match change {
+    :swap_gears(a, b) => after.cams == before.cams
+      and after.wires == before.wires
+      and every mount in 0..before.mounts.size {
+        after.mounts[mount] == before.mounts[partner(mount, a, b)]
+      }
+    :swap_wires(a, b) => after.cams == before.cams
+      and after.mounts == before.mounts
+      and every tube in 0..before.wires.size {
+        after.wires[tube] == before.wires[partner(tube, a, b)]
+      }
+    :file(filed_bay, filed_place) => after.mounts == before.mounts
+      and after.wires == before.wires
+      and every bay in 0..before.cams.size {
+        every place in 0..cams.places {
+          (after.cams[bay][place] != before.cams[bay][place])
+            == (bay == filed_bay and place == filed_place and before.cams[bay][place] != :blank)
+        }
+      }
+  }
+}
+
+// A change may name any part that's there, outside the last bay.
+spec fn is_fair(change: Change, machine: Machine) -> Bool {
+  last = machine.cams.size - 1
+  match change {
+    :swap_gears(a, b) => max(a, b) < machine.mounts.size and a != last and b != last
+    :swap_wires(a, b) => max(a, b) / 2 < last
+    :file(bay, _) => bay < last
+  }
+}
+
 // Makes a change, or does nothing if it isn't allowed.
 pub fn Machine.apply(edit self, change: Change) {
+  claim if is_fair(change, old self) {
+    is_carried_out(change, old self, self)
+  } else {
+    identical(self, old self)
+  }
+
   // Tinkering never makes or loses a gear, and never puts a lobe where there wasn't one.
   claim is_permutation(@mounts, old @mounts)
   claim @cams.size == old @cams.size
