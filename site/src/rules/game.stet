@@ -14,9 +14,13 @@ pub type Game {
   claim if @hawker is :in_tube(tube) {
     tube < @machine.wires.size and @machine.is_closed(@machine.wires[tube], @tick)
   }
+  // He's never more than one walk from home.
+  claim if @hawker is :fallen(from, ticks_left) { from < @beside.size and ticks_left <= 20 }
 
 pub fn Game.new(take machine: Machine, take beside: List<List<Size>>) -> Game {
   require beside.size == machine.wires.size
+  claim result.tick == 0 and result.machine == old machine and result.beside == old beside
+  claim result.hawker == if is_fed(result, 0) { Hawker.in_tube(0) } else { Hawker.fallen(0, 0) }
 
   lights = machine.lights(0)
   start = hawker.trudge(hawker.home_tube, 0, Flicker { before: lights, after: lights })
@@ -37,24 +41,45 @@ spec fn lit_up(before: Game, after: Game, tube: Int) -> Bool {
   not is_fed(before, tube) and is_fed(after, tube)
 }
 
-// He stays in a tube while it's lit. When it goes dark, he steps into one beside it that has just
-// lit up, and he falls only if there's none.
+// He stays in a tube while it's lit. When it goes dark, he steps into the first beside it that has
+// just lit up, and he falls only if there's none.
 spec fn obeys_the_lights(before: Game, after: Game) -> Bool {
   :in_tube(tube) = before.hawker else return true
   if is_fed(after, tube) { return after.hawker == before.hawker }
+  choices = before.beside[tube]
   match after.hawker {
-    :in_tube(next) => before.beside[tube].has(next) and lit_up(before, after, next)
-    :fallen(_, _) => every other in before.beside[tube] { not lit_up(before, after, other) }
+    :in_tube(next) => choices.has(next)
+      and lit_up(before, after, next)
+      and every i in 0..choices.size {
+        if lit_up(before, after, choices[i]) {
+          any j in 0..=i { choices[j] == next }
+        }
+      }
+    :fallen(from, ticks_left) => from == tube
+      and ticks_left == 20
+      and every other in choices { not lit_up(before, after, other) }
   }
+}
+
+// After a fall, each tick brings him a step nearer home. There he gets into the first tube as soon
+// as it's lit.
+spec fn walks_home(before: Game, after: Game) -> Bool {
+  :fallen(from, ticks_left) = before.hawker else return true
+  if ticks_left > 0 {
+    return after.hawker is :fallen(same, left) and same == from and left == ticks_left - 1
+  }
+
+  after.hawker == if is_fed(after, 0) { Hawker.in_tube(0) } else { before.hawker }
 }
 
 // Turns the motor by one tick. It stops once he's at the window, which keeps the window lit.
 pub fn Game.advance(edit self) {
   claim obeys_the_lights(old self, self)
+  claim walks_home(old self, self)
 
   // A fall is never a shortcut.
   claim if old @hawker is :fallen(_, _) and @hawker is :in_tube(tube) { tube == 0 }
-  claim identical(@machine, old @machine)
+  claim identical(@machine, old @machine) and identical(@beside, old @beside)
   claim if old @is_delivered() {
     identical(self, old self)
   } else {
@@ -78,11 +103,49 @@ pub fn Game.refit(edit self, take changed: Machine) {
   require changed.wires.size == @machine.wires.size
   claim obeys_the_lights(old self, self)
   claim if old @hawker is :fallen(_, _) { @hawker == old @hawker }
-  claim @tick == old @tick
+  claim @tick == old @tick and identical(@beside, old @beside)
   claim if old @is_delivered() { identical(self, old self) } else { @machine == old changed }
 
   if @is_delivered() { return }
   flicker = Flicker { before: @lights(), after: changed.lights(@tick) }
   if @hawker is :in_tube(tube) { @hawker = hawker.react(tube, @beside[tube], flicker) }
   @machine = changed
+}
+
+pub fn advanced(game: Game) -> Game {
+  var next = copy game
+  next.advance()
+  next
+}
+
+// The game after it has been left alone for this many ticks.
+pub spec fn later(game: Game, ticks: Int) -> Game {
+  if ticks <= 0 { game } else { advanced(later(game, ticks - 1)) }
+}
+
+// A fallen hawker starts again within one walk and one cycle, if the first tube ever lights.
+pub proof fn gets_home_and_starts_again(game: Game, lit_at: Tick) {
+  require game.hawker is :fallen(_, _) and game.machine.is_closed(game.machine.wires[0], lit_at)
+  claim any ticks in 1..=20 + gears.cycle { later(game, ticks).hawker == :in_tube(0) }
+
+  keeps_walking(game, lit_at, 20 + gears.cycle)
+}
+
+// How many more ticks he'll spend on the pavement, if the first tube is lit only at `lit_at`.
+spec fn longest_wait(game: Game, lit_at: Tick) -> Int {
+  :fallen(_, ticks_left) = game.hawker else return 0
+  ticks_left + 1 + (lit_at - game.tick - ticks_left - 1).floor_mod(gears.cycle)
+}
+
+// Until he starts again, every tick takes one off that wait.
+proof fn keeps_walking(game: Game, lit_at: Tick, ticks: Size) {
+  require game.hawker is :fallen(_, _) and game.machine.is_closed(game.machine.wires[0], lit_at)
+
+  spec now = later(game, ticks)
+  claim (any earlier in 1..=ticks { later(game, earlier).hawker == :in_tube(0) })
+    or (now.hawker is :fallen(_, _)
+      and identical(now.machine, game.machine)
+      and longest_wait(now, lit_at) == longest_wait(game, lit_at) - ticks)
+
+  if ticks > 0 { keeps_walking(game, lit_at, ticks - 1) }
 }

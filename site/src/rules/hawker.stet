@@ -34,6 +34,15 @@ pub fn react(tube: Size, beside: [Size], flicker: Flicker) -> Hawker {
     beside.has(next) and flicker.before.get(next) == false and flicker.after.get(next) == true
   }
 
+  // He never passes over a tube that lights up for one that's later in the list.
+  claim every i in 0..beside.size {
+    if not stays_lit
+        and flicker.before.get(beside[i]) == false
+        and flicker.after.get(beside[i]) == true {
+      any j in 0..=i { result == :in_tube(beside[j]) }
+    }
+  }
+
   if flicker.is_lit(tube) { return :in_tube(tube) }
   match beside.first_where(other => flicker.lights_up(other)) {
     some(next) => :in_tube(next)
