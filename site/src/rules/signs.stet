@@ -23,32 +23,81 @@ pub fn tube_name(signs: [Sign], tube: Int) -> Text {
   if tube % followers == 0 { sign.first } else { sign.second }
 }
 
+spec fn is_on_route(signs: [Sign], tube: Int) -> Bool {
+  0 <= tube < signs.size * 2 and signs[tube / 2] != :arrow
+}
+
 // The tubes that lead from the stall to the bus, in order. An arrow's lead nowhere.
 pub fn route(signs: [Sign]) -> List<Size> {
+  claim every tube: Size { result.has(tube) == is_on_route(signs, tube) }
+  claim every j in 0..result.size {
+    every i in 0..j { result[i] < result[j] }
+  }
+
   var tubes = List<Size>()
   for tube in 0..signs.size * followers {
+    invariant every other: Size {
+      tubes.has(other) == (other < tube and is_on_route(signs, other))
+    }
+
     if signs[tube / followers] != :arrow { tubes.push(tube) }
   }
 
   tubes
 }
 
+// Each of an arrow's tubes is reached from the tube before it, unless the arrow begins the street.
+spec fn turns_off(signs: [Sign], from: Int, to: Int) -> Bool {
+  to == from + 1 and 2 <= to < signs.size * 2 and signs[to / 2] == :arrow
+}
+
+// The way to the bus goes from each tube to the next, and passes over any arrows.
+spec fn leads_on(signs: [Sign], from: Int, to: Int) -> Bool {
+  from < to
+    and is_on_route(signs, from)
+    and is_on_route(signs, to)
+    and every between in from + 1..to { not is_on_route(signs, between) }
+}
+
+spec fn is_linked(signs: [Sign], from: Int, to: Int) -> Bool {
+  turns_off(signs, from, to) or leads_on(signs, from, to)
+}
+
+spec fn preference(signs: [Sign], from: Int, to: Int) -> Int {
+  if turns_off(signs, from, to) { 1 } else if from < to { 2 } else { 3 }
+}
+
 // For each tube, the ones beside it, in the order that he prefers them. He's a literal man, so he
 // follows an arrow if he can. Otherwise he goes toward the bus, or failing that, back.
 pub fn neighbors(signs: [Sign]) -> List<List<Size>> {
-  var links = List<(Size, Size)>()
-  for bay in 1..signs.size {
-    if signs[bay] != :arrow { continue }
-    first = bay * followers
-    links.push((first - 1, first))
-    links.push((first, first + 1))
+  claim result.size == signs.size * 2
+  claim every tube in 0..result.size {
+    every other: Size {
+      result[tube].has(other) == (is_linked(signs, tube, other) or is_linked(signs, other, tube))
+    }
+  }
+
+  claim every tube in 0..result.size {
+    every j in 0..result[tube].size {
+      every i in 0..j {
+        preference(signs, tube, result[tube][i]) <= preference(signs, tube, result[tube][j])
+      }
+    }
   }
 
   tubes = route(signs)
-  for i in 1..tubes.size { links.push((tubes[i - 1], tubes[i])) }
+  List.filled_by(signs.size * followers, tube => tubes_beside(signs, tubes, tube))
+}
 
-  var beside = List.filled(signs.size * followers, List<Size>())
-  for (from, to) in links { beside[from].push(to) }
-  for (from, to) in links { beside[to].push(from) }
+fn tubes_beside(signs: [Sign], route_tubes: [Size], tube: Size) -> List<Size> {
+  var beside = List<Size>()
+  if tube > 0 and signs.get((tube + 1) / followers) == :arrow { beside.push(tube + 1) }
+  if signs[tube / followers] != :arrow {
+    if route_tubes.first_where(other => other > tube) is some(next) { beside.push(next) }
+    if route_tubes.last_where(other => other < tube) is some(last) { beside.push(last) }
+  } else if tube >= followers {
+    beside.push(tube - 1)
+  }
+
   beside
 }
