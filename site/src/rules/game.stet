@@ -1,7 +1,7 @@
 // One street in motion: its machine, the motor's position and the hawker.
 import ./gears { Tick }
 import ./hawker { Flicker, Hawker }
-import ./machine { Machine }
+import ./machine { Change, Machine }
 
 pub type Game {
   pub readonly machine: Machine,
@@ -112,10 +112,28 @@ pub fn Game.refit(edit self, take changed: Machine) {
   @machine = changed
 }
 
+// A claim can't call a method that edits, so it uses these two.
+pub fn refitted(game: Game, changed: Machine) -> Game {
+  require changed.wires.size == game.machine.wires.size
+  claim never panics
+
+  var next = copy game
+  next.refit(changed)
+  next
+}
+
 pub fn advanced(game: Game) -> Game {
   var next = copy game
   next.advance()
   next
+}
+
+// No tinkering can pass him onto the bus or in at its window. Only the motor can.
+pub proof fn boarding_has_to_be_timed(game: Game, changes: [Change]) {
+  spec after = refitted(game, game.machine.after(changes))
+  claim if after.hawker is :in_tube(tube) and tube >= game.beside.size - 2 {
+    game.hawker == after.hawker
+  }
 }
 
 // The game after it has been left alone for this many ticks.

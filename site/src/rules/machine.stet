@@ -23,6 +23,8 @@ pub type Machine {
   claim every a in 0..@wires.size {
     every b in 0..@wires.size { a == b or @wires[a] != @wires[b] }
   }
+  // The bus's two tubes are always wired to the sealed bay.
+  claim every tube in @wires.size - 2..@wires.size { @wires[tube] == tube }
 
 // Builds a machine with each tube wired to the contact of the same number.
 pub fn Machine.new(take mounts: List<Gear?>, take bay_cams: List<Cam>) -> Machine {
@@ -180,7 +182,18 @@ pub fn Machine.apply(edit self, change: Change) {
   }
 }
 
+spec fn keeps_the_seal(before: Machine, after: Machine) -> Bool {
+  last = before.cams.size - 1
+  after.cams.size == before.cams.size
+    and after.mounts[last] == before.mounts[last]
+    and after.cams[last] == before.cams[last]
+    and every tube in last * 2..before.wires.size { after.wires[tube] == before.wires[tube] }
+}
+
 pub fn Machine.after(self, changes: [Change]) -> Machine {
+  // However many changes are made, the gears are the same ones and the bus's bay is as it was.
+  claim is_permutation(result.mounts, @mounts) and keeps_the_seal(self, result)
+
   var changed = self
   for change in changes { changed.apply(change) }
   changed
