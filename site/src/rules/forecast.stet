@@ -1,5 +1,5 @@
 // What will happen if the machine is left alone, found by playing a copy of the game ahead.
-import ./game { Game }
+import ./game { Game, later }
 import ./gears { Tick, cycle }
 import ./hawker { Hawker }
 import ./machine { Machine }
@@ -24,11 +24,13 @@ pub type Snag =
 
 pub data Sighting { tick: Tick, whereabouts: Hawker }
 
+fn sight(played: Game) -> Sighting { Sighting { tick: played.tick, whereabouts: played.hawker } }
+
 // Where he is now, and after each of the next ticks.
 pub fn trail(take ahead: Game, ticks: Int) -> List<Sighting> {
   var sightings = List<Sighting>()
   for _ in 0..ticks {
-    sightings.push(Sighting { tick: ahead.tick, whereabouts: ahead.hawker })
+    sightings.push(sight(ahead))
     if ahead.is_delivered() { break }
     ahead.advance()
   }
@@ -36,15 +38,59 @@ pub fn trail(take ahead: Game, ticks: Int) -> List<Sighting> {
   sightings
 }
 
+// A number of ticks that has no limit.
+spec data Wait { ticks: Int }
+
+spec fn is_ever_delivered(played: Game) -> Bool {
+  any wait: Wait { later(played, wait.ticks).is_delivered() }
+}
+
+// Counts to `ticks`, going back to `start` each time that it reaches `end`.
+spec fn wound_back(start: Int, end: Int, ticks: Int) -> Int {
+  claim if 0 <= start < end {
+    0 <= result < end
+      and (ticks < start or start <= result)
+      and (ticks >= end or result == max(ticks, 0))
+  }
+
+  if ticks <= 0 { return 0 }
+  next = wound_back(start, end, ticks - 1) + 1
+  if next == end { start } else { next }
+}
+
+// Once he's back where he was at the same tick, all that follows has been seen before.
+proof fn nothing_new_happens(played: Game, start: Int, end: Int, ticks: Int) {
+  require 0 <= start < end and sight(later(played, start)) == sight(later(played, end))
+  claim identical(later(played, ticks), later(played, wound_back(start, end, ticks)))
+
+  prove identical(later(played, start), later(played, end))
+
+  if ticks > 0 { nothing_new_happens(played, start, end, ticks - 1) }
+}
+
 // The round that he'll make for ever, which ends as it began, or none if he reaches the window. He
 // may take several cycles to settle into it, and several more to go round.
-fn find_routine(take ahead: Game) -> List<Sighting>? {
-  var sightings = List<Sighting>()
+fn find_routine(played: Game) -> List<Sighting>? {
+  claim (result is none) == is_ever_delivered(played)
+
+  var ahead = copy played, sightings = List<Sighting>()
   while not ahead.is_delivered() {
-    now = Sighting { tick: ahead.tick, whereabouts: ahead.hawker }
+    invariant identical(ahead, later(played, sightings.size))
+    invariant every i in 0..sightings.size {
+      sightings[i] == sight(later(played, i)) and not later(played, i).is_delivered()
+    }
+
+    now = sight(ahead)
     seen_at = if sightings.size % cycle == 0 { sightings.find(now) } else { none }
     sightings.push(now)
-    if seen_at is some(start) { return sightings[start..] }
+    if seen_at is some(start) {
+      prove every wait: Wait { not later(played, wait.ticks).is_delivered() } by {
+        nothing_new_happens(played, start, sightings.size - 1, wait.ticks)
+      }
+
+      return sightings[start..]
+    }
+
     ahead.advance()
   }
 
@@ -52,6 +98,8 @@ fn find_routine(take ahead: Game) -> List<Sighting>? {
 }
 
 pub fn outlook(played: Game, route: [Size]) -> Outlook {
+  claim (result == :delivery) == is_ever_delivered(played)
+
   routine = find_routine(played) else return :delivery
   furthest = route.find_last_where(tube => visits(routine, tube)) else return off_route(routine)
   (tube, next) = (route[furthest], route[furthest + 1])

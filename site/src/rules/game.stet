@@ -138,6 +138,8 @@ pub proof fn boarding_has_to_be_timed(game: Game, changes: [Change]) {
 
 // The game after it has been left alone for this many ticks.
 pub spec fn later(game: Game, ticks: Int) -> Game {
+  claim identical(result.machine, game.machine) and identical(result.beside, game.beside)
+
   if ticks <= 0 { game } else { advanced(later(game, ticks - 1)) }
 }
 
