@@ -4,6 +4,8 @@ import ./gears { Tick, cycle }
 import ./hawker { Hawker }
 import ./machine { Machine }
 
+part forecast_lemmas
+
 pub type Outlook =
   | delivery
   | never_starts
@@ -45,33 +47,22 @@ spec fn is_ever_delivered(played: Game) -> Bool {
   any wait: Wait { later(played, wait.ticks).is_delivered() }
 }
 
-// Counts to `ticks`, going back to `start` each time that it reaches `end`.
-spec fn wound_back(start: Int, end: Int, ticks: Int) -> Int {
-  claim if 0 <= start < end {
-    0 <= result < end
-      and (ticks < start or start <= result)
-      and (ticks >= end or result == max(ticks, 0))
-  }
-
-  if ticks <= 0 { return 0 }
-  next = wound_back(start, end, ticks - 1) + 1
-  if next == end { start } else { next }
+spec fn is_lit(clockwork: Machine, tube: Int, tick: Tick) -> Bool {
+  0 <= tube < clockwork.wires.size and clockwork.is_closed(clockwork.wires[tube], tick)
 }
 
-// Once he's back where he was at the same tick, all that follows has been seen before.
-proof fn nothing_new_happens(played: Game, start: Int, end: Int, ticks: Int) {
-  require 0 <= start < end and sight(later(played, start)) == sight(later(played, end))
-  claim identical(later(played, ticks), later(played, wound_back(start, end, ticks)))
-
-  prove identical(later(played, start), later(played, end))
-
-  if ticks > 0 { nothing_new_happens(played, start, end, ticks - 1) }
+spec fn is_always(played: Game, tube: Int, lit: Bool) -> Bool {
+  every tick: Tick { is_lit(played.machine, tube, tick) == lit }
 }
 
 // The round that he'll make for ever, which ends as it began, or none if he reaches the window. He
 // may take several cycles to settle into it, and several more to go round.
 fn find_routine(played: Game) -> List<Sighting>? {
   claim (result is none) == is_ever_delivered(played)
+  claim if result is some(routine) { is_routine(played, routine) }
+  claim if result is some(routine) and routine.all(it => it.whereabouts is :fallen(_, _)) {
+    is_always(played, 0, false)
+  }
 
   var ahead = copy played, sightings = List<Sighting>()
   while not ahead.is_delivered() {
@@ -80,14 +71,14 @@ fn find_routine(played: Game) -> List<Sighting>? {
       sightings[i] == sight(later(played, i)) and not later(played, i).is_delivered()
     }
 
+    invariant ahead.tick == (played.tick + sightings.size) % cycle
+    invariant every i in 0..sightings.size { sightings[i].tick == (played.tick + i) % cycle }
+
     now = sight(ahead)
     seen_at = if sightings.size % cycle == 0 { sightings.find(now) } else { none }
     sightings.push(now)
     if seen_at is some(start) {
-      prove every wait: Wait { not later(played, wait.ticks).is_delivered() } by {
-        nothing_new_happens(played, start, sightings.size - 1, wait.ticks)
-      }
-
+      proof goes_round_for_ever(played, start, sightings.size - 1)
       return sightings[start..]
     }
 
@@ -98,9 +89,20 @@ fn find_routine(played: Game) -> List<Sighting>? {
 }
 
 pub fn outlook(played: Game, route: [Size]) -> Outlook {
+  require route.has(hawker.home_tube)
   claim (result == :delivery) == is_ever_delivered(played)
 
+  // When it says that a tube never lights, or never goes dark, that's true at every tick.
+  claim match result {
+    :never_starts => is_always(played, 0, false)
+    :stuck(_, next, :next_never_lit) => is_always(played, next, false)
+    :stuck(_, next, :next_always_lit) => is_always(played, next, true)
+    :held_aside(tube) | :stuck(tube, _, :never_let_go) => is_always(played, tube, true)
+    else => true
+  }
+
   routine = find_routine(played) else return :delivery
+  proof reads_routine(played, routine)
   furthest = route.find_last_where(tube => visits(routine, tube)) else return off_route(routine)
   (tube, next) = (route[furthest], route[furthest + 1])
   :stuck(tube, next, find_snag(played.machine, departures(routine, tube), next))
@@ -119,8 +121,12 @@ fn visits(sightings: [Sighting], tube: Size) -> Bool {
 
 // The ticks at which he leaves a tube.
 fn departures(sightings: [Sighting], tube: Size) -> List<Tick> {
+  claim if result.is_empty() { stays_once_there(sightings, tube, sightings.size) }
+
   var ticks = List<Tick>()
   for i in 1..sightings.size {
+    invariant if ticks.is_empty() { stays_once_there(sightings, tube, i) }
+
     was_there = sightings[i - 1].whereabouts == :in_tube(tube)
     if was_there and sightings[i].whereabouts != :in_tube(tube) { ticks.push(sightings[i].tick) }
   }
@@ -130,8 +136,18 @@ fn departures(sightings: [Sighting], tube: Size) -> List<Tick> {
 
 // The ticks at which a tube lights up.
 fn strikes(clockwork: Machine, tube: Size) -> List<Tick> {
+  claim if result.is_empty() {
+    every tick: Tick { is_lit(clockwork, tube, tick) == is_lit(clockwork, tube, 0) }
+  }
+
   var ticks = List<Tick>()
   for tick in 0..cycle {
+    invariant every j in 0..tick {
+      if ticks.is_empty() and is_lit(clockwork, tube, j) {
+        is_lit(clockwork, tube, cycle - 1) and every i in 0..j { is_lit(clockwork, tube, i) }
+      }
+    }
+
     was_dark = not clockwork.lights(gears.tick_before(tick))[tube]
     if was_dark and clockwork.lights(tick)[tube] { ticks.push(tick) }
   }

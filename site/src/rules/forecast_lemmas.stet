@@ -1,0 +1,123 @@
+// The steps that prove the forecast's claims.
+part of forecast
+
+// Counts to `ticks`, going back to `start` each time that it reaches `end`.
+spec fn wound_back(start: Int, end: Int, ticks: Int) -> Int {
+  claim if 0 <= start < end {
+    0 <= result < end
+      and (ticks < start or start <= result)
+      and (ticks >= end or result == max(ticks, 0))
+  }
+
+  if ticks <= 0 { return 0 }
+  next = wound_back(start, end, ticks - 1) + 1
+  if next == end { start } else { next }
+}
+
+// Once he's back where he was at the same tick, all that follows has been seen before.
+proof fn nothing_new_happens(played: Game, start: Int, end: Int, ticks: Int) {
+  require 0 <= start < end and sight(later(played, start)) == sight(later(played, end))
+  claim identical(later(played, ticks), later(played, wound_back(start, end, ticks)))
+
+  prove identical(later(played, start), later(played, end))
+
+  if ticks > 0 { nothing_new_happens(played, start, end, ticks - 1) }
+}
+
+proof fn waits_add_up(played: Game, first: Int, second: Int) {
+  require first >= 0 and second >= 0
+  claim identical(later(later(played, first), second), later(played, first + second))
+
+  if second > 0 { waits_add_up(played, first, second - 1) }
+}
+
+// If the first tube ever lights, no routine is spent wholly on the pavement.
+proof fn sets_off(played: Game, start: Int, end: Int, lit_at: Tick) {
+  require 0 <= start < end and sight(later(played, start)) == sight(later(played, end))
+  require every i in start..end { later(played, i).hawker is :fallen(_, _) }
+  claim not is_lit(played.machine, 0, lit_at)
+
+  if is_lit(played.machine, 0, lit_at) {
+    game.gets_home_and_starts_again(later(played, start), lit_at)
+    prove every ticks in 1..=20 + cycle {
+      later(later(played, start), ticks).hawker is :fallen(_, _)
+    } by {
+      waits_add_up(played, start, ticks)
+      nothing_new_happens(played, start, end, start + ticks)
+    }
+  }
+}
+
+// So what hasn't happened by then never will.
+proof fn goes_round_for_ever(played: Game, start: Int, end: Int) {
+  require 0 <= start < end and sight(later(played, start)) == sight(later(played, end))
+  require every i in 0..end { not later(played, i).is_delivered() }
+  claim every wait: Wait { not later(played, wait.ticks).is_delivered() } by {
+    nothing_new_happens(played, start, end, wait.ticks)
+  }
+
+  claim every tick: Tick {
+    if every i in start..end { later(played, i).hawker is :fallen(_, _) } {
+      not is_lit(played.machine, 0, tick)
+    }
+  } by {
+    sets_off(played, start, end, tick)
+  }
+}
+
+// A routine ends as it began, and each of its steps is one that the game could take.
+spec fn is_routine(played: Game, routine: [Sighting]) -> Bool {
+  routine.size > 1 and routine[0] == routine[routine.size - 1] and every i in 0..routine.size {
+    routine[i].tick == (routine[0].tick + i) % cycle
+      and if routine[i].whereabouts is :in_tube(tube) {
+        is_lit(played.machine, tube, routine[i].tick)
+          and (i == 0 or tube == 0 or routine[i - 1].whereabouts is :in_tube(_))
+      }
+  }
+}
+
+spec fn stays_once_there(sightings: [Sighting], tube: Size, until: Int) -> Bool {
+  every j in 0..until {
+    every i in 0..j {
+      if sightings[i].whereabouts == :in_tube(tube) { sightings[j].whereabouts == :in_tube(tube) }
+    }
+  }
+}
+
+// A routine takes in every tick, so a tube that he never leaves is always lit.
+proof fn holds_him(played: Game, routine: [Sighting], tube: Size) {
+  require is_routine(played, routine) and every it in routine { it.whereabouts == :in_tube(tube) }
+  claim is_always(played, tube, true)
+
+  prove routine.size > cycle
+  prove every tick: Tick { is_lit(played.machine, tube, tick) } by {
+    prove routine[(tick - routine[0].tick + cycle) % cycle].tick == tick
+  }
+}
+
+// Without the first tube, there's no way up from the pavement.
+proof fn stays_down(played: Game, routine: [Sighting], from: Size, to: Size) {
+  require is_routine(played, routine) and not visits(routine, 0) and from <= to < routine.size
+  claim if routine[from].whereabouts is :fallen(_, _) { routine[to].whereabouts is :fallen(_, _) }
+
+  if from < to { stays_down(played, routine, from, to - 1) }
+}
+
+// What the forecast needs to know of a routine in which he hardly moves.
+proof fn reads_routine(played: Game, routine: [Sighting]) {
+  require is_routine(played, routine)
+  claim every tube: Size {
+    if routine.all(it => it.whereabouts == :in_tube(tube)) { is_always(played, tube, true) }
+  } by {
+    holds_him(played, routine, tube)
+  }
+
+  claim every i in 0..routine.size {
+    if not visits(routine, 0) {
+      (routine[i].whereabouts is :fallen(_, _)) == (routine[0].whereabouts is :fallen(_, _))
+    }
+  } by {
+    stays_down(played, routine, 0, i)
+    stays_down(played, routine, i, routine.size - 1)
+  }
+}
