@@ -1,5 +1,7 @@
 // Helpers that work the page and read its drawings back, as a player would.
 import test_tabs { BrowserTab, becomes_true, css, open_tab }
+import ./point { Point }
+import ./rules/machine { Change }
 
 // The page gets about one frame for each tick, which keeps the tests quick.
 pub fn open_page() -> BrowserTab {
@@ -27,6 +29,23 @@ pub fn swap(tab: BrowserTab, part: Str, other: Str) {
   tab.press_in(other, "enter")
 }
 
+// Makes a change by hand. A blank place has no lobe to press.
+pub fn make(tab: BrowserTab, change: Change) {
+  match change {
+    :swap_gears(a, b) =>
+      swap(tab, css("[data-mount='{a}'] .hotspot"), css("[data-mount='{b}'] .hotspot"))
+    :swap_wires(a, b) =>
+      swap(tab, css("[data-plug='{a}'] .hotspot"), css("[data-plug='{b}'] .hotspot"))
+    :file(bay, place) => {
+      lobe = css("[data-bay='{bay}'] + g [aria-label$='lobe {place + 1}']")
+      if tab.count(lobe) == 1 { tab.press_in(lobe, "enter") }
+    }
+  }
+
+  // A part is still held if the sealed bay has refused it.
+  tab.press("escape")
+}
+
 // The numbers in an attribute such as "translate(3px, 4px) rotate(5deg)".
 pub fn numbers_in(tab: BrowserTab, selector: Str, attribute: Str) -> List<F64> {
   text = tab.attribute(css(selector), attribute) else panic("{selector} has no {attribute}")
@@ -34,12 +53,31 @@ pub fn numbers_in(tab: BrowserTab, selector: Str, attribute: Str) -> List<F64> {
   digits.split(' ').list().filter_map(word => word.to_float())
 }
 
+pub fn number_in(tab: BrowserTab, selector: Str, attribute: Str) -> F64 {
+  numbers_in(tab, selector, attribute)[0]
+}
+
+// Where a transform has put an element.
+pub fn place_of(tab: BrowserTab, selector: Str) -> Point {
+  numbers = numbers_in(tab, selector, "transform")
+  Point(numbers[0], numbers[1])
+}
+
 pub fn hawker_x(tab: BrowserTab) -> F64 { numbers_in(tab, ".hawker .hop", "style")[0].round() }
+
+// Whether a tube is drawn lit. All of its glass should agree, down to its line in the shop's
+// window.
+fn is_lit(tab: BrowserTab, tube: Int) -> Bool {
+  glass = ".tube[data-tube='{tube}'] .neon"
+  lit = tab.count(css("{glass}.lit"))
+  expect lit == 0 or lit == tab.count(css(glass))
+  lit > 0
+}
 
 // The tubes that are drawn lit, by the numbers on their tags.
 pub fn lit_tubes(tab: BrowserTab) -> List<Int> {
   tags = List.filled_by(tab.count(css(".tube")), tube => tube + 1)
-  tags.filter(tag => tab.count(css(".tube[data-tube='{tag - 1}'] .lit")) > 0)
+  tags.filter(tag => is_lit(tab, tag - 1))
 }
 
 // Follows each plug to the relay under it, and lists the tags of those whose relay is closed.

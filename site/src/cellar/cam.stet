@@ -46,7 +46,12 @@ pub view Disc(cam: Cam, angle: F64, on.file: Place) {
 
 // A lobe pushes the rod out until its silver button meets the fixed one.
 pub view Follower(follower: Int, is_closed: Bool) {
-  <g class="follower" class.closed={is_closed} transform="rotate({follower_angle(follower)})">
+  <g
+    class="follower"
+    data-follower={follower}
+    class.closed={is_closed}
+    transform="rotate({follower_angle(follower)})"
+  >
     <circle class="spark" cy="-71" r="13"/>
     <g transform="translate(0 {-(if is_closed { lobe_radius } else { base_radius })})">
       <path class="rod" d="M0 0 l-3 -6 v-18 h6 v18 z"/>
