@@ -1,5 +1,6 @@
 import test_tabs { BrowserTab, css }
 import ../reading { open_page }
+import ../rules/meddling { after_moves, random_moves }
 import ../rules/streets
 
 // Whether a row has a lit block that starts at this tick and lasts this long.
@@ -14,6 +15,25 @@ test "his line is made of whole stays, each with the way that it ends" {
     Stay { tube: 1, start: 6, end: 12, ending: :steps_to(2) },
     Stay { tube: 2, start: 12, end: 21, ending: :falls },
   ]
+}
+
+test "the blocks and his line agree with the next cycle of any machine" (
+  number: streets.Number,
+  seed: u64,
+) {
+  street = streets.all[number]
+  var played = after_moves(street, random_moves(street, seed))
+  rows = List.filled_by(played.machine.wires.size, tube => tape.blocks(played.machine, tube))
+  line = tape.stays(forecast.trail(played, cycle))
+  for _ in 0..cycle {
+    tick = played.tick
+    shown =
+      rows.map(row => row.any(it => it.lobe == :raised and it.start <= tick < it.start + it.ticks))
+    expect shown == played.lights()
+    his_tubes: List<Int> = if played.hawker is :in_tube(tube) { [tube] } else { [] }
+    expect line.filter(it => it.start <= tick < it.end).map(it => it.tube) == his_tubes
+    played.advance()
+  }
 }
 
 test "the chart shows each lobe at its time, and follows a change of gear" with test_tabs {

@@ -1,4 +1,4 @@
-import test_tabs { BrowserTab, css }
+import test_tabs { BrowserTab, css, role }
 import ../reading { crank, lit_tubes, open_street, swap }
 import ../rules/game { Game }
 import ../rules/gears { cycle }
@@ -35,6 +35,22 @@ test "the report says so when the arrows pass him back and forth" with test_tabs
     expect his_tube(tab) == [tag]
     crank(tab, 6)
   }
+}
+
+test "the report follows an undo, a reset and a change of street" with test_tabs {
+  tab = open_in_the_arrow()
+  (street, filing) = (streets.all[2], all_at_once([Change.file(1, 0)]))
+  swap(tab, "Arrow gear: 12 teeth", "Spare gear 2: none")
+  tab.click("Undo")
+  expect tab.texts(css(".outlook"))
+    == [sentence_in_the_arrow([:swap_gears(2, 7), :swap_gears(2, 7)])]
+  tab.click("Put everything back")
+  expect tab.texts(css(".outlook")) == [checked_sentence(street, [])]
+  tab.click("Undo")
+  tab.click(role(:tab, "Wet Market"))
+  expect tab.texts(css(".outlook")) == [checked_sentence(streets.all[1], [])]
+  tab.click(role(:tab, street.name))
+  expect tab.texts(css(".outlook")) == [checked_sentence(street, filing)]
 }
 
 // What a player sees at one tick. The tube is none while he's on the pavement.
