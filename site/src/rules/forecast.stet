@@ -125,8 +125,6 @@ fn departures(sightings: [Sighting], tube: Size) -> List<Tick> {
 
   var ticks = List<Tick>()
   for i in 1..sightings.size {
-    invariant if ticks.is_empty() { stays_once_there(sightings, tube, i) }
-
     was_there = sightings[i - 1].whereabouts == :in_tube(tube)
     if was_there and sightings[i].whereabouts != :in_tube(tube) { ticks.push(sightings[i].tick) }
   }

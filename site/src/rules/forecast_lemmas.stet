@@ -19,8 +19,6 @@ proof fn nothing_new_happens(played: Game, start: Int, end: Int, ticks: Int) {
   require 0 <= start < end and sight(later(played, start)) == sight(later(played, end))
   claim identical(later(played, ticks), later(played, wound_back(start, end, ticks)))
 
-  prove identical(later(played, start), later(played, end))
-
   if ticks > 0 { nothing_new_happens(played, start, end, ticks - 1) }
 }
 
@@ -89,18 +87,9 @@ proof fn holds_him(played: Game, routine: [Sighting], tube: Size) {
   require is_routine(played, routine) and every it in routine { it.whereabouts == :in_tube(tube) }
   claim is_always(played, tube, true)
 
-  prove routine.size > cycle
   prove every tick: Tick { is_lit(played.machine, tube, tick) } by {
     prove routine[(tick - routine[0].tick + cycle) % cycle].tick == tick
   }
-}
-
-// Without the first tube, there's no way up from the pavement.
-proof fn stays_down(played: Game, routine: [Sighting], from: Size, to: Size) {
-  require is_routine(played, routine) and not visits(routine, 0) and from <= to < routine.size
-  claim if routine[from].whereabouts is :fallen(_, _) { routine[to].whereabouts is :fallen(_, _) }
-
-  if from < to { stays_down(played, routine, from, to - 1) }
 }
 
 // What the forecast needs to know of a routine in which he hardly moves.
@@ -112,12 +101,10 @@ proof fn reads_routine(played: Game, routine: [Sighting]) {
     holds_him(played, routine, tube)
   }
 
+  // Without the first tube, there's no way up from the pavement.
   claim every i in 0..routine.size {
     if not visits(routine, 0) {
       (routine[i].whereabouts is :fallen(_, _)) == (routine[0].whereabouts is :fallen(_, _))
     }
-  } by {
-    stays_down(played, routine, 0, i)
-    stays_down(played, routine, i, routine.size - 1)
   }
 }

@@ -113,7 +113,7 @@ pub fn Game.refit(edit self, take changed: Machine) {
 }
 
 // A claim can't call a method that edits, so it uses these two.
-pub fn refitted(game: Game, changed: Machine) -> Game {
+fn refitted(game: Game, changed: Machine) -> Game {
   require changed.wires.size == game.machine.wires.size
   claim never panics
 
@@ -122,7 +122,7 @@ pub fn refitted(game: Game, changed: Machine) -> Game {
   next
 }
 
-pub fn advanced(game: Game) -> Game {
+fn advanced(game: Game) -> Game {
   var next = copy game
   next.advance()
   next
