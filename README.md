@@ -24,21 +24,43 @@ The browser remembers which streets are done. A reload forgets the tinkering on 
 - He can't tell a hand from a cam, so swapping his tube's plug for a dark neighbor's passes him on. The bus's bay is sealed, so boarding still has to be timed.
 - A cam that gets a new gear jumps to where that gear would have brought it. So a sign's timing never depends on when its gear was swapped.
 - Tubes that don't flash, such as the shops' names, run off the knife switch above the motor.
+- A gear or a plug that's being dragged goes on working from where it was, until it's put down.
+- The forecast describes the routine that he'll settle into if the machine is left alone. He may get further than that once, on the way there.
+- An arrow can trap him for good, in a tube that never goes dark or between its two. The forecast says so, and it takes another change to free him.
 - After the fifth street, the bus goes round again.
 
 ## The rules that it keeps
 
-The proofs are about site/src/rules. That the pictures follow those rules is only tested, by reading them back.
+The proofs are about site/src/rules, and stop there. That the page hands those rules the right values, and draws what they say, is only tested, by reading its shapes back on all five streets. No test sees a color or a glow, so a style sheet could still make a lit tube look dark.
 
-**Every tube lights only because a visible contact has closed.** It's proved that a flashing tube is lit exactly when the contact at the end of its wire is closed, that no two tubes share a contact, and that a cam with no lobes lights nothing. Which lobe is under a contact at each tick is only tested, and so is the knife switch.
+**Every tube lights only because a visible contact has closed.**
 
-**Gears keep their true ratios through any change.** A cam's position is worked out from the motor's, in whole numbers. It's proved that this moves by exactly its gear's ratio at every tick, and stands still with no gear. It's tested that each bay uses its own gear, and that the drawn teeth mesh and turn at those ratios.
+- Proved: A flashing tube is lit exactly when the contact at the end of its wire is closed, and that's when a raised lobe is under it. No two tubes share a contact, and a cam with no lobes lights nothing.
+- Only tested: In the picture, each rod rests on its cam, its buttons touch just when it's on a lobe, and only then is the relay's armature down and all of the tube lit, with its line in the shop's window. Every steady tube, the title too, is lit just while the knife switch's blade is in its jaws.
 
-**There is always exactly one hawker.** He's a single value with a single place. It's proved that the tube he's in always has a closed contact, and that he stays until it goes dark. He then steps into a tube beside it that has just lit, and falls only if there's none. That holds for a tick of the motor and for any change by hand. Which tubes are beside which is only tested.
+**Gears keep their true ratios through any change.**
 
-**Each street can be solved with its spare parts.** The build plays a solution to each street, and a proved claim rests on all five reaching the window. It's also proved that a swap or a stroke of the file never makes or loses a gear, puts a lobe where there never was one, or touches the sealed bay. It's tested that each solution works from every lit tube at every tick, that the hints lead to it from random muddles, and that no street solves itself.
+- Proved: A cam moves by exactly its gear's ratio at every tick, and stands still with no gear. On any machine, the lobe under a contact is the one that its own bay's gear has brought there.
+- Only tested: The drawn teeth mesh, and the chain, shafts, change gears, idlers, wheels and cams turn as far as those teeth say, and the right way.
 
-The forecast, the chart, undo, dragging and saving are only tested. Of the sound, tests check just the pitches and that turning it on breaks nothing.
+**There is always exactly one hawker.** He's a single value with a single place.
+
+- Proved: The tube that he's in always has a closed contact, and he stays until it goes dark. He then steps into the one that he prefers of those beside it that have just lit, and falls only if there's none. That holds for a tick of the motor and for any change by hand, but no tinkering can pass him onto the bus.
+- Proved: The tubes on the way to the bus are each beside the next, passing over any arrow. An arrow's two hang in a row from the tube before them, and no others are beside each other. He prefers an arrow, then the way on, then the way back.
+- Proved: After a fall, if the machine is left alone and tube 1 ever lights, he's back in it within 116 ticks. He can't get up into any other.
+- Only tested: Each street is played with its own list of neighbors, and the dotted lines show them. He's drawn once, with one reflection, at the tube that he's in.
+
+**Each street can be solved with its spare parts.**
+
+- Proved: All five stored solutions reach the window, which the build finds by playing them. A swap or a stroke of the file changes just the parts that it names. It never makes or loses a gear, puts a lobe where there never was one, or touches the sealed bay.
+- Only tested: Each solution works from every lit tube at every tick, the hints lead to it from random muddles, and no street solves itself.
+
+**The forecast is true.**
+
+- Proved: It promises a delivery exactly when one will come, however long that takes. When it finds that a tube never lights, is stuck on or never goes dark, that's so at every tick.
+- Only tested: Which tube he reaches or is held in, how early or late the next one is, that an arrow is to blame, and the wording. Whole sentences are compared with a slow model that just watches, on over a thousand machines. That the forecast always comes to an answer is only tested too.
+
+The chart, undo, dragging and saving are only tested. Of the sound, tests check just the pitches and that turning it on breaks nothing. Indexes and `require` lines that aren't proved, such as that a route includes tube 1, are checked as the page runs.
 
 ## The code
 
