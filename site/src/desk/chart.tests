@@ -1,5 +1,5 @@
 import test_tabs { BrowserTab, css }
-import ../reading { open_page }
+import ../reading { make, open_page, open_street }
 import ../rules/meddling { after_moves, random_moves }
 import ../rules/streets
 
@@ -55,6 +55,12 @@ test "the chart marks where he'll fall, and the report says why" with test_tabs 
   expect tab.count(css(".fall[d^='M{212 + 24 * 11} 97 ']")) == 1
   expect tab.texts(css(".outlook"))
     == ["He reaches tube 4, the raised chopsticks. Tube 5 is stuck on."]
+}
+
+test "a fall on the cycle's last tick is marked too" with test_tabs {
+  tab = open_street(0)
+  make(tab, :swap_wires(0, 6))
+  expect tab.count(css(".fall[d^='M{212 + 96 * 11} 37 ']")) == 1
 }
 
 test "a click on a block files the cam that the tube is wired to" with test_tabs {
