@@ -2,7 +2,6 @@
 import ../cellar/rim
 import ../cellar/wiring
 import ../play
-import ../rules/forecast
 import ../rules/gears { cycle }
 import ../rules/signs { tube_name }
 import ./tape { Stay }
@@ -13,7 +12,7 @@ const row_height = 20.0
 
 live clockwork = play.checkpoint.machine
 live bottom = y_of(@clockwork.wires.size) - row_height / 2.0
-live stays = tape.stays(forecast.trail(play.checkpoint, cycle))
+live stays = tape.stays(play.checkpoint)
 
 fn x_of(tick: Int) -> F64 { left + F64(tick) * tick_width }
 

@@ -2,6 +2,7 @@ import test_tabs { BrowserTab, css }
 import ../reading { make, open_page, open_street }
 import ../rules/meddling { after_moves, random_moves }
 import ../rules/streets
+import ../rules/game { Game }
 
 // Whether a row has a lit block that starts at this tick and lasts this long.
 fn has_block(tab: BrowserTab, tag: Int, start: Int, ticks: Int) -> Bool {
@@ -10,10 +11,13 @@ fn has_block(tab: BrowserTab, tag: Int, start: Int, ticks: Int) -> Bool {
 }
 
 test "his line is made of whole stays, each with the way that it ends" {
-  expect tape.stays(forecast.trail(streets.all[0].start(), 30)) == [
+  expect tape.stays(streets.all[0].start()) == [
     Stay { tube: 0, start: 0, end: 6, ending: :steps_to(1) },
     Stay { tube: 1, start: 6, end: 12, ending: :steps_to(2) },
     Stay { tube: 2, start: 12, end: 21, ending: :falls },
+    Stay { tube: 0, start: 48, end: 54, ending: :steps_to(1) },
+    Stay { tube: 1, start: 54, end: 60, ending: :steps_to(2) },
+    Stay { tube: 2, start: 60, end: 69, ending: :falls },
   ]
 }
 
@@ -24,7 +28,7 @@ test "the blocks and his line agree with the next cycle of any machine" (
   street = streets.all[number]
   var played = after_moves(street, random_moves(street, seed))
   rows = List.filled_by(played.machine.wires.size, tube => tape.blocks(played.machine, tube))
-  line = tape.stays(forecast.trail(played, cycle))
+  line = tape.stays(played)
   for _ in 0..cycle {
     tick = played.tick
     shown =
@@ -34,6 +38,33 @@ test "the blocks and his line agree with the next cycle of any machine" (
     expect line.filter(it => it.start <= tick < it.end).map(it => it.tube) == his_tubes
     played.advance()
   }
+}
+
+// Each step and fall of the next cycle, as the tick at which it's drawn and the tube that he
+// leaves.
+fn exits_seen(take played: Game) -> List<(Int, Int, tape.Ending)> {
+  var exits = List<(Int, Int, tape.Ending)>()
+  for _ in 0..cycle {
+    before = copy played
+    played.advance()
+    :in_tube(tube) = before.hawker else continue
+    match played.hawker {
+      :in_tube(next) => if next != tube { exits.push((before.tick + 1, tube, :steps_to(next))) }
+      :fallen(_, _) => exits.push((before.tick + 1, tube, :falls))
+    }
+  }
+
+  exits
+}
+
+test "his line shows every step and fall of the next cycle, and no others" (
+  number: streets.Number,
+  seed: u64,
+) {
+  street = streets.all[number]
+  played = after_moves(street, random_moves(street, seed))
+  ended = tape.stays(played).filter(it => it.ending != :goes_on)
+  expect ended.map(it => (it.end, it.tube, it.ending)) == exits_seen(played)
 }
 
 test "the chart shows each lobe at its time, and follows a change of gear" with test_tabs {

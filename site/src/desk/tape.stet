@@ -1,6 +1,7 @@
 // What the timing chart shows, measured in ticks along and tubes down.
 import ../rules/cams { Lobe, Place }
-import ../rules/forecast { Sighting }
+import ../rules/forecast
+import ../rules/game { Game }
 import ../rules/gears { cycle }
 import ../rules/machine { Machine }
 
@@ -27,7 +28,9 @@ pub type Ending = steps_to(tube: Int) | falls | goes_on
 // The time that the hawker spends in one tube. It's split where the cycle starts again.
 pub data Stay { tube: Int, start: Int, end: Int, ending: Ending }
 
-pub fn stays(trail: [Sighting]) -> List<Stay> {
+// His stays in the next cycle.
+pub fn stays(played: Game) -> List<Stay> {
+  trail = forecast.trail(played, cycle)
   var found = List<Stay>()
   for i, sighting in trail {
     :in_tube(tube) = sighting.whereabouts else continue
