@@ -30,9 +30,10 @@ pub data Stay { tube: Int, start: Int, end: Int, ending: Ending }
 
 // His stays in the next cycle.
 pub fn stays(played: Game) -> List<Stay> {
-  trail = forecast.trail(played, cycle)
+  // It takes one more tick to see how the last stay ends.
+  trail = forecast.trail(played, cycle + 1)
   var found = List<Stay>()
-  for i, sighting in trail {
+  for i, sighting in trail[..min(trail.size, cycle)] {
     :in_tube(tube) = sighting.whereabouts else continue
     ending: Ending = match trail.get(i + 1)?.whereabouts {
       some(:in_tube(next)) if next != tube => :steps_to(next)
