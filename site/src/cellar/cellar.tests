@@ -1,5 +1,5 @@
 import test_tabs { BrowserTab, css, wait }
-import ../reading { fed_tubes, lit_tubes, numbers_in, open_page }
+import ../reading { fed_tubes, lit_tubes, numbers_in, open_page, open_street }
 
 with test_tabs
 
@@ -108,6 +108,13 @@ test "a gear goes back if it's dropped on nothing, on the sealed bay or where it
     tab.pointer_up()
     expect gears_shown(tab) == gears_as_found and tab.count(css(".held")) == 0
   }
+}
+
+test "a plug that's dropped on a sealed one isn't swapped with the one next door" {
+  tab = open_street(3)
+  tab.drag(wire_1, "Wire 13: the bus’s roof")
+  expect tab.is_disabled("Undo") and tab.count(css(".held")) == 0
+  expect tab.has_text(css(".toast"), "sealed by the bus company")
 }
 
 test "Escape abandons a drag" {
