@@ -1,7 +1,7 @@
 // Helpers that work the page and read its drawings back, as a player would.
 import test_tabs { BrowserTab, becomes_true, css, open_tab }
 import ./point { Point }
-import ./rules/machine { Change }
+import ./rules/machine { Change, Machine }
 
 // The page gets about one frame for each tick, which keeps the tests quick.
 pub fn open_page() -> BrowserTab {
@@ -86,6 +86,22 @@ pub fn fed_tubes(tab: BrowserTab) -> List<Int> {
   closed = tags.filter(n => tab.count(css(".closed[data-contact='{n - 1}']")) > 0)
   sockets = closed.map(n => tab.attribute(css("[data-contact='{n - 1}']"), "transform"))
   tags.filter(tag => sockets.has(tab.attribute(css("[data-plug='{tag - 1}']"), "transform")))
+}
+
+// Expects the cellar to show this machine's gears, filed lobes and plugs.
+pub fn expect_machine(tab: BrowserTab, clockwork: Machine) {
+  for mount, gear in clockwork.mounts {
+    expect tab.texts(css("[data-mount='{mount}'] .teeth")).join("").to_int() == gear?.teeth
+  }
+
+  for bay, cam in clockwork.cams {
+    filed = List.filled_by(cam.size, place => place + 1).filter(it => cam[it - 1] == :filed)
+    expect tab.texts(css("[data-bay='{bay}'] + g .number-filed")) == filed.map(it => "{it}")
+  }
+
+  for tube, contact in clockwork.wires {
+    expect place_of(tab, "[data-plug='{tube}']") == place_of(tab, "[data-contact='{contact}']")
+  }
 }
 
 // Does whatever the night fitter says, until he has nothing more to say.

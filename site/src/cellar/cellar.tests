@@ -1,5 +1,6 @@
 import test_tabs { BrowserTab, css, wait }
-import ../reading { fed_tubes, lit_tubes, numbers_in, open_page, open_street }
+import ../reading { expect_machine, fed_tubes, lit_tubes, numbers_in, open_page, open_street }
+import ../rules/streets
 
 with test_tabs
 
@@ -115,6 +116,26 @@ test "a plug that's dropped on a sealed one isn't swapped with the one next door
   tab.drag(wire_1, "Wire 13: the bus’s roof")
   expect tab.is_disabled("Undo") and tab.count(css(".held")) == 0
   expect tab.has_text(css(".toast"), "sealed by the bus company")
+}
+
+test "a part that's dropped on any other is swapped with that one, or with none if it's sealed" {
+  set_time_limit(2m)
+
+  // These streets have five, six and seven bays.
+  number = each(0, 2, 4)
+  tab = open_street(number)
+  var expected = streets.all[number].machine()
+  for tube in reverse 1..expected.wires.size {
+    tab.drag(css("[data-plug='0'] .ring"), css("[data-plug='{tube}'] .ring"))
+    expected.apply(:swap_wires(0, tube))
+  }
+
+  for mount in reverse 1..expected.mounts.size {
+    tab.drag(css("[data-mount='0'] .ring"), css("[data-mount='{mount}'] .ring"))
+    expected.apply(:swap_gears(0, mount))
+  }
+
+  expect_machine(tab, expected)
 }
 
 test "Escape abandons a drag" {
