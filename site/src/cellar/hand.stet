@@ -51,13 +51,14 @@ pub fn can_move(part: Part) -> Bool {
   }
 }
 
-// The parts that the held one could change places with.
-pub live targets: List<Part> = match @held {
-  some(:gear(_)) =>
-    List.filled_by(@clockwork.mounts.size, mount => Part.gear(mount)).filter(can_move)
-  some(:plug(_)) => List.filled_by(@clockwork.wires.size, tube => Part.plug(tube)).filter(can_move)
+live of_the_held_kind: List<Part> = match @held {
+  some(:gear(_)) => List.filled_by(@clockwork.mounts.size, mount => Part.gear(mount))
+  some(:plug(_)) => List.filled_by(@clockwork.wires.size, tube => Part.plug(tube))
   none => []
 }
+
+// The parts that the held one could change places with.
+pub live targets = @of_the_held_kind.filter(can_move)
 
 fn seat(part: Part) -> Point {
   match part {
@@ -111,7 +112,8 @@ fn follow() {
 
 fn drop() {
   if @dragged_to is some(point) {
-    nearest = @targets.min_by(part => seat(part).distance_to(point))
+    // A sealed part counts too, or a drop on it would go to its neighbor.
+    nearest = @of_the_held_kind.min_by(part => seat(part).distance_to(point))
     if nearest is some(part) and seat(part).distance_to(point) <= reach { press(part) }
   }
 
