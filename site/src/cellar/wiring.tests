@@ -107,6 +107,16 @@ test "the contacts keep up with the cams between ticks, while the motor runs" {
   }
 }
 
+test "a lit tube's wire still reaches its contact while its plug is being dragged" {
+  tab = open_street(0)
+  tab.point_at(css("#cellar"), 184, 62)
+  tab.pointer_down()
+  for x in [250.0, 300.0] { tab.point_at(css("#cellar"), x, 200) }
+  expect tab.count(css(".held")) == 1 and lit_tubes(tab).has(1)
+  expect numbers_in(tab, "[data-wire='0'] .strand", "d")[6..]
+    == numbers_in(tab, "[data-contact='0']", "transform")
+}
+
 // Whether the knife switch's blade passes between its upper jaws.
 fn blade_is_in_its_jaws(tab: BrowserTab) -> Bool {
   (jaws, blade) = (numbers_in(tab, ".jaws", "d"), numbers_in(tab, ".blade", "d"))
