@@ -29,6 +29,14 @@ pub fn swap(tab: BrowserTab, part: Str, other: Str) {
   tab.press_in(other, "enter")
 }
 
+// Drags a part to a bare spot in the cellar, and keeps hold of it.
+pub fn carry(tab: BrowserTab, part: Str) {
+  tab.hover(css("{part} .ring"))
+  tab.pointer_down()
+  for y in [150.0, 200.0] { tab.point_at(css("#cellar"), 120, y) }
+  expect tab.count(css("{part} .held")) == 1
+}
+
 // Makes a change by hand. A blank place has no lobe to press.
 pub fn make(tab: BrowserTab, change: Change) {
   match change {

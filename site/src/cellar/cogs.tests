@@ -2,7 +2,7 @@
 import math { pi }
 import test_tabs { BrowserTab, css, wait }
 import ../point { Point }
-import ../reading { crank, make, number_in, numbers_in, open_page, open_street, place_of }
+import ../reading { carry, crank, make, number_in, numbers_in, open_page, open_street, place_of }
 import ../rules/streets
 
 with test_tabs
@@ -94,6 +94,13 @@ test "the ratios hold through a swap and an undo, while the motor runs" {
   expect_true_ratios(tab, () => wait(500ms))
   tab.click("Undo")
   expect_true_ratios(tab, () => wait(500ms))
+}
+
+test "every cam that turns has gears in mesh to turn it, in the middle of a drag" {
+  set_time_limit(2m)
+  tab = open_street(0)
+  carry(tab, each("[data-mount='1']", "[data-mount='5']"))
+  expect_true_ratios(tab, () => crank(tab, 2))
 }
 
 test "no tooth jumps when the motor's cycle starts again" {

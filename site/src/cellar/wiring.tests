@@ -2,7 +2,7 @@
 import test_tabs { BrowserTab, css, wait }
 import ../point { polar }
 import ../reading {
-  crank, lit_tubes, make, number_in, numbers_in, open_page, open_street, place_of,
+  carry, crank, lit_tubes, make, number_in, numbers_in, open_page, open_street, place_of,
 }
 import ../rules/streets
 
@@ -109,12 +109,18 @@ test "the contacts keep up with the cams between ticks, while the motor runs" {
 
 test "a lit tube's wire still reaches its contact while its plug is being dragged" {
   tab = open_street(0)
-  tab.point_at(css("#cellar"), 184, 62)
-  tab.pointer_down()
-  for x in [250.0, 300.0] { tab.point_at(css("#cellar"), x, 200) }
-  expect tab.count(css(".held")) == 1 and lit_tubes(tab).has(1)
+  carry(tab, "[data-plug='0']")
+  expect lit_tubes(tab).has(1)
   expect numbers_in(tab, "[data-wire='0'] .strand", "d")[6..]
     == numbers_in(tab, "[data-contact='0']", "transform")
+}
+
+test "every lit tube can be traced to its lobe in the middle of a drag" {
+  set_time_limit(2m)
+  tab = open_street(0)
+  carry(tab, each("[data-plug='2']", "[data-plug='6']", "[data-mount='1']"))
+  crank(tab, 4)
+  expect traced_tubes(tab) == lit_tubes(tab)
 }
 
 // Whether the knife switch's blade passes between its upper jaws.
