@@ -24,7 +24,7 @@ The browser remembers which streets are done. A reload forgets the tinkering on 
 - He can't tell a hand from a cam, so swapping his tube's plug for a dark neighbor's passes him on. The bus's bay is sealed, so boarding still has to be timed.
 - A cam that gets a new gear jumps to where that gear would have brought it. So a sign's timing never depends on when its gear was swapped.
 - Tubes that don't flash, such as the shops' names, run off the knife switch above the motor.
-- A gear or a plug that's being dragged goes on working from where it was, until it's put down.
+- A drag moves only the outline of a gear or a plug. The part stays at work in its seat until it's swapped.
 - The forecast describes the routine that he'll settle into if the machine is left alone. He may get further than that once, on the way there.
 - An arrow can trap him for good, in a tube that never goes dark or between its two. The forecast says so, and it takes another change to free him.
 - After the fifth street, the bus goes round again.

@@ -16,6 +16,9 @@
 .peg { fill: #b9c2c9; }
 .vacancy { fill: none; stroke: #eadfc377; stroke-width: 1.5; stroke-dasharray: 4 5; }
 
+.outline { fill: #12303dcc; stroke: #9fe3ff; stroke-width: 1.5; pointer-events: none; }
+.outline text { fill: #fff; stroke: none; font-size: 13px; font-weight: 700; text-anchor: middle; }
+
 .seal rect { fill: #a3282b; stroke: #4c1113; }
 .seal { pointer-events: none; }
 

@@ -41,6 +41,7 @@ pub view Cellar() {
       <Seal/>
       <wiring.KnifeSwitch/>
       <Wires/>
+      <Dragged/>
     </svg>
   </div>
 }
@@ -96,7 +97,7 @@ fn is_hinted(part: Part) -> Bool {
 }
 
 view Movable(part: Part, label: Str, radius: F64, children: view(), ...g) {
-  <g transform="translate({hand.position(part).svg()})" ...>
+  <g transform="translate({hand.seat(part).svg()})" ...>
     <Hotspot
       label={label}
       aria-pressed={hand.held == part}
@@ -153,7 +154,7 @@ view Wires() {
     <wiring.Relay contact={contact} socket={@layout.socket(contact)}/>
   }
   for tube in 0..@tubes {
-    <wiring.Wire tube={tube} terminal={@layout.terminal(tube)} plug={hand.position(:plug(tube))}/>
+    <wiring.Wire tube={tube} terminal={@layout.terminal(tube)} plug={hand.seat(:plug(tube))}/>
   }
   for tube in 0..@tubes {
     <Movable
@@ -165,4 +166,24 @@ view Wires() {
       <wiring.Plug tube={tube}/>
     </Movable>
   }
+}
+
+// A part goes on working until it's swapped, so it stays in its seat and only its outline moves.
+view Dragged() {
+  (some(part), some(point)) = (hand.held, hand.dragged_to) else return
+
+  <g class="outline" transform="translate({point.svg()})" aria-hidden="true">
+    match part {
+      :plug(tube) => {
+        <circle r="15"/>
+        <text y="4.5">{tube + 1}</text>
+      }
+      :gear(mount) => if @clockwork.mounts[mount] is some(gear) {
+        <path d={train.outline(gear.teeth)}/>
+        <text y="4.5">{gear.teeth}</text>
+      } else {
+        <circle r="24"/>
+      }
+    }
+  </g>
 }

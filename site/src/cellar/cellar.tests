@@ -102,6 +102,16 @@ test "gears and plugs can be dragged" {
   expect fed_tubes(tab) == [3, 4, 5, 9] and tab.count(css(".held")) == 0
 }
 
+test "a dragged part's outline follows the pointer, until it's put down" {
+  (from, number) = each(((1220.0, 112.0), "8"), ((389.0, 62.0), "3"))
+  tab = open_page()
+  start_drag(tab, from, (540, 200))
+  expect tab.texts(css(".outline")) == [number]
+  expect numbers_in(tab, ".outline", "transform") == [540.0, 200.0]
+  tab.pointer_up()
+  expect tab.count(css(".outline")) == 0
+}
+
 test "a gear goes back if it's dropped on nothing, on the sealed bay or where it came from" {
   tab = open_page()
   for place in [(540.0, 120.0), (1057.0, 276.0), (1220.0, 112.0)] {
@@ -142,6 +152,7 @@ test "Escape abandons a drag" {
   tab = open_page()
   start_drag(tab, (1220, 252), (650, 280))
   tab.press("escape")
+  expect tab.count(css(".outline")) == 0
   tab.pointer_up()
   expect gears_shown(tab) == gears_as_found
   expect numbers_in(tab, "[data-mount='6']", "transform") == [1220.0, 252.0]

@@ -15,8 +15,8 @@ const reach = 48.0
 
 pub var held: Part? = none
 
-// Where in the cellar the held part is, while it's being dragged.
-var dragged_to: Point? = none
+// Where in the cellar the pointer is, during a drag.
+pub var dragged_to: Point? = none
 
 live clockwork = play.game.machine
 live is_delivered = play.game.is_delivered()
@@ -60,15 +60,11 @@ live of_the_held_kind: List<Part> = match @held {
 // The parts that the held one could change places with.
 pub live targets = @of_the_held_kind.filter(can_move)
 
-fn seat(part: Part) -> Point {
+pub fn seat(part: Part) -> Point {
   match part {
     :gear(mount) => @layout.mount(mount)
     :plug(tube) => @layout.socket(@clockwork.wires[tube])
   }
-}
-
-pub fn position(part: Part) -> Point {
-  if @held == part and @dragged_to is some(point) { point } else { seat(part) }
 }
 
 pub fn refuse() {
@@ -100,7 +96,7 @@ pub fn grab(part: Part, event: PointerEvent) {
 fn lift(part: Part) {
   @held = part
 
-  // The part stays under the pointer, so the release would click it and pick it up again.
+  // Without this, a release over the part would click it and pick it up again.
   @drag.capture_in(document.element("div#cellar-frame"))
 }
 
