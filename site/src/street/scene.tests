@@ -23,6 +23,14 @@ test "the lines in a shop's window flash with its tubes, whatever the knife swit
   expect lit_lines(tab, lines) == "ALL YOU, OPEN, LESS"
 }
 
+test "the bus's window is dark while its contact is open" {
+  tab = open_street(0)
+  lit_window = css("#bus .lit > .glass[d*='M40 72 H146 V128 H40 Z']")
+  expect not lit_tubes(tab).has(10) and tab.count(lit_window) == 0
+  crank(tab, 6)
+  expect lit_tubes(tab).has(10) and tab.count(lit_window) == 1
+}
+
 test "the dotted lines join just the tubes that are beside each other" {
   tab = open_street(2)
   pairs = [
