@@ -296,7 +296,7 @@ fn bus() -> Art {
       ),
       tube(:pink, "{ring(26, 173, 15)} {ring(156, 173, 15)}"),
       fine(:blue, "M-2 72 h32 v56 h-32 z M156 72 h24 l6 56 h-30 z"),
-      fine(:gold, "M40 72 H146 V128 H40 Z {ring(190, 150, 4)}"),
+      fine(:gold, ring(190, 150, 4)),
     ],
     frames: [
       frame(24, 27, 8, :striding, [
