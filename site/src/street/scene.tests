@@ -1,4 +1,5 @@
 import test_tabs { BrowserTab, css, role }
+import ../point { polar }
 import ../reading { crank, lit_tubes, make, numbers_in, open_street, place_of }
 import ../rules/game { Game }
 import ../rules/meddling { random_moves }
@@ -41,6 +42,20 @@ test "the dotted lines join just the tubes that are beside each other" {
     line = "M{tag_place(tab, from).svg()} L{tag_place(tab, to).svg()}"
     expect tab.count(css(".route[d='{line}']")) == 1
   }
+}
+
+// Whether a line passes far enough from a tag not to be taken for one that ends there.
+fn is_clear_of(tag: Point, from: Point, to: Point) -> Bool {
+  dots = List.filled_by(
+    101,
+    i => from.plus(polar(from.distance_to(to) * F64(i) / 100.0, from.bearing_to(to))),
+  )
+  dots.all(dot => dot.distance_to(tag) > 14.0)
+}
+
+test "Mangle Lane's way to the bus isn't drawn through its arrow" {
+  tab = open_street(3)
+  expect is_clear_of(tag_place(tab, 7), tag_place(tab, 6), tag_place(tab, 9))
 }
 
 // The tags come after two groups, which hold the shops and the bus.
