@@ -58,6 +58,17 @@ test "Mangle Lane's way to the bus isn't drawn through its arrow" {
   expect is_clear_of(tag_place(tab, 7), tag_place(tab, 6), tag_place(tab, 9))
 }
 
+test "a dotted line touches only the two tags that it joins" {
+  number = each(0..streets.count)
+  tab = open_street(number)
+  tags = List.filled_by(tab.count(css("#signs > .tag")), tube => tag_place(tab, tube + 1))
+  for n in 1..=tab.count(css(".route")) {
+    line = numbers_in(tab, ".route:nth-last-child({n})", "d")
+    (from, to) = (Point(line[0], line[1]), Point(line[2], line[3]))
+    expect tags.filter(tag => not is_clear_of(tag, from, to)) == [from, to]
+  }
+}
+
 // The tags come after two groups, which hold the shops and the bus.
 fn tag_place(tab: BrowserTab, tag: Int) -> Point {
   selector = "#signs > .tag:nth-child({tag + 2})"
