@@ -281,7 +281,7 @@ fn arrow() -> Art {
   Art {
     steady: [tube(:gold, "M90 14 L118 62 H62 Z M90 32 v12 M90 53 v1")],
     frames: [
-      frame(64, 104, 30, :stiff, [tube(:red, pointer, "translate(112 90) rotate(35)")]),
+      frame(64, 122, 30, :stiff, [tube(:red, pointer, "translate(112 90) rotate(35)")]),
       frame(72, 160, 180, :stiff, [tube(:red, pointer, "translate(122 140) rotate(90)")]),
     ],
   }
