@@ -53,6 +53,23 @@ test "a look at an earlier street loses no work, and replaying it loses no progr
   expect tab.count(css(".subtitle")) == 0 and tab.count(css(".receipt")) == 0
 }
 
+test "a reload loses no work" {
+  tab = open_with_save(`{"streets_done": 4}`)
+  tab.click("Gym cam: file off lobe 6")
+  tab.reload()
+  expect tab.is_visible("Gym cam: put back lobe 6")
+}
+
+test "putting everything back can still be undone after a look at another street" {
+  tab = open_with_save(`{"streets_done": 4}`)
+  tab.click("Gym cam: file off lobe 6")
+  tab.click("Put everything back")
+  tab.click(role(:tab, "Lantern Row"))
+  tab.click(role(:tab, "Terminus Parade"))
+  tab.press("ctrl+z")
+  expect tab.is_visible("Gym cam: put back lobe 6")
+}
+
 test "a save that makes no sense starts the route again" {
   expect street_shown(open_with_save(each("bun", `{"streets_done": 9}`))) == "Lantern Row"
 }
