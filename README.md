@@ -15,7 +15,7 @@ It's HTML and SVG, written in Stet. Stet's pages are experimental, and this one 
 - The line under the cellar says how far he'll get and what stops him, and the timing chart shows it.
 - P stops the motor, `.` cranks it one tick, H gives a hint, and Ctrl+Z undoes.
 
-The browser remembers which streets are done. A reload forgets the tinkering on an unfinished one.
+The browser remembers which streets are done, and every change to an unfinished one, so Undo still works after a reload. Tabs share those changes, and a delivery clears its street's in all of them. The page opens on the first street that isn't done, or on Lantern Row if they all are. Whenever a street is opened, he starts again from the stall.
 
 ## Choices that the brief left open
 
@@ -64,10 +64,11 @@ The chart, undo, dragging and saving are only tested. Of the sound, tests check 
 
 ## The code
 
-Under site/src, rules/ has the machine, the hawker and the streets, with no vars or views. play.stet holds the game and turns the motor. street/ and cellar/ draw the two halves of the picture, and desk/ has the controls, the chart and the receipt.
+Under site/src, rules/ has the machine, the hawker and the streets, with no vars or views. play.stet holds the game, saves the logbooks and turns the motor. street/ and cellar/ draw the two halves of the picture, and desk/ has the controls, the chart and the receipt.
 
-The page uses Stet's look, icons, tabs, dialog, toasts, tooltips and shortcuts, extra/undo, and the dragging from extra/sortable. It leaves these:
+The page uses Stet's look, icons, tabs, dialog, toasts, tooltips and shortcuts, and the dragging from extra/sortable. It leaves these:
 
 - Sortable's lists, since parts here swap places and aren't put in order.
+- extra/undo, since each street's saved logbook is already a history, and Undo just drops its last entry.
 - extra/zoomable, whose drag to pan would compete with dragging a part. On a phone the cellar scrolls sideways, and the street follows the hawker.
 - A dialog for the receipt, which would dim the street just as the bus leaves.

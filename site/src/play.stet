@@ -1,8 +1,10 @@
 // The game that's being played, and the motor that drives it.
-import extra/undo
+import json { Json }
+import storage
 import ./progress
 import ./rules/forecast
 import ./rules/game { Game }
+import ./rules/logbook { Entry }
 import ./rules/machine { Change, Machine }
 import ./rules/signs { neighbors, route }
 import ./rules/streets
@@ -14,11 +16,18 @@ pub table Speed | label: Str | ticks_per_second: F64 {
 }
 
 pub var street_number: streets.Number = progress.next_street
-pub var game = streets.all[@street_number].start()
-var history = undo.History<Machine>.new()
+pub live street = streets.all[@street_number]
+pub live signs = @street.signs()
 
-// The machines of the streets that were left half mended, by their numbers.
-var unfinished = Map<Int, Machine>()
+// The logbooks of the unfinished streets. Every tab writes in the same ones.
+data Logbooks { by_street: Map<Int, List<Entry>> = Map() }
+Logbooks is Json
+
+live logbooks = storage.slot("logbooks", Logbooks {}, on.outside_change: follow_logbook())
+live entries: List<Entry> = @logbooks.value.by_street.get(@street_number) else []
+live logged_machine = logbook.replay(@street.machine(), @entries)
+
+pub var game = Game(@logged_machine, neighbors(@signs))
 
 // The game as it was at the last change, or the start of this cycle. Forecasts are made from here,
 // so they needn't be made again at every tick.
@@ -33,44 +42,47 @@ var part_tick = 0.0
 // The knife switch feeds every tube that doesn't flash, such as the shops' names.
 pub var is_switch_closed = true
 
-pub live street = streets.all[@street_number]
-pub live signs = @street.signs()
 pub live lights = @game.lights()
 
 pub live contacts =
   List.filled_by(@lights.size, contact => @game.machine.is_closed(contact, @game.tick))
 
 pub live outlook = forecast.outlook(@checkpoint, route(@signs))
-pub live can_undo = @history.can_undo() and not @game.is_delivered()
+pub live can_undo = not @entries.is_empty() and not @game.is_delivered()
 pub live motor_position = F64(@game.tick) + @part_tick
 
 pub fn open_street(number: streets.Number) {
-  if not @game.is_delivered() { @unfinished[@street_number] = @game.machine }
   @street_number = number
-  @game = Game(@unfinished.swap_remove(number) else @street.machine(), neighbors(@signs))
+  @game = Game(@logged_machine, neighbors(@signs))
   @checkpoint = @game
-  @history.clear()
   @part_tick = 0.0
   @is_running = true
 }
 
-pub fn tinker(change: Change) { rebuild(@game.machine.after([change])) }
+pub fn tinker(change: Change) {
+  if @game.machine.after([change]) != @game.machine { write(:changed(change)) }
+}
 
-pub fn put_everything_back() { rebuild(@street.machine()) }
+pub fn put_everything_back() {
+  if @street.machine() != @game.machine { write(:put_everything_back) }
+}
 
-fn rebuild(take changed: Machine) {
-  if changed == @game.machine or @game.is_delivered() { return }
-  @history.record(@game.machine)
-  refit(changed)
+fn write(entry: Entry) {
+  if @game.is_delivered() { return }
+  number = @street_number
+  @logbooks.change(it => it.by_street.get_or_insert(number, []).push(entry))
+  follow_logbook()
 }
 
 pub fn take_back() {
-  var earlier = copy @game.machine
-  if @history.undo(edit earlier) { refit(earlier) }
+  if not @can_undo { return }
+  number = @street_number
+  _ = @logbooks.change(it => it.by_street.get_or_insert(number, []).pop())
+  follow_logbook()
 }
 
-fn refit(take changed: Machine) {
-  @game.refit(changed)
+fn follow_logbook() {
+  @game.refit(@logged_machine)
   @checkpoint = @game
 }
 
@@ -91,7 +103,13 @@ pub fn crank() {
 fn advance() {
   @game.advance()
   if @game.tick == 0 { @checkpoint = @game }
-  if @game.is_delivered() { progress.record_delivery(@street_number) }
+  if @game.is_delivered() { finish_street(@street_number) }
+}
+
+// The next visit will find the street broken again.
+fn finish_street(number: streets.Number) {
+  progress.record_delivery(number)
+  _ = @logbooks.change(it => it.by_street.swap_remove(number))
 }
 
 pub fn throw_switch() { @is_switch_closed = not @is_switch_closed }

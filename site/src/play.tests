@@ -1,6 +1,6 @@
 import random
-import test_tabs { open_tab, role }
-import ./reading { expect_machine, make }
+import test_tabs { css, open_tab, role }
+import ./reading { expect_machine, follow_hints, make, open_page, wait_for_delivery }
 import ./rules/meddling { meddle }
 
 with test_tabs
@@ -48,4 +48,53 @@ test "two tabs show all the work on a street, through undos, resets, visits and 
       expect tabs[i].is_enabled("Undo") == (versions[shown].size > 1)
     }
   }
+}
+
+test "a delivery clears its own street's work, and no other's" {
+  tab = reading.open_street(1)
+  tab.click("Cobbler cam: file off lobe 1")
+  tab.click(role(:tab, "Lantern Row"))
+  follow_hints(tab)
+  wait_for_delivery(tab)
+  tab.reload()
+  expect tab.is_visible("Cobbler cam: put back lobe 1")
+  tab.click(role(:tab, "Lantern Row"))
+  expect_machine(tab, streets.all[0].machine())
+  expect tab.is_disabled("Undo")
+}
+
+test "a tab that's left at the window can't undo the work of one that plays the street again" {
+  (finished, playing) = (open_page(), open_tab("/"))
+  playing.click("Stop the motor")
+  follow_hints(finished)
+  wait_for_delivery(finished)
+  playing.click("Noodles cam: file off lobe 2")
+  finished.press("ctrl+z")
+  expect_machine(playing, streets.all[0].machine().after([:file(1, 1)]))
+  expect finished.count(css(".subtitle")) == 1
+}
+
+test "with no room to save, the player is told, and can still tinker and undo" {
+  tab = open_page()
+  tab.set_storage_full(true)
+  for lobe in [2, 3, 5] { tab.click("Noodles cam: file off lobe {lobe}") }
+  tab.press("ctrl+z")
+  expect_machine(tab, streets.all[0].machine().after([:file(1, 1), :file(1, 2)]))
+  expect tab.has_text(role(:alert), "couldn't be saved")
+}
+
+test "a saved change that no player could make is passed over" {
+  changes = [`"swap_gears":[0,4]`, `"file":[4,0]`, `"swap_wires":[0,99]`, `"file":[1,6]`]
+  list = changes.map(change => `{"changed":{` + change + "}}").join(",")
+  tab = open_page()
+  tab.store(:local, "logbooks", `{"by_street":[[0,[` + list + "]]]}")
+  tab.reload()
+  expect_machine(tab, streets.all[0].machine().after([:file(1, 6)]))
+}
+
+test "logbooks that can't be read don't cost the streets that are done" {
+  tab = reading.open_street(2)
+  tab.store(:local, "logbooks", "bun")
+  tab.reload()
+  expect_machine(tab, streets.all[2].machine())
 }

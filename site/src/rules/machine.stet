@@ -2,6 +2,7 @@
 //
 // Each sign has a bay, which holds a gear, a cam and two contacts. Bay 0 has contacts 0 and 1, bay
 // 1 has contacts 2 and 3, and so on. The last bay is the bus company's, and is sealed.
+import json { Json }
 import ./cams { Cam, Follower, Lobe, Place, followers }
 import ./gears { Gear, Tick }
 
@@ -9,6 +10,8 @@ pub type Change =
   | swap_gears(a: Size, b: Size)
   | file(bay: Size, place: Place)
   | swap_wires(a: Size, b: Size)
+
+pub Change is Json
 
 pub type Machine {
   // There's a mount for each bay's stud, and then one for each peg on the board of spares.
