@@ -28,7 +28,13 @@ pub fn Game.new(take machine: Machine, take beside: List<List<Size>>) -> Game {
 }
 
 // The bus's window is the last tube.
-pub fn Game.is_delivered(self) -> Bool { @hawker is :in_tube(tube) and tube == @beside.size - 1 }
+pub fn Game.is_delivered(self) -> Bool {
+  // The roof won't do. He has to be in the tube on the sealed bay's second contact.
+  claim result
+    == (@hawker is :in_tube(tube) and @machine.wires[tube] == (@machine.cams.size - 1) * 2 + 1)
+
+  @hawker is :in_tube(tube) and tube == @beside.size - 1
+}
 
 pub fn Game.lights(self) -> List<Bool> { @machine.lights(@tick) }
 

@@ -140,7 +140,7 @@ fn solution_works(street: Street) -> Bool {
   var played = street.start()
   for change in street.solution { played.refit(played.machine.after([change])) }
   for _ in 0..2 * gears.cycle { played.advance() }
-  played.is_delivered()
+  played.is_delivered() and street.signs().last() == :bus
 }
 
 // The build plays every street through, which lets the claim rest on the result.
