@@ -1,6 +1,7 @@
 // One street in motion: its machine, the motor's position and the hawker.
 import ./gears { Tick }
 import ./hawker { Flicker, Hawker }
+import ./logbook { Entry }
 import ./machine { Change, Machine }
 
 pub type Game {
@@ -137,6 +138,16 @@ fn advanced(game: Game) -> Game {
 // No tinkering can pass him onto the bus or in at its window. Only the motor can.
 pub proof fn boarding_has_to_be_timed(game: Game, changes: [Change]) {
   spec after = refitted(game, game.machine.after(changes))
+  claim if after.hawker is :in_tube(tube) and tube >= game.beside.size - 2 {
+    game.hawker == after.hawker
+  }
+}
+
+// Nor can going from any logbook to any other, as an undo or another tab does.
+pub proof fn no_logbook_boards_him(game: Game, found: Machine, was: [Entry], now: [Entry]) {
+  require game.machine == logbook.replay(found, was)
+
+  spec after = refitted(game, logbook.replay(found, now))
   claim if after.hawker is :in_tube(tube) and tube >= game.beside.size - 2 {
     game.hawker == after.hawker
   }

@@ -8,6 +8,8 @@ pub Entry is Json
 
 // The machine that these entries have made of the one that was found.
 pub fn replay(found: Machine, entries: [Entry]) -> Machine {
+  claim machine.has_the_same_parts(found, result) and machine.keeps_the_seal(found, result)
+
   var changes = List<Change>()
   for entry in entries {
     match entry {

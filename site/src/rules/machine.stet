@@ -185,7 +185,7 @@ pub fn Machine.apply(edit self, change: Change) {
   }
 }
 
-spec fn keeps_the_seal(before: Machine, after: Machine) -> Bool {
+pub spec fn keeps_the_seal(before: Machine, after: Machine) -> Bool {
   last = before.cams.size - 1
   after.cams.size == before.cams.size
     and after.mounts[last] == before.mounts[last]
@@ -193,9 +193,20 @@ spec fn keeps_the_seal(before: Machine, after: Machine) -> Bool {
     and every tube in last * 2..before.wires.size { after.wires[tube] == before.wires[tube] }
 }
 
+pub spec fn has_the_same_parts(before: Machine, after: Machine) -> Bool {
+  is_permutation(after.mounts, before.mounts)
+    and after.cams.size == before.cams.size
+    and every bay in 0..before.cams.size {
+      every place in 0..cams.places {
+        (after.cams[bay][place] == :blank) == (before.cams[bay][place] == :blank)
+      }
+    }
+}
+
 pub fn Machine.after(self, changes: [Change]) -> Machine {
-  // However many changes are made, the gears are the same ones and the bus's bay is as it was.
-  claim is_permutation(result.mounts, @mounts) and keeps_the_seal(self, result)
+  // However many changes are made, the parts are the same ones and the bus's bay is as it was.
+  claim has_the_same_parts(self, result) and keeps_the_seal(self, result)
+  claim if changes is [change] and is_fair(change, self) { is_carried_out(change, self, result) }
 
   var changed = self
   for change in changes { changed.apply(change) }
