@@ -4,7 +4,7 @@ A neon hawker has been chasing a neon bus for years, holding out one coin. Under
 
     stet run --watch    # serves the page, and prints its address
     stet prove
-    stet test
+    stet test --scripts
 
 It's HTML and SVG, written in Stet. Stet's pages are experimental, and this one has only been tried in Chromium.
 
@@ -31,7 +31,7 @@ The browser remembers which streets are done, and every change to an unfinished 
 
 ## The rules that it keeps
 
-The proofs are about site/src/rules, and stop there. That the page hands those rules the right values, and draws what they say, is only tested, by reading its shapes back on all five streets. No test sees a color or a glow, so a style sheet could still make a lit tube look dark.
+The proofs are about site/src/rules, and stop there. That the page hands those rules the right values, and draws what they say, is only tested, by reading its shapes back on all five streets. test/glow.py checks in screenshots that one tube of each kind is bright when it's lit and dim when it's dark. No test sees any other color.
 
 **Every tube lights only because a visible contact has closed.**
 
