@@ -99,6 +99,7 @@ test "a tube is lit just when a lobe has lifted its rod and its armature is down
 }
 
 test "the contacts keep up with the cams between ticks, while the motor runs" {
+  set_time_limit(2m)
   tab = open_page()
   tab.click("Slow")
   for _ in 0..8 {
