@@ -8,6 +8,15 @@ A neon hawker has been chasing a neon bus for years, holding out one coin. Under
 
 It's HTML and SVG, written in Stet. Stet's pages are experimental, and this one has only been tried in Chromium.
 
+## Questions for the owner
+
+The brief doesn't settle these. Each says what's built, and then the alternative.
+
+1. **May a player carry him down the street by hand?** He can't tell a hand from a cam, so swapping his tube's plug for a dark neighbor's passes him on. Only boarding the bus has to be timed, and all five streets can be won that way without being mended. He could fall whenever a hand darkens his tube.
+2. **May a cam jump when its gear is swapped?** It goes at once to where the new gear would have brought it, which can be half a turn away, or to its rest if it has no gear. So timing never depends on when a gear was swapped. It could stay where it is, as a real one would, but then each swap would have to be timed.
+3. **Should the forecast describe this trip?** It describes the routine that he'll settle into, so he may once get past the tube that it says he reaches. It could name both.
+4. **Should the chart's line be all in the future?** It shows one cycle, from the last change or from tick 0, so the part that the cursor has passed is where he went, and his next trip may differ. It could be redrawn at every tick, but then it wouldn't hold still.
+
 ## Playing
 
 - **File a cam** by clicking a lobe, on the cam, the strip below it or the timing chart. Click again to put it back.
@@ -21,12 +30,9 @@ The browser remembers which streets are done, and every change to an unfinished 
 
 - With nowhere to step, he falls, walks home unlit and starts again.
 - If two tubes light together, he prefers an arrow, then the way to the bus, then the way back.
-- He can't tell a hand from a cam, so swapping his tube's plug for a dark neighbor's passes him on. The bus's bay is sealed, so boarding still has to be timed.
-- A cam that gets a new gear jumps to where that gear would have brought it. So a sign's timing never depends on when its gear was swapped.
 - Tubes that don't flash, such as the shops' names, run off the knife switch above the motor.
 - A drag moves only the outline of a gear or a plug. The part stays at work in its seat until it's swapped.
-- The forecast describes the routine that he'll settle into if the machine is left alone. He may get further than that once, on the way there.
-- An arrow can trap him for good, in a tube that never goes dark or between its two. The forecast says so, and it takes another change to free him.
+- An arrow can trap him for good, in a tube that never goes dark or between its two. The forecast says so, and it takes another change, or opening the street afresh, to free him.
 - After the fifth street, the bus goes round again.
 
 ## The rules that it keeps
@@ -36,7 +42,7 @@ The proofs are about site/src/rules, and stop there. That the page hands those r
 **Every tube lights only because a visible contact has closed.**
 
 - Proved: A flashing tube is lit exactly when the contact at the end of its wire is closed, and that's when a raised lobe is under it. No two tubes share a contact, and a cam with no lobes lights nothing.
-- Only tested: In the picture, each rod rests on its cam, its buttons touch just when it's on a lobe, and only then is the relay's armature down and all of the tube lit, with its line in the shop's window. Every steady tube, the title too, is lit just while the knife switch's blade is in its jaws.
+- Only tested: In the picture, each rod rests on its cam, its buttons touch just when it's on a lobe, and only then is the relay's armature down and all of the tube lit, with its line in the shop's window. That holds during a drag too. Every steady tube, the title too, is lit just while the knife switch's blade is in its jaws.
 
 **Gears keep their true ratios through any change.**
 
@@ -45,14 +51,14 @@ The proofs are about site/src/rules, and stop there. That the page hands those r
 
 **There is always exactly one hawker.** He's a single value with a single place.
 
-- Proved: The tube that he's in always has a closed contact, and he stays until it goes dark. He then steps into the one that he prefers of those beside it that have just lit, and falls only if there's none. That holds for a tick of the motor and for any change by hand, but no tinkering can pass him onto the bus.
+- Proved: The tube that he's in always has a closed contact, and he stays until it goes dark. He then steps into the one that he prefers of those beside it that have just lit, and falls only if there's none. That holds for a tick of the motor and for any change by hand, but no tinkering, undo or putting back can pass him onto the bus.
 - Proved: The tubes on the way to the bus are each beside the next, passing over any arrow. An arrow's two hang in a row from the tube before them, and no others are beside each other. He prefers an arrow, then the way on, then the way back.
 - Proved: After a fall, if the machine is left alone and tube 1 ever lights, he's back in it within 116 ticks. He can't get up into any other.
 - Only tested: Each street is played with its own list of neighbors, and the dotted lines show them. He's drawn once, with one reflection, at the tube that he's in.
 
 **Each street can be solved with its spare parts.**
 
-- Proved: All five stored solutions reach the window, which the build finds by playing them. A swap or a stroke of the file changes just the parts that it names. It never makes or loses a gear, puts a lobe where there never was one, or touches the sealed bay.
+- Proved: All five stored solutions reach the window, which the build finds by playing them. A swap or a stroke of the file changes just the parts that it names. It never makes or loses a gear, puts a lobe where there never was one, or touches the sealed bay, and nor can any saved logbook.
 - Only tested: Each solution works from every lit tube at every tick, the hints lead to it from random muddles, and no street solves itself.
 
 **The forecast is true.**
@@ -60,7 +66,7 @@ The proofs are about site/src/rules, and stop there. That the page hands those r
 - Proved: It promises a delivery exactly when one will come, however long that takes. When it finds that a tube never lights, is stuck on or never goes dark, that's so at every tick.
 - Only tested: Which tube he reaches or is held in, how early or late the next one is, that an arrow is to blame, and the wording. Whole sentences are compared with a slow model that just watches, on over a thousand machines. That the forecast always comes to an answer is only tested too.
 
-The chart, undo, dragging and saving are only tested. Of the sound, tests check just the pitches and that turning it on breaks nothing. Indexes and `require` lines that aren't proved, such as that a route includes tube 1, are checked as the page runs.
+The chart and dragging are only tested, and so is that an undo or a reload brings back the right machine. Of the sound, tests check just the pitches and that turning it on breaks nothing. Indexes and `require` lines that aren't proved, such as that a route includes tube 1, are checked as the page runs.
 
 ## The code
 

@@ -9,7 +9,7 @@ live clockwork = play.game.machine
 
 pub live is_needed = play.outlook != :delivery
 
-// A hint lasts until the machine is changed.
+// A hint shows whenever the machine is as it was when he was last asked.
 pub live hint: Change? = if @is_needed and @asked_about == @clockwork {
   hints.next_step(@clockwork, play.street.mended_machine())
 } else {
