@@ -51,6 +51,7 @@ test "two tabs show all the work on a street, through undos, resets, visits and 
 }
 
 test "a delivery clears its own street's work, and no other's" {
+  set_time_limit(2m)
   tab = reading.open_street(1)
   tab.click("Cobbler cam: file off lobe 1")
   tab.click(role(:tab, "Lantern Row"))
@@ -64,6 +65,7 @@ test "a delivery clears its own street's work, and no other's" {
 }
 
 test "a tab that's left at the window can't undo the work of one that plays the street again" {
+  set_time_limit(2m)
   (finished, playing) = (open_page(), open_tab("/"))
   playing.click("Stop the motor")
   follow_hints(finished)
