@@ -8,15 +8,6 @@ A neon hawker has been chasing a neon bus for years, holding out one coin. Under
 
 It's HTML and SVG, written in Stet. Stet's pages are experimental, and this one has only been tried in Chromium.
 
-## Questions for the owner
-
-The brief doesn't settle these. Each says what's built, and then the alternative.
-
-1. **May a player carry him down the street by hand?** He can't tell a hand from a cam, so swapping his tube's plug for a dark neighbor's passes him on. Only boarding the bus has to be timed, and all five streets can be won that way without being mended. He could fall whenever a hand darkens his tube.
-2. **May a cam jump when its gear is swapped?** It goes at once to where the new gear would have brought it, which can be half a turn away, or to its rest if it has no gear. So timing never depends on when a gear was swapped. It could stay where it is, as a real one would, but then each swap would have to be timed.
-3. **Should the forecast describe this trip?** It describes the routine that he'll settle into, so he may once get past the tube that it says he reaches. It could name both.
-4. **Should the chart's line be all in the future?** It shows one cycle, from the last change or from tick 0, so the part that the cursor has passed is where he went, and his next trip may differ. It could be redrawn at every tick, but then it wouldn't hold still.
-
 ## Playing
 
 - **File a cam** by clicking a lobe, on the cam, the strip below it or the timing chart. Click again to put it back.
@@ -25,6 +16,21 @@ The brief doesn't settle these. Each says what's built, and then the alternative
 - P stops the motor, `.` cranks it one tick, H gives a hint, and Ctrl+Z undoes.
 
 The browser remembers which streets are done, and every change to an unfinished one, so Undo still works after a reload. Tabs share those changes, and a delivery clears its street's in all of them. The page opens on the first street that isn't done, or on Lantern Row if they all are. Whenever a street is opened, he starts again from the stall.
+
+## What the owner has settled
+
+**Only the clockwork may carry him.** Mend ahead of him freely, but if you take away the way he came, he falls.
+
+- A change is a swap, a stroke of the file, an undo, putting everything back, or any of these from another tab, whether the motor is running or stopped. It never moves him into another tube.
+- He stays in his tube exactly if the changed machine could have carried him there: put in tube 1 at some tick when it's lit, and left alone for as long as it takes, he'd be in this tube at this tick of the cycle, with no fall on the way. So in tube 1 he stays if it's still lit. An arrow and the bus's roof go by the same rule.
+- Otherwise he falls at once, even from a lit tube, and walks home. The line of advice says why until he's back in tube 1, though a hint or the words for a held part come first.
+- A change does nothing to a hawker who has already fallen, and a delivery is final.
+
+**A cam may jump when its gear is swapped.** It goes at once to where the new gear would have brought it, or to its rest if it has no gear. So timing never depends on when a gear was swapped.
+
+**The forecast describes his settled routine,** so he may once get past the tube that it says he reaches.
+
+**The chart's line holds still.** It shows one cycle, from the last change or from tick 0. The part that he has traveled is dim, with its falls, and the part that's still to come is bright.
 
 ## Choices that the brief left open
 
