@@ -23,6 +23,13 @@ pub fn crank(tab: BrowserTab, ticks: Int) {
   for _ in 0..ticks { tab.press(".") }
 }
 
+// Presses a key once, and keeps it down while it repeats.
+pub fn hold_key(tab: BrowserTab, key: Str, repeats: Int) {
+  tab.key_down(key)
+  for _ in 0..repeats { tab.key_repeat(key) }
+  tab.key_up(key)
+}
+
 // Swaps two gears or two plugs, by their labels.
 pub fn swap(tab: BrowserTab, part: Str, other: Str) {
   tab.press_in(part, "enter")
