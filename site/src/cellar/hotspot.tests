@@ -1,4 +1,4 @@
-import test_tabs
+import test_tabs { BrowserTab, css, wait }
 import ../reading { hold_key, open_street }
 
 with test_tabs
@@ -10,4 +10,32 @@ test "a held key files a lobe once" {
   expect tab.is_visible("Noodles cam: put back lobe 7")
   tab.click("Undo")
   expect tab.is_visible("Noodles cam: file off lobe 7") and tab.is_disabled("Undo")
+}
+
+// A press picks up or puts down a part, throws the switch, saves a change or is refused.
+fn effects(tab: BrowserTab) -> (List<Text>, Text?, List<Text>) {
+  pressed_in = tab.texts(css("#cellar [aria-pressed='true']"))
+  (pressed_in, tab.stored(:local, "logbooks"), tab.texts(css(".toast")))
+}
+
+test "on every part of the cellar, a key acts when it goes down and never when it repeats" {
+  set_time_limit(2m)
+  key = each("space", "enter")
+  tab = open_street(0)
+  tab.focus("Bun stall cam: file off lobe 1")
+  for _ in 0..tab.count(css("#cellar [tabindex]")) {
+    expect tab.count(css("#cellar :focus")) == 1
+    before = effects(tab)
+    tab.key_down(key)
+    pressed = effects(tab)
+    expect pressed != before
+    tab.key_repeat(key)
+    expect effects(tab) == pressed
+    tab.key_up(key)
+    expect effects(tab) == pressed
+
+    // Only three refusals show at once, so each is left to fade.
+    wait(6s)
+    tab.press("tab")
+  }
 }

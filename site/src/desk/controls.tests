@@ -1,5 +1,5 @@
 import test_tabs { css, wait }
-import ../reading { lit_tubes, numbers_in, open_page }
+import ../reading { hold_key, lit_tubes, numbers_in, open_page }
 
 with test_tabs
 
@@ -15,6 +15,14 @@ test "a stopped motor stays still, and can be cranked a tick at a time" {
   expect lit_tubes(tab) == [1, 3, 5, 8, 9]
   tab.press("p")
   expect tab.is_visible("Stop the motor")
+}
+
+test "a held P stops the motor once, but a held crank goes on turning it" {
+  tab = open_page()
+  hold_key(tab, "p", each(1..=4))
+  expect tab.is_visible("Start the motor")
+  hold_key(tab, ".", 2)
+  expect lit_tubes(tab) == [1, 3, 5, 8, 9]
 }
 
 test "the motor runs at the speed that's chosen" {
