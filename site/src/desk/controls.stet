@@ -18,7 +18,7 @@ var listener = shortcuts.Listener()
 pub fn press_key(event: KeyEvent) {
   shortcut = @listener.press(event, @commands) else return
   match shortcut {
-    :start_or_stop => play.start_or_stop()
+    :start_or_stop => if not event.repeat { play.start_or_stop() }
     :crank => play.crank()
     :undo => play.take_back()
     :hint => fitter.ask()
