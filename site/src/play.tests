@@ -1,6 +1,8 @@
 import random
 import test_tabs { css, open_tab, role }
-import ./reading { expect_machine, follow_hints, make, open_page, wait_for_delivery }
+import ./reading {
+  expect_machine, follow_hints, his_tube, lit_tubes, make, open_page, wait_for_delivery,
+}
 import ./rules/meddling { meddle }
 
 with test_tabs
@@ -48,6 +50,22 @@ test "two tabs show all the work on a street, through undos, resets, visits and 
       expect tabs[i].is_enabled("Undo") == (versions[shown].size > 1)
     }
   }
+}
+
+test "any change that takes away the way he came drops him, from either tab, running or stopped" {
+  set_time_limit(2m)
+  tabs = [reading.open_street(0), open_tab("/")]
+  tabs[1].click("Stop the motor")
+  (tab, meddler) = (tabs[0], tabs[each(0, 1)])
+
+  // This repair is ahead of him, and lets him into tube 4.
+  reading.crank(tab, 14)
+  meddler.click("Noodles cam: file off lobe 7")
+  reading.crank(tab, 5)
+  expect his_tube(tab) == ["4"]
+  if each(false, true) { tab.click("Start the motor") }
+  meddler.click(each("Noodles cam: put back lobe 7", "Undo", "Put everything back"))
+  expect his_tube(tab) == [] and lit_tubes(tab).has(4)
 }
 
 test "a delivery clears its own street's work, and no other's" {

@@ -78,6 +78,9 @@ pub fn place_of(tab: BrowserTab, selector: Str) -> Point {
   Point(numbers[0], numbers[1])
 }
 
+// The number on his tube's tag, or nothing while he's on the pavement.
+pub fn his_tube(tab: BrowserTab) -> List<Text> { tab.texts(css(".tag.taken")) }
+
 pub fn hawker_x(tab: BrowserTab) -> F64 { numbers_in(tab, ".hawker .hop", "style")[0].round() }
 
 // Whether a tube is drawn lit. All of its glass should agree, down to its line in the shop's

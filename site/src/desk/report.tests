@@ -1,12 +1,10 @@
 import test_tabs { BrowserTab, css, role }
-import ../reading { crank, lit_tubes, open_street, swap }
+import ../reading { crank, his_tube, lit_tubes, make, open_street, swap }
 import ../rules/game { Game }
 import ../rules/gears { cycle }
 import ../rules/machine { Change }
 import ../rules/meddling { Move, after_moves, all_at_once, random_moves }
 import ../rules/streets { Street }
-
-fn his_tube(tab: BrowserTab) -> List<Text> { tab.texts(css(".tag.taken")) }
 
 // Diversion Road, stopped just as he has stepped into the first arrow.
 fn open_in_the_arrow() -> BrowserTab {
@@ -17,20 +15,26 @@ fn open_in_the_arrow() -> BrowserTab {
   tab
 }
 
-test "the report says where he's held, when an arrow stops with him in it" with test_tabs {
+test "an arrow that's stopped with him in it drops him, and the report follows him home"
+    with test_tabs {
   tab = open_in_the_arrow()
   swap(tab, "Arrow gear: 12 teeth", "Spare gear 2: none")
   expect tab.texts(css(".outlook"))
-    == ["He’s held in tube 6, the second arrow. It never goes dark."]
-  expect his_tube(tab) == ["6"] and lit_tubes(tab).has(1)
+    == ["He reaches tube 4, the flying toast. Tube 7 lights 4 ticks too late."]
+  expect his_tube(tab) == [] and lit_tubes(tab).has(6)
 }
 
+// On Diversion Road, these give the stall's cam to the arrows, and still lead him into them.
+const arrow_trap: List<Change> = [
+  :file(1, 0), :swap_gears(1, 4), :swap_wires(0, 4), :swap_wires(1, 5),
+]
+
 test "the report says so when the arrows pass him back and forth" with test_tabs {
-  tab = open_in_the_arrow()
-  swap(tab, "Wire 1: his left stride", "Wire 5: the first arrow")
-  swap(tab, "Wire 2: his right stride", "Wire 6: the second arrow")
+  tab = open_street(2)
+  for change in arrow_trap { make(tab, change) }
   expect tab.texts(css(".outlook"))
     == ["He’s held in the arrows. Tubes 5 and 6 pass him back and forth."]
+  crank(tab, 60)
   for tag in ["5", "6", "5"] {
     expect his_tube(tab) == [tag]
     crank(tab, 6)
@@ -147,7 +151,9 @@ test "the report is true of a thousand machines, which between them get every se
     checked_sentence(street, random_moves(street, u64(seed)))
   })
 
-  // Chance seldom traps him in an arrow, so try each way to regear or rewire it while he's inside.
+  // Chance seldom leaves him in an arrow, so set the trap, and try each way to regear or rewire one
+  // while he's inside.
+  sentences.push(checked_sentence(streets.all[2], all_at_once(arrow_trap)))
   for mount in 0..8 {
     sentences.push(sentence_in_the_arrow([:swap_gears(2, mount)]))
   }
@@ -161,7 +167,6 @@ test "the report is true of a thousand machines, which between them get every se
   phrases = [
     "That’s the timing",
     "can’t set off",
-    "held in tube",
     "back and forth",
     "stride. It never goes dark",
     "Tube 4 never lights",

@@ -1,8 +1,8 @@
 // One street in motion: its machine, the motor's position and the hawker.
 import ./gears { Tick }
 import ./hawker { Flicker, Hawker }
-import ./logbook { Entry }
-import ./machine { Change, Machine }
+import ./machine { Machine }
+import ./trips { Spot, Trip, could_carry }
 
 pub type Game {
   pub readonly machine: Machine,
@@ -15,6 +15,8 @@ pub type Game {
   claim if @hawker is :in_tube(tube) {
     tube < @machine.wires.size and @machine.is_closed(@machine.wires[tube], @tick)
   }
+  // The machine as it stands could have carried him there from the first tube.
+  claim if @hawker is :in_tube(tube) { could_carry(@machine, @beside, Spot { tube, tick: @tick }) }
   // He's never more than one walk from home.
   claim if @hawker is :fallen(from, ticks_left) { from < @beside.size and ticks_left <= 20 }
 
@@ -95,6 +97,11 @@ pub fn Game.advance(edit self) {
 
   if @is_delivered() { return }
   tick = gears.tick_after(@tick)
+  if @hawker is :in_tube(tube) {
+    proof trips.goes_on(@machine, @beside, Spot { tube, tick: @tick })
+  }
+
+  proof trips.is_carried(@machine, @beside, Trip { start: tick, ticks: 0 })
   flicker = Flicker { before: @lights(), after: @machine.lights(tick) }
   @hawker = match @hawker {
     :in_tube(tube) => hawker.react(tube, @beside[tube], flicker)
@@ -104,53 +111,41 @@ pub fn Game.advance(edit self) {
   @tick = tick
 }
 
-// Replaces the machine with a changed one, without stopping the motor. The hawker can't tell a
-// hand from a cam, so he goes by the same rule if his tube goes dark.
+// Replaces the machine with a changed one, without stopping the motor.
 pub fn Game.refit(edit self, take changed: Machine) {
   require changed.wires.size == @machine.wires.size
-  claim obeys_the_lights(old self, self)
+
+  // He stays exactly if the new machine could have carried him to where he is.
+  claim if old @hawker is :in_tube(tube) {
+    @hawker
+      == if could_carry(@machine, @beside, Spot { tube, tick: @tick }) {
+        Hawker.in_tube(tube)
+      } else {
+        Hawker.fallen(tube, 20)
+      }
+  }
+
+  // No hand can put him into a tube, and none can shake him out of the first while it's lit.
+  claim if @hawker is :in_tube(_) { @hawker == old @hawker }
+  claim if old @hawker == :in_tube(0) { (@hawker == :in_tube(0)) == is_fed(self, 0) }
   claim if old @hawker is :fallen(_, _) { @hawker == old @hawker }
   claim @tick == old @tick and identical(@beside, old @beside)
   claim if old @is_delivered() { identical(self, old self) } else { @machine == old changed }
 
   if @is_delivered() { return }
-  flicker = Flicker { before: @lights(), after: changed.lights(@tick) }
-  if @hawker is :in_tube(tube) { @hawker = hawker.react(tube, @beside[tube], flicker) }
+  if @hawker is :in_tube(tube)
+      and not trips.spots(changed, @beside).has(Spot { tube, tick: @tick }) {
+    @hawker = :fallen(tube, hawker.walk_ticks)
+  }
+
   @machine = changed
 }
 
-// A claim can't call a method that edits, so it uses these two.
-fn refitted(game: Game, changed: Machine) -> Game {
-  require changed.wires.size == game.machine.wires.size
-  claim never panics
-
-  var next = copy game
-  next.refit(changed)
-  next
-}
-
+// A claim can't call a method that edits, so it uses this.
 fn advanced(game: Game) -> Game {
   var next = copy game
   next.advance()
   next
-}
-
-// No tinkering can pass him onto the bus or in at its window. Only the motor can.
-pub proof fn boarding_has_to_be_timed(game: Game, changes: [Change]) {
-  spec after = refitted(game, game.machine.after(changes))
-  claim if after.hawker is :in_tube(tube) and tube >= game.beside.size - 2 {
-    game.hawker == after.hawker
-  }
-}
-
-// Nor can going from any logbook to any other, as an undo or another tab does.
-pub proof fn no_logbook_boards_him(game: Game, found: Machine, was: [Entry], now: [Entry]) {
-  require game.machine == logbook.replay(found, was)
-
-  spec after = refitted(game, logbook.replay(found, now))
-  claim if after.hawker is :in_tube(tube) and tube >= game.beside.size - 2 {
-    game.hawker == after.hawker
-  }
 }
 
 // The game after it has been left alone for this many ticks.

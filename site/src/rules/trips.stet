@@ -82,9 +82,24 @@ spec fn is_among(spot: Spot?, reached: Set<Spot>) -> Bool {
   if spot is some(it) { reached.has(it) }
 }
 
-proof fn is_carried(clockwork: Machine, beside: [List<Size>], trip: Trip) {
+pub proof fn is_carried(clockwork: Machine, beside: [List<Size>], trip: Trip) {
   claim if spot_after(clockwork, beside, trip.start, trip.ticks) is some(spot) {
     could_carry(clockwork, beside, spot)
+  }
+}
+
+// A tick of the motor only makes a trip longer.
+pub proof fn goes_on(clockwork: Machine, beside: [List<Size>], spot: Spot) {
+  require could_carry(clockwork, beside, spot)
+  claim if next_spot(clockwork, beside, spot) is some(next) { could_carry(clockwork, beside, next) }
+
+  prove every trip: Trip {
+    if spot_after(clockwork, beside, trip.start, trip.ticks) == spot
+        and next_spot(clockwork, beside, spot) is some(next) {
+      could_carry(clockwork, beside, next)
+    }
+  } by {
+    is_carried(clockwork, beside, Trip { ..trip, ticks: max(trip.ticks, 0) + 1 })
   }
 }
 
