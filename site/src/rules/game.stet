@@ -155,6 +155,56 @@ pub spec fn later(game: Game, ticks: Int) -> Game {
   if ticks <= 0 { game } else { advanced(later(game, ticks - 1)) }
 }
 
+// He hasn't fallen in this many ticks, and a delivery hasn't stopped the motor early.
+spec fn rides_for(game: Game, ticks: Int) -> Bool {
+  (every i in 0..=ticks { later(game, i).hawker is :in_tube(_) })
+    and every i in 0..ticks { not later(game, i).is_delivered() }
+}
+
+// The trips by which a change is judged are just what the game does when it's left alone.
+pub proof fn trips_are_real(game: Game, trip: Trip) {
+  require game.hawker == :in_tube(0) and game.tick == trip.start and trip.ticks >= 0
+  decreases trip.ticks
+
+  spec now = later(game, trip.ticks)
+  spec reached = trips.spot_after(game.machine, game.beside, trip.start, trip.ticks)
+  claim (reached is not none) == rides_for(game, trip.ticks)
+  claim if reached is some(spot) { now.hawker == :in_tube(spot.tube) and now.tick == spot.tick }
+
+  if trip.ticks > 0 { trips_are_real(game, Trip { ..trip, ticks: trip.ticks - 1 }) }
+}
+
+// The same street and machine, with him put in the first tube.
+fn started_at(game: Game, tick: Tick) -> Game? {
+  claim never panics
+
+  if not game.machine.lights(tick)[0] { return none }
+  proof trips.is_carried(game.machine, game.beside, Trip { start: tick, ticks: 0 })
+  Game { ..game, tick, hawker: :in_tube(0) }
+}
+
+// However a street was won, its machine can take him from the stall to the window by itself.
+pub proof fn only_a_working_machine_wins(won: Game) {
+  require won.is_delivered()
+  claim any trip: Trip { delivers_unaided(won, trip) }
+
+  spec window = Spot { tube: won.beside.size - 1, tick: won.tick }
+  prove every trip: Trip {
+    if trips.spot_after(won.machine, won.beside, trip.start, trip.ticks) == window {
+      delivers_unaided(won, Trip { ..trip, ticks: max(trip.ticks, 0) })
+    }
+  } by {
+    if started_at(won, trip.start) is some(game) {
+      trips_are_real(game, Trip { ..trip, ticks: max(trip.ticks, 0) })
+    }
+  }
+}
+
+spec fn delivers_unaided(won: Game, trip: Trip) -> Bool {
+  game = started_at(won, trip.start) else return false
+  rides_for(game, trip.ticks) and later(game, trip.ticks).is_delivered()
+}
+
 // A fallen hawker starts again within one walk and one cycle, if the first tube ever lights.
 pub proof fn gets_home_and_starts_again(game: Game, lit_at: Tick) {
   require game.hawker is :fallen(_, _) and game.machine.is_closed(game.machine.wires[0], lit_at)

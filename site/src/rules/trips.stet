@@ -24,6 +24,8 @@ fn next_spot(clockwork: Machine, beside: [List<Size>], spot: Spot) -> Spot? {
 
 // Where he is this many ticks into the trip that begins at `start`, or none if it's over.
 pub spec fn spot_after(clockwork: Machine, beside: [List<Size>], start: Tick, ticks: Int) -> Spot? {
+  claim if result is not none { first_spot(clockwork, start) is not none }
+
   if ticks <= 0 { return first_spot(clockwork, start) }
   next_spot(clockwork, beside, try spot_after(clockwork, beside, start, ticks - 1))
 }
