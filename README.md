@@ -38,7 +38,7 @@ The browser remembers which streets are done, and every change to an unfinished 
 - If two tubes light together, he prefers an arrow, then the way to the bus, then the way back.
 - Tubes that don't flash, such as the shops' names, run off the knife switch above the motor.
 - A drag moves only the outline of a gear or a plug. The part stays at work in its seat until it's swapped.
-- An arrow can trap him for good, in a tube that never goes dark or between its two. The forecast says so, and it takes another change, or opening the street afresh, to free him.
+- An arrow can trap him for good between its two tubes. The forecast says so, and it takes another change, or opening the street afresh, to free him.
 - After the fifth street, the bus goes round again.
 
 ## The rules that it keeps

@@ -21,7 +21,6 @@ fn describe(outlook: Outlook, row: [Sign]) -> Text {
   match outlook {
     :delivery => "That’s the timing. Hands off, and watch him go."
     :never_starts => "He can’t set off, since tube 1 never lights."
-    :held_aside(tube) => "He’s held in tube {tube + 1}, {tube_name(row, tube)}. It never goes dark."
     :bounced_aside(first, second) =>
       "He’s held in the arrows. Tubes {first + 1} and {second + 1} pass him back and forth."
     :stuck(tube, next, snag) =>

@@ -89,10 +89,6 @@ fn sentence_from_watching(played: Game, row: [Sign]) -> Text {
   }
 
   tube = visited.sorted()[0]
-  if glances.all(it => it.tube == tube and it.lights[tube]) {
-    return "He’s held in tube {tube + 1}, {tube_name(row, tube)}. It never goes dark."
-  }
-
   expect glances.all(it => it.tube == tube or it.tube == tube + 1) and visited.has(tube + 1)
   "He’s held in the arrows. Tubes {tube + 1} and {tube + 2} pass him back and forth."
 }

@@ -3,14 +3,13 @@ import ./game { Game, later }
 import ./gears { Tick, cycle }
 import ./hawker { Hawker }
 import ./machine { Machine }
+import ./trips
 
 part forecast_lemmas
 
 pub type Outlook =
   | delivery
   | never_starts
-  // An arrow has led him off the route, and into a tube that never goes dark.
-  | held_aside(tube: Size)
   // Two tubes that are off the route pass him to and fro for ever.
   | bounced_aside(first: Size, second: Size)
   // He gets as far as `tube`, and something keeps him from `next`.
@@ -79,6 +78,7 @@ fn find_routine(played: Game) -> List<Sighting>? {
     sightings.push(now)
     if seen_at is some(start) {
       proof goes_round_for_ever(played, start, sightings.size - 1)
+      proof keeps_out_of_stuck_tubes(played)
       return sightings[start..]
     }
 
@@ -97,9 +97,12 @@ pub fn outlook(played: Game, route: [Size]) -> Outlook {
     :never_starts => is_always(played, 0, false)
     :stuck(_, next, :next_never_lit) => is_always(played, next, false)
     :stuck(_, next, :next_always_lit) => is_always(played, next, true)
-    :held_aside(tube) | :stuck(tube, _, :never_let_go) => is_always(played, tube, true)
+    :stuck(tube, _, :never_let_go) => is_always(played, tube, true)
     else => true
   }
+
+  // One arrow can't hold him, since nothing could have carried him into a tube that's always lit.
+  claim if result is :bounced_aside(first, second) { first != second }
 
   routine = find_routine(played) else return :delivery
   proof reads_routine(played, routine)
@@ -112,7 +115,7 @@ pub fn outlook(played: Game, route: [Size]) -> Outlook {
 fn off_route(routine: [Sighting]) -> Outlook {
   tubes = routine.filter_map(it => if it.whereabouts is :in_tube(tube) { some(tube) } else { none })
   (some(first), some(last)) = (tubes.min(), tubes.max()) else return :never_starts
-  if first == last { :held_aside(first) } else { :bounced_aside(first, last) }
+  :bounced_aside(first, last)
 }
 
 fn visits(sightings: [Sighting], tube: Size) -> Bool {

@@ -63,6 +63,31 @@ proof fn goes_round_for_ever(played: Game, start: Int, end: Int) {
   }
 }
 
+// He gets into any tube but the first only as it lights up, so it can't be one that's always lit.
+proof fn was_dark_once(played: Game, start: Tick, ticks: Int) {
+  claim if trips.spot_after(played.machine, played.beside, start, ticks) is some(spot) {
+    spot.tube == 0 or not is_always(played, spot.tube, true)
+  }
+
+  if ticks > 0 { was_dark_once(played, start, ticks - 1) }
+}
+
+proof fn keeps_out_of_stuck_tubes(played: Game) {
+  claim every spot: trips.Spot {
+    if trips.could_carry(played.machine, played.beside, spot) {
+      spot.tube == 0 or not is_always(played, spot.tube, true)
+    }
+  }
+
+  prove every trip: trips.Trip {
+    if trips.spot_after(played.machine, played.beside, trip.start, trip.ticks) is some(spot) {
+      spot.tube == 0 or not is_always(played, spot.tube, true)
+    }
+  } by {
+    was_dark_once(played, trip.start, trip.ticks)
+  }
+}
+
 // A routine ends as it began, and each of its steps is one that the game could take.
 spec fn is_routine(played: Game, routine: [Sighting]) -> Bool {
   routine.size > 1 and routine[0] == routine[routine.size - 1] and every i in 0..routine.size {
@@ -70,6 +95,7 @@ spec fn is_routine(played: Game, routine: [Sighting]) -> Bool {
       and if routine[i].whereabouts is :in_tube(tube) {
         is_lit(played.machine, tube, routine[i].tick)
           and (i == 0 or tube == 0 or routine[i - 1].whereabouts is :in_tube(_))
+          and (tube == 0 or not is_always(played, tube, true))
       }
   }
 }
