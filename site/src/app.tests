@@ -68,6 +68,7 @@ test "the help opens and closes" {
   tab = open_page()
   tab.click("How it works")
   expect tab.has_text(css("dialog"), "Crank one tick")
+  expect tab.has_text(css("dialog"), "if you take away the way he came, he falls")
   tab.click("Back to work")
   expect tab.count(css("dialog")) == 0
 }

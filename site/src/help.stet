@@ -13,6 +13,9 @@ pub view Help(on.close) {
     <p>
       "Each sign has a cam with two contacts. Exactly two lobes in a row will pass him from its first tube to its second."
     </p>
+    <p>
+      "Only the clockwork may carry him. Mend ahead of him freely, but if you take away the way he came, he falls, even from a lit tube."
+    </p>
     <ul>
       <li>
         <strong>"File a cam"</strong>

@@ -66,6 +66,7 @@ test "any change that takes away the way he came drops him, from either tab, run
   if each(false, true) { tab.click("Start the motor") }
   meddler.click(each("Noodles cam: put back lobe 7", "Undo", "Put everything back"))
   expect his_tube(tab) == [] and lit_tubes(tab).has(4)
+  expect tab.has_text(css(".advice"), "He fell because")
 }
 
 test "a delivery clears its own street's work, and no other's" {

@@ -50,7 +50,7 @@ fn exits_seen(take played: Game) -> List<(Int, Int, tape.Ending)> {
     :in_tube(tube) = before.hawker else continue
     match played.hawker {
       :in_tube(next) => if next != tube { exits.push((before.tick + 1, tube, :steps_to(next))) }
-      :fallen(_, _) => exits.push((before.tick + 1, tube, :falls))
+      :fallen(_, _, _) => exits.push((before.tick + 1, tube, :falls))
     }
   }
 

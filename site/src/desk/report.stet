@@ -34,6 +34,8 @@ live advice: Text = match hand.held {
   none if play.game.is_delivered() =>
     ending.subtitle else "The bus has gone, and he owes the passenger one coin."
   none if fitter.hint is some(hint) => "The night fitter says: “{fitter.put_in_words(hint)}”"
+  none if play.game.hawker is :fallen(_, _, :change) =>
+    "He fell because the changed clockwork couldn’t have carried him to where he was."
   none => "To reach the bus, he needs each tube to light just as his goes dark. Click lobes, or drag gears and plugs."
 }
 

@@ -57,6 +57,48 @@ test "the report follows an undo, a reset and a change of street" with test_tabs
   expect tab.texts(css(".outlook")) == [checked_sentence(street, filing)]
 }
 
+fn blames_a_change(tab: BrowserTab) -> Bool {
+  tab.texts(css(".advice"))
+    == ["He fell because the changed clockwork couldn’t have carried him to where he was."]
+}
+
+test "the advice says why a change made him fall, until he's back in tube 1" with test_tabs {
+  tab = open_street(0)
+  make(tab, :swap_wires(0, 1))
+  expect his_tube(tab) == [] and lit_tubes(tab)[0] == 2 and blames_a_change(tab)
+
+  // He's home after 20 ticks, and then waits four more for the tube.
+  tab.click("Undo")
+  for _ in 0..24 {
+    expect his_tube(tab) == [] and blames_a_change(tab)
+    crank(tab, 1)
+  }
+
+  expect his_tube(tab) == ["1"] and not blames_a_change(tab)
+
+  // His next fall is the clockwork's doing, even if there's a change while he's down.
+  crank(tab, 21)
+  expect his_tube(tab) == [] and not blames_a_change(tab)
+  make(tab, :swap_wires(0, 1))
+  expect not blames_a_change(tab)
+}
+
+test "a held part or a hint comes before the reason for a fall, and a new street forgets it"
+    with test_tabs {
+  tab = open_street(1)
+  make(tab, :swap_wires(0, 1))
+  tab.press_in("Wire 1: his left stride", "enter")
+  expect tab.has_text(css(".advice"), "Now choose the plug")
+  tab.press("escape")
+  expect blames_a_change(tab)
+  tab.click("Hint")
+  expect tab.texts(css(".advice")) == ["The night fitter says: “Swap plugs 1 and 2.”"]
+  make(tab, :file(1, 0))
+  expect blames_a_change(tab)
+  for name in ["Lantern Row", "Wet Market"] { tab.click(role(:tab, name)) }
+  expect his_tube(tab) == [] and not blames_a_change(tab)
+}
+
 // What a player sees at one tick. The tube is none while he's on the pavement.
 data Glance { tube: Int?, lights: List<Bool> }
 

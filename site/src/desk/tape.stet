@@ -37,7 +37,7 @@ pub fn stays(played: Game) -> List<Stay> {
     :in_tube(tube) = sighting.whereabouts else continue
     ending: Ending = match trail.get(i + 1)?.whereabouts {
       some(:in_tube(next)) if next != tube => :steps_to(next)
-      some(:fallen(_, _)) => :falls
+      some(:fallen(_, _, _)) => :falls
       else => :goes_on
     }
 

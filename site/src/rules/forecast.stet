@@ -59,7 +59,7 @@ spec fn is_always(played: Game, tube: Int, lit: Bool) -> Bool {
 fn find_routine(played: Game) -> List<Sighting>? {
   claim (result is none) == is_ever_delivered(played)
   claim if result is some(routine) { is_routine(played, routine) }
-  claim if result is some(routine) and routine.all(it => it.whereabouts is :fallen(_, _)) {
+  claim if result is some(routine) and routine.all(it => it.whereabouts is :fallen(_, _, _)) {
     is_always(played, 0, false)
   }
 

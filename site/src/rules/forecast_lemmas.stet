@@ -32,13 +32,13 @@ proof fn waits_add_up(played: Game, first: Int, second: Int) {
 // If the first tube ever lights, no routine is spent wholly on the pavement.
 proof fn sets_off(played: Game, start: Int, end: Int, lit_at: Tick) {
   require 0 <= start < end and sight(later(played, start)) == sight(later(played, end))
-  require every i in start..end { later(played, i).hawker is :fallen(_, _) }
+  require every i in start..end { later(played, i).hawker is :fallen(_, _, _) }
   claim not is_lit(played.machine, 0, lit_at)
 
   if is_lit(played.machine, 0, lit_at) {
     game.gets_home_and_starts_again(later(played, start), lit_at)
     prove every ticks in 1..=20 + cycle {
-      later(later(played, start), ticks).hawker is :fallen(_, _)
+      later(later(played, start), ticks).hawker is :fallen(_, _, _)
     } by {
       waits_add_up(played, start, ticks)
       nothing_new_happens(played, start, end, start + ticks)
@@ -55,7 +55,7 @@ proof fn goes_round_for_ever(played: Game, start: Int, end: Int) {
   }
 
   claim every tick: Tick {
-    if every i in start..end { later(played, i).hawker is :fallen(_, _) } {
+    if every i in start..end { later(played, i).hawker is :fallen(_, _, _) } {
       not is_lit(played.machine, 0, tick)
     }
   } by {
@@ -130,7 +130,7 @@ proof fn reads_routine(played: Game, routine: [Sighting]) {
   // Without the first tube, there's no way up from the pavement.
   claim every i in 0..routine.size {
     if not visits(routine, 0) {
-      (routine[i].whereabouts is :fallen(_, _)) == (routine[0].whereabouts is :fallen(_, _))
+      (routine[i].whereabouts is :fallen(_, _, _)) == (routine[0].whereabouts is :fallen(_, _, _))
     }
   }
 }

@@ -18,15 +18,16 @@ pub type Game {
   // The machine as it stands could have carried him there from the first tube.
   claim if @hawker is :in_tube(tube) { could_carry(@machine, @beside, Spot { tube, tick: @tick }) }
   // He's never more than one walk from home.
-  claim if @hawker is :fallen(from, ticks_left) { from < @beside.size and ticks_left <= 20 }
+  claim if @hawker is :fallen(from, ticks_left, _) { from < @beside.size and ticks_left <= 20 }
 
 pub fn Game.new(take machine: Machine, take beside: List<List<Size>>) -> Game {
   require beside.size == machine.wires.size
   claim result.tick == 0 and result.machine == old machine and result.beside == old beside
-  claim result.hawker == if is_fed(result, 0) { Hawker.in_tube(0) } else { Hawker.fallen(0, 0) }
+  claim result.hawker
+    == if is_fed(result, 0) { Hawker.in_tube(0) } else { Hawker.fallen(0, 0, :timing) }
 
   lights = machine.lights(0)
-  start = hawker.trudge(hawker.home_tube, 0, Flicker { before: lights, after: lights })
+  start = hawker.trudge(hawker.home_tube, 0, :timing, Flicker { before: lights, after: lights })
   Game { machine, beside, tick: 0, hawker: start }
 }
 
@@ -64,8 +65,9 @@ spec fn obeys_the_lights(before: Game, after: Game) -> Bool {
           any j in 0..=i { choices[j] == next }
         }
       }
-    :fallen(from, ticks_left) => from == tube
+    :fallen(from, ticks_left, cause) => from == tube
       and ticks_left == 20
+      and cause == :timing
       and every other in choices { not lit_up(before, after, other) }
   }
 }
@@ -73,9 +75,10 @@ spec fn obeys_the_lights(before: Game, after: Game) -> Bool {
 // After a fall, each tick brings him a step nearer home. There he gets into the first tube as soon
 // as it's lit.
 spec fn walks_home(before: Game, after: Game) -> Bool {
-  :fallen(from, ticks_left) = before.hawker else return true
+  :fallen(from, ticks_left, cause) = before.hawker else return true
   if ticks_left > 0 {
-    return after.hawker is :fallen(same, left) and same == from and left == ticks_left - 1
+    return after.hawker is :fallen(same, left, why)
+      and (same, left, why) == (from, ticks_left - 1, cause)
   }
 
   after.hawker == if is_fed(after, 0) { Hawker.in_tube(0) } else { before.hawker }
@@ -87,7 +90,7 @@ pub fn Game.advance(edit self) {
   claim walks_home(old self, self)
 
   // A fall is never a shortcut.
-  claim if old @hawker is :fallen(_, _) and @hawker is :in_tube(tube) { tube == 0 }
+  claim if old @hawker is :fallen(_, _, _) and @hawker is :in_tube(tube) { tube == 0 }
   claim identical(@machine, old @machine) and identical(@beside, old @beside)
   claim if old @is_delivered() {
     identical(self, old self)
@@ -105,7 +108,7 @@ pub fn Game.advance(edit self) {
   flicker = Flicker { before: @lights(), after: @machine.lights(tick) }
   @hawker = match @hawker {
     :in_tube(tube) => hawker.react(tube, @beside[tube], flicker)
-    :fallen(from, ticks_left) => hawker.trudge(from, ticks_left, flicker)
+    :fallen(from, ticks_left, cause) => hawker.trudge(from, ticks_left, cause, flicker)
   }
 
   @tick = tick
@@ -121,21 +124,21 @@ pub fn Game.refit(edit self, take changed: Machine) {
       == if could_carry(@machine, @beside, Spot { tube, tick: @tick }) {
         Hawker.in_tube(tube)
       } else {
-        Hawker.fallen(tube, 20)
+        Hawker.fallen(tube, 20, :change)
       }
   }
 
   // No hand can put him into a tube, and none can shake him out of the first while it's lit.
   claim if @hawker is :in_tube(_) { @hawker == old @hawker }
   claim if old @hawker == :in_tube(0) { (@hawker == :in_tube(0)) == is_fed(self, 0) }
-  claim if old @hawker is :fallen(_, _) { @hawker == old @hawker }
+  claim if old @hawker is :fallen(_, _, _) { @hawker == old @hawker }
   claim @tick == old @tick and identical(@beside, old @beside)
   claim if old @is_delivered() { identical(self, old self) } else { @machine == old changed }
 
   if @is_delivered() { return }
   if @hawker is :in_tube(tube)
       and not trips.spots(changed, @beside).has(Spot { tube, tick: @tick }) {
-    @hawker = :fallen(tube, hawker.walk_ticks)
+    @hawker = :fallen(tube, hawker.walk_ticks, :change)
   }
 
   @machine = changed
@@ -207,7 +210,7 @@ spec fn delivers_unaided(won: Game, trip: Trip) -> Bool {
 
 // A fallen hawker starts again within one walk and one cycle, if the first tube ever lights.
 pub proof fn gets_home_and_starts_again(game: Game, lit_at: Tick) {
-  require game.hawker is :fallen(_, _) and game.machine.is_closed(game.machine.wires[0], lit_at)
+  require game.hawker is :fallen(_, _, _) and game.machine.is_closed(game.machine.wires[0], lit_at)
   claim any ticks in 1..=20 + gears.cycle { later(game, ticks).hawker == :in_tube(0) }
 
   keeps_walking(game, lit_at, 20 + gears.cycle)
@@ -215,17 +218,17 @@ pub proof fn gets_home_and_starts_again(game: Game, lit_at: Tick) {
 
 // How many more ticks he'll spend on the pavement, if the first tube is lit only at `lit_at`.
 spec fn longest_wait(game: Game, lit_at: Tick) -> Int {
-  :fallen(_, ticks_left) = game.hawker else return 0
+  :fallen(_, ticks_left, _) = game.hawker else return 0
   ticks_left + 1 + (lit_at - game.tick - ticks_left - 1).floor_mod(gears.cycle)
 }
 
 // Until he starts again, every tick takes one off that wait.
 proof fn keeps_walking(game: Game, lit_at: Tick, ticks: Size) {
-  require game.hawker is :fallen(_, _) and game.machine.is_closed(game.machine.wires[0], lit_at)
+  require game.hawker is :fallen(_, _, _) and game.machine.is_closed(game.machine.wires[0], lit_at)
 
   spec now = later(game, ticks)
   claim (any earlier in 1..=ticks { later(game, earlier).hawker == :in_tube(0) })
-    or (now.hawker is :fallen(_, _)
+    or (now.hawker is :fallen(_, _, _)
       and identical(now.machine, game.machine)
       and longest_wait(now, lit_at) == longest_wait(game, lit_at) - ticks)
 

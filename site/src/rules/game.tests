@@ -36,7 +36,7 @@ test "after a fall he walks home, and starts again when his tube is lit" {
 test "filing the lobe that's holding him up drops him at once" {
   var game = short_street("....##..")
   game.refit(game.machine.after([:file(0, 0)]))
-  expect game.hawker == :fallen(0, 20)
+  expect game.hawker == :fallen(0, 20, :change)
 }
 
 // These are played on Lantern Row. The page counts tubes and lobes from 1, and the code from 0.
@@ -51,7 +51,7 @@ fn crank(edit game: Game, ticks: Int) {
 test "a wire that's moved can't hand him on" {
   var game = streets.all[0].start()
   make(edit game, :swap_wires(0, 1))
-  expect game.hawker == :fallen(0, 20) and game.lights()[..2] == [false, true]
+  expect game.hawker == :fallen(0, 20, :change) and game.lights()[..2] == [false, true]
 }
 
 test "the street can be mended ahead of him" {
@@ -67,7 +67,8 @@ test "the street can be mended ahead of him" {
 }
 
 test "a lobe that's filed behind him drops him from a lit tube, but only if he came by it" {
-  (change, expected) = each((Change.file(0, 0), Hawker.fallen(2, 20)), (:file(0, 5), :in_tube(2)))
+  (change, expected) =
+    each((Change.file(0, 0), Hawker.fallen(2, 20, :change)), (:file(0, 5), :in_tube(2)))
   var game = streets.all[0].start()
   crank(edit game, 14)
   make(edit game, change)
@@ -80,9 +81,9 @@ test "an undo drops him from the bus's roof, and making the repair again doesn't
   crank(edit game, 50)
   expect game.hawker == :in_tube(8)
   game.refit(streets.all[0].machine().after(three_repairs[..2]))
-  expect game.hawker == :fallen(8, 20) and game.lights()[8]
+  expect game.hawker == :fallen(8, 20, :change) and game.lights()[8]
   make(edit game, :file(1, 6))
-  expect game.hawker == :fallen(8, 20)
+  expect game.hawker == :fallen(8, 20, :change)
   crank(edit game, 75)
   expect not game.is_delivered()
   game.advance()
@@ -99,7 +100,7 @@ test "he can't be carried to the window by swaps that keep his tube lit" {
   for (tick, plug, other) in swaps {
     crank(edit game, tick - game.tick)
     make(edit game, :swap_wires(plug - 1, other - 1))
-    if tick == 5 { expect game.hawker == :fallen(1, 20) }
+    if tick == 5 { expect game.hawker == :fallen(1, 20, :change) }
   }
 
   crank(edit game, 54 - game.tick)
@@ -121,7 +122,7 @@ test "a mended street delivers him from every tube, at every tick" {
   street = streets.all[each(0..streets.count)]
   (mended, beside) = (street.mended_machine(), signs.neighbors(street.signs()))
   for tick in 0..gears.cycle {
-    var starts: List<Hawker> = [:fallen(0, 0)]
+    var starts: List<Hawker> = [:fallen(0, 0, :timing)]
     for tube, is_lit in mended.lights(tick) {
       if is_lit { starts.push(:in_tube(tube)) }
     }

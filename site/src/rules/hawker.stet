@@ -4,7 +4,10 @@
 pub type Hawker =
   | in_tube(tube: Size)
   // He dropped out of the tube `from`, and is walking back along the pavement.
-  | fallen(from: Size, ticks_left: Size)
+  | fallen(from: Size, ticks_left: Size, cause: Cause)
+
+// Either the motor left him with no lit tube, or a change took away the way he came.
+pub type Cause = timing | change
 
 pub const home_tube = 0
 
@@ -46,12 +49,12 @@ pub fn react(tube: Size, beside: [Size], flicker: Flicker) -> Hawker {
   if flicker.is_lit(tube) { return :in_tube(tube) }
   match beside.first_where(other => flicker.lights_up(other)) {
     some(next) => :in_tube(next)
-    none => :fallen(tube, walk_ticks)
+    none => :fallen(tube, walk_ticks, :timing)
   }
 }
 
 // One tick of the walk home. Once he's there, he waits for his own tube to be lit.
-pub fn trudge(from: Size, ticks_left: Size, flicker: Flicker) -> Hawker {
-  if ticks_left > 0 { return :fallen(from, ticks_left - 1) }
-  if flicker.is_lit(home_tube) { :in_tube(home_tube) } else { :fallen(from, 0) }
+pub fn trudge(from: Size, ticks_left: Size, cause: Cause, flicker: Flicker) -> Hawker {
+  if ticks_left > 0 { return :fallen(from, ticks_left - 1, cause) }
+  if flicker.is_lit(home_tube) { :in_tube(home_tube) } else { :fallen(from, 0, cause) }
 }

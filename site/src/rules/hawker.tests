@@ -11,9 +11,9 @@ test "he stays for as long as his own tube is lit" {
 }
 
 test "he falls if the next tube is early, late or out of reach" {
-  expect react(0, [1], flicker("##.", ".#.")) == :fallen(0, 20)
-  expect react(0, [1], flicker("#..", "...")) == :fallen(0, 20)
-  expect react(0, [1], flicker("#..", "..#")) == :fallen(0, 20)
+  expect react(0, [1], flicker("##.", ".#.")) == :fallen(0, 20, :timing)
+  expect react(0, [1], flicker("#..", "...")) == :fallen(0, 20, :timing)
+  expect react(0, [1], flicker("#..", "..#")) == :fallen(0, 20, :timing)
 }
 
 test "when two tubes light together, he takes one of them" {
@@ -21,7 +21,7 @@ test "when two tubes light together, he takes one of them" {
 }
 
 test "he finishes his walk, and then waits for his own tube" {
-  expect trudge(2, 1, flicker("...", "#..")) == :fallen(2, 0)
-  expect trudge(2, 0, flicker("...", ".##")) == :fallen(2, 0)
-  expect trudge(2, 0, flicker("...", "#..")) == :in_tube(0)
+  expect trudge(2, 1, :change, flicker("...", "#..")) == :fallen(2, 0, :change)
+  expect trudge(2, 0, :change, flicker("...", ".##")) == :fallen(2, 0, :change)
+  expect trudge(2, 0, :change, flicker("...", "#..")) == :in_tube(0)
 }

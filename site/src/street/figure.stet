@@ -56,7 +56,7 @@ pub fn stance_of(row: [Plot], whereabouts: Hawker) -> Stance {
       perch = perch_of(row, tube)
       Stance { perch, is_mirrored: perch.tilt > 120.0, is_lit: true }
     }
-    :fallen(from, ticks_left) => Stance {
+    :fallen(from, ticks_left, _) => Stance {
       perch: perch_after_fall(row, from, ticks_left),
       is_mirrored: 0 < ticks_left <= ticks_on_foot,
       is_lit: false,

@@ -23,7 +23,7 @@ live stance = match ending.act {
   :chasing => figure.stance_of(@row, @whereabouts)
   :returning_the_coin => Stance { ..figure.stance_of(@row, @whereabouts), holding: :nothing }
   :selling_a_bun => Stance { ..figure.stance_of(@row, @whereabouts), holding: :note }
-  :left_behind => figure.stance_of(@row, :fallen(@perches.size - 1, hawker.walk_ticks))
+  :left_behind => figure.stance_of(@row, :fallen(@perches.size - 1, hawker.walk_ticks, :timing))
 }
 
 // On a narrow screen only part of the street fits, and the camera pans from 0 to 1 to follow him.

@@ -89,7 +89,8 @@ fn expect_to_show(tab: BrowserTab, played: Game) {
       expect Point(at[0], at[1]).distance_to(tag_place(tab, tube + 1)) < 0.1
       expect tab.count(css(".hop .neon.lit")) == tab.count(css(".hop .neon"))
     }
-    :fallen(_, _) => expect tab.count(css(".hop .lit")) == 0 and tab.count(css(".tag.taken")) == 0
+    :fallen(_, _, _) =>
+      expect tab.count(css(".hop .lit")) == 0 and tab.count(css(".tag.taken")) == 0
   }
 }
 
