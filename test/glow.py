@@ -1,5 +1,6 @@
 #!/usr/bin/env python3
-"""Checks in screenshots that a lit tube is bright and a dark one is dim.
+"""Checks in screenshots that a lit tube is bright and a dark one is dim, and that the chart's line
+dims once he has traveled it.
 
 A page test can't see a color, so it would pass with any style sheet.
 """
@@ -17,10 +18,17 @@ TUBES = [
     ("the title", "h1 .neon", "tick-6", "switch-open"),
 ]
 
+# Marks on the chart that are still to come at tick 6, and behind him at tick 24.
+MARKS = [
+    ("his step into tube 3", ".trace[d^='M344 57 V']"),
+    ("his first fall", ".fall[d^='M443 ']"),
+]
+
 
 def take_pictures():
-    """Saves the three pictures, and returns each tube's box."""
-    boxes = ", ".join(f'tab.bounding_box(css("{tube[1]} .glass"))' for tube in TUBES)
+    """Saves the pictures, and returns each tube's box and then each mark's."""
+    tubes = ", ".join(f'tab.bounding_box(css("{tube[1]} .glass"))' for tube in TUBES)
+    marks = ", ".join(f'tab.bounding_box(css("{mark[1]}"))' for mark in MARKS)
     steps = [
         'tab = open_tab("/")',
         'tab.click("Stop the motor")',
@@ -29,7 +37,13 @@ def take_pictures():
         'tab.screenshot("glow-tick-6")',
         'tab.click("Knife switch for the steady tubes")',
         'tab.screenshot("glow-switch-open")',
-        f'[{boxes}].map(it => "box {{it.x.round()}} {{it.y.round()}} {{it.height.round()}}")',
+        f"tubes = [{tubes}]",
+        "tab.resize(1280, 1250)",
+        'tab.screenshot("glow-chart-6")',
+        'for _ in 0..18 { tab.press(".") }',
+        'tab.screenshot("glow-chart-24")',
+        f"marks = [{marks}]",
+        '(tubes[..] + marks).map(it => "box {it.x.round()} {it.y.round()} {it.height.round()}")',
     ]
     printed = subprocess.check_output(
         ["stet", "eval", "site/src/app.stet"], input="; ".join(steps), encoding="utf-8"
@@ -76,14 +90,21 @@ def brightness(picture, box):
 
 def main():
     boxes = take_pictures()
-    assert len(boxes) == len(TUBES)
-    names = ["tick-0", "tick-6", "switch-open"]
+    assert len(boxes) == len(TUBES) + len(MARKS)
+    names = ["tick-0", "tick-6", "switch-open", "chart-6", "chart-24"]
     pictures = {name: read_png(f"tmp/screenshots/glow-{name}.png") for name in names}
     for (tube, _, lit_in, dark_in), box in zip(TUBES, boxes):
         lit, dark = brightness(pictures[lit_in], box), brightness(pictures[dark_in], box)
         print(f"{tube}: {lit} when lit, {dark} when dark")
         if lit < 200 or dark > 128:
             sys.exit(f"{tube} should be at least 200 when it's lit, and at most 128 when it's dark")
+
+    # The line runs over the blocks, whose color shows through it when it's dim.
+    for (mark, _), box in zip(MARKS, boxes[len(TUBES) :]):
+        ahead, behind = brightness(pictures["chart-6"], box), brightness(pictures["chart-24"], box)
+        print(f"{mark}: {ahead} when it's to come, {behind} when it's past")
+        if ahead < 240 or behind > 190:
+            sys.exit(f"{mark} should be at least 240 when it's to come, and at most 190 afterward")
 
 
 main()

@@ -19,4 +19,5 @@ svg { display: block; width: 100%; min-width: 56rem; max-width: none; }
 .trace, .fall, .now { fill: none; pointer-events: none; }
 .trace { stroke: #fff6df; stroke-width: 2.5; stroke-linecap: round; }
 .fall { stroke: #fff; stroke-width: 3.2; stroke-linecap: round; }
+.traveled { opacity: 0.35; }
 .now { stroke: #ffffff30; stroke-width: 11; }

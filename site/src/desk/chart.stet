@@ -1,4 +1,4 @@
-// The timing chart: when each tube is lit in one cycle of the motor, and where the hawker will go.
+// The timing chart: when each tube is lit in one cycle of the motor, and where the hawker goes.
 import ../cellar/rim
 import ../cellar/wiring
 import ../play
@@ -14,6 +14,12 @@ live clockwork = play.checkpoint.machine
 live bottom = y_of(@clockwork.wires.size) - row_height / 2.0
 live stays = tape.stays(play.checkpoint)
 
+// His line starts at the checkpoint, and goes on from the left edge until it's back there. After a
+// delivery, none of it is still to come.
+live now: Int = play.game.tick + if play.game.is_delivered() { 1 } else { 0 }
+live traveled = tape.between(@stays, play.checkpoint.tick, @now)
+live to_come = tape.between(@stays, @now, cycle) + tape.between(@stays, 0, play.checkpoint.tick)
+
 fn x_of(tick: Int) -> F64 { left + F64(tick) * tick_width }
 
 fn y_of(tube: Int) -> F64 { 30.0 + F64(tube) * row_height }
@@ -22,7 +28,7 @@ pub view Chart() {
   <section id="chart" class="chart">
     <h2>"Timing chart"</h2>
     <p>
-      "Each block is a lobe going past a contact, and a click files it. The white line is where he’ll go, and × is a fall."
+      "Each block is a lobe going past a contact, and a click files it. The dim line is where he has been, the bright line is where he’ll go, and × is a fall."
     </p>
     <div class="paper">
       <svg viewBox="0 0 1280 {@bottom + 4.0}" role="img" aria-label="When each tube is lit">
@@ -31,7 +37,12 @@ pub view Chart() {
           <text class="tick" x={x_of(tick)} y="11">{tick}</text>
         }
         for tube in 0..@clockwork.wires.size { <Row tube={tube}/> }
-        for i, stay in @stays key i { <Trace stay={stay}/> }
+        <g class="traveled">
+          for i, stay in @traveled key i { <Trace stay={stay}/> }
+        </g>
+        <g class="to-come">
+          for i, stay in @to_come key i { <Trace stay={stay}/> }
+        </g>
         <path class="now" d="M{x_of(play.game.tick) + tick_width / 2.0} 16 V{@bottom}"/>
       </svg>
     </div>

@@ -1,5 +1,5 @@
 import test_tabs { BrowserTab, css }
-import ../reading { make, open_page, open_street }
+import ../reading { crank, follow_hints, his_tube, make, numbers_in, open_page, open_street }
 import ../rules/meddling { after_moves, random_moves }
 import ../rules/streets
 import ../rules/game { Game }
@@ -92,6 +92,71 @@ test "a fall on the cycle's last tick is marked too" with test_tabs {
   tab = open_street(0)
   make(tab, :swap_wires(0, 6))
   expect tab.count(css(".fall[d^='M{212 + 96 * 11} 37 ']")) == 1
+}
+
+// One part of his line as it's drawn, such as "3:12-21" for a stay in tube 3, and "×21" for a fall.
+fn drawn(tab: BrowserTab, part: Str) -> Text {
+  var marks = List<Text>()
+  for n in 1..=tab.count(css("{part} > path")) {
+    path = "{part} > path:nth-child({n})"
+    numbers = numbers_in(tab, path, "d")
+    (tick, tag) = ((numbers[0] - 212.0) / 11.0, (numbers[1] - 17.0) / 20.0)
+    marks.push(
+      if tab.count(css("{path}.fall")) == 1 {
+        "×{tick}"
+      } else if tab.count(css("{path}[d*='V']")) == 1 {
+        "step"
+      } else {
+        "{tag}:{tick}-{(numbers[2] - 212.0) / 11.0}"
+      }
+    )
+  }
+
+  marks.join(" ")
+}
+
+const second_trip = "1:48-54 step 2:54-60 step 3:60-69 ×69"
+
+test "his line is dim where he has been, with its falls, and bright where he'll go" with test_tabs {
+  tab = open_street(0)
+  expect drawn(tab, ".traveled") == ""
+  crank(tab, 14)
+  expect drawn(tab, ".traveled") == "1:0-6 step 2:6-12 step 3:12-14"
+  expect drawn(tab, ".to-come") == "3:14-21 ×21 {second_trip}"
+  crank(tab, 6)
+  expect drawn(tab, ".to-come") == "3:20-21 ×21 {second_trip}" and his_tube(tab) == ["3"]
+  crank(tab, 1)
+  expect drawn(tab, ".traveled") == "1:0-6 step 2:6-12 step 3:12-21 ×21"
+  expect drawn(tab, ".to-come") == second_trip and his_tube(tab) == []
+  expect tab.has_text(
+    css("#chart p"),
+    "The dim line is where he has been, the bright line is where",
+  )
+}
+
+test "after a change, the next cycle's part of his line is bright, though it's left of the cursor"
+    with test_tabs {
+  set_time_limit(2m)
+  tab = open_street(0)
+  crank(tab, 8)
+  make(tab, :swap_wires(6, 7))
+  crank(tab, 6)
+  expect drawn(tab, ".traveled") == "2:8-12 step 3:12-14"
+  expect drawn(tab, ".to-come") == "3:14-21 ×21 {second_trip} 1:0-6 step 2:6-8"
+  crank(tab, 81)
+  expect drawn(tab, ".to-come") == "1:0-6 step 2:6-8"
+  crank(tab, 1)
+  expect drawn(tab, ".traveled") == ""
+}
+
+test "none of his line is bright once he's at the window" with test_tabs {
+  set_time_limit(2m)
+  tab = open_street(0)
+  follow_hints(tab)
+  crank(tab, 53)
+  expect drawn(tab, ".to-come") == "9:53-54 step 10:54-55"
+  crank(tab, 1)
+  expect drawn(tab, ".to-come") == "" and drawn(tab, ".traveled").ends_with("9:48-54 step 10:54-55")
 }
 
 test "a click on a block files the cam that the tube is wired to" with test_tabs {

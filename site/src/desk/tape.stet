@@ -52,3 +52,15 @@ pub fn stays(played: Game) -> List<Stay> {
 
   found
 }
+
+// The part of his line from one tick up to another, with any step or fall that ends it.
+pub fn between(line: [Stay], from: Int, to: Int) -> List<Stay> {
+  var parts = List<Stay>()
+  for stay in line {
+    (start, end) = (max(stay.start, from), min(stay.end, to))
+    ending = if end == stay.end { stay.ending } else { :goes_on }
+    if start < end { parts.push(Stay { tube: stay.tube, start, end, ending }) }
+  }
+
+  parts
+}
