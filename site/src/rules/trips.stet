@@ -42,6 +42,7 @@ pub spec fn could_carry(clockwork: Machine, beside: [List<Size>], spot: Spot) ->
 // Every spot of every trip.
 pub fn spots(clockwork: Machine, beside: [List<Size>]) -> Set<Spot> {
   require beside.size == clockwork.wires.size
+  claim terminates
   claim every spot in result { could_carry(clockwork, beside, spot) }
   claim every trip: Trip {
     if spot_after(clockwork, beside, trip.start, trip.ticks) is some(spot) { result.has(spot) }
@@ -52,6 +53,7 @@ pub fn spots(clockwork: Machine, beside: [List<Size>]) -> Set<Spot> {
   var reached = Set<Spot>()
   for start in 0..cycle {
     invariant every seen in reached { could_carry(clockwork, beside, seen) }
+    invariant every seen in reached { seen.tube < beside.size }
     invariant every tick in 0..start { is_among(first_spot(clockwork, tick), reached) }
     invariant every seen in reached { is_among(next_spot(clockwork, beside, seen), reached) }
 
@@ -59,6 +61,9 @@ pub fn spots(clockwork: Machine, beside: [List<Size>]) -> Set<Spot> {
     var ahead = first_spot(clockwork, start)
     spec var ticks = 0
     while ahead is some(spot) and not reached.has(spot) {
+      decreases beside.size * cycle - reached.size
+      invariant every seen in reached { seen.tube < beside.size }
+      invariant if ahead is some(it) { it.tube < beside.size }
       invariant ticks >= 0 and ahead == spot_after(clockwork, beside, start, ticks)
       invariant every seen in reached { could_carry(clockwork, beside, seen) }
       invariant every tick in 0..=start {
@@ -72,6 +77,12 @@ pub fn spots(clockwork: Machine, beside: [List<Size>]) -> Set<Spot> {
 
       proof is_carried(clockwork, beside, Trip { start, ticks })
       reached.add(spot)
+      proof pigeonhole_in_range(
+        reached.keys(),
+        it => it.tube * cycle + it.tick,
+        0,
+        beside.size * cycle,
+      )
       ahead = next_spot(clockwork, beside, spot)
       spec ticks += 1
     }
