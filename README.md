@@ -11,9 +11,9 @@ It's HTML and SVG, written in Stet. Stet's pages are experimental, and this one 
 ## Playing
 
 - **File a cam** by clicking a lobe, on the cam, the strip below it or the timing chart. Click again to put it back.
-- **Swap a gear** or **move a wire** by dragging it onto another, or by pressing one and then the other. Tab and Enter work too.
+- **Swap a gear** or **move a wire** by dragging it onto another, or by pressing one and then the other. Tab and Enter or Space work too, and a held key presses a part only once.
 - The line under the cellar says how far he'll get and what stops him, and the timing chart shows it.
-- P stops the motor, `.` cranks it one tick, H gives a hint, and Ctrl+Z undoes.
+- P stops the motor, `.` cranks it one tick, H gives a hint, and Ctrl+Z undoes. The crank and Undo repeat while their keys are held, and P doesn't.
 
 The browser remembers which streets are done, and every change to an unfinished one, so Undo still works after a reload. Tabs share those changes, and a delivery clears its street's in all of them. The page opens on the first street that isn't done, or on Lantern Row if they all are. Whenever a street is opened, he starts again from the stall.
 
@@ -43,7 +43,7 @@ The browser remembers which streets are done, and every change to an unfinished 
 
 ## The rules that it keeps
 
-The proofs are about site/src/rules, and stop there. That the page hands those rules the right values, and draws what they say, is only tested, by reading its shapes back on all five streets. test/glow.py checks in screenshots that one tube of each kind is bright when it's lit and dim when it's dark. No test sees any other color.
+The proofs are about site/src/rules, and stop there. That the page hands those rules the right values, and draws what they say, is only tested, by reading its shapes back on all five streets. test/glow.py checks in screenshots that one tube of each kind is bright when it's lit and dim when it's dark, and that a step and a fall on the chart dim once they're past. No test sees any other color.
 
 **Every tube lights only because a visible contact has closed.**
 
@@ -57,10 +57,17 @@ The proofs are about site/src/rules, and stop there. That the page hands those r
 
 **There is always exactly one hawker.** He's a single value with a single place.
 
-- Proved: The tube that he's in always has a closed contact, and he stays until it goes dark. He then steps into the one that he prefers of those beside it that have just lit, and falls only if there's none. That holds for a tick of the motor and for any change by hand, but no tinkering, undo or putting back can pass him onto the bus.
+- Proved: The tube that he's in always has a closed contact, and as the motor turns he stays until it goes dark. He then steps into the one that he prefers of those beside it that have just lit, and falls only if there's none.
 - Proved: The tubes on the way to the bus are each beside the next, passing over any arrow. An arrow's two hang in a row from the tube before them, and no others are beside each other. He prefers an arrow, then the way on, then the way back.
 - Proved: After a fall, if the machine is left alone and tube 1 ever lights, he's back in it within 116 ticks. He can't get up into any other.
 - Only tested: Each street is played with its own list of neighbors, and the dotted lines show them. He's drawn once, with one reflection, at the tube that he's in.
+
+**Only the clockwork carries him.**
+
+- Proved: Whenever he's in a tube, the machine as it stands could have carried him there from tube 1, by the same steps that the motor makes him take. So a street is won only on a machine that can take him from the stall to the window by itself.
+- Proved: No change moves him into another tube. He stays exactly if the new machine could have brought him there, however long that would take, and working that out always ends. A change leaves a fallen hawker, and a delivery, as they were.
+- Proved: A fall is put down to a change just when one caused it, for as long as he's on the pavement.
+- Only tested: Each kind of change goes through that rule, from this tab or another, and the advice gives the reason for the fall.
 
 **Each street can be solved with its spare parts.**
 
@@ -70,7 +77,7 @@ The proofs are about site/src/rules, and stop there. That the page hands those r
 **The forecast is true.**
 
 - Proved: It promises a delivery exactly when one will come, however long that takes. When it finds that a tube never lights, is stuck on or never goes dark, that's so at every tick.
-- Only tested: Which tube he reaches or is held in, how early or late the next one is, that an arrow is to blame, and the wording. Whole sentences are compared with a slow model that just watches, on over a thousand machines. That the forecast always comes to an answer is only tested too.
+- Only tested: Which tube he reaches, or which two he's held in, how early or late the next one is, that an arrow is to blame, and the wording. Whole sentences are compared with a slow model that just watches, on over a thousand machines. That the forecast always comes to an answer is only tested too.
 
 The chart and dragging are only tested, and so is that an undo or a reload brings back the right machine. Of the sound, tests check just the pitches and that turning it on breaks nothing. Indexes and `require` lines that aren't proved, such as that a route includes tube 1, are checked as the page runs.
 
