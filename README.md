@@ -1,6 +1,6 @@
 # Your Change, Sir
 
-A neon hawker has been chasing a neon bus for years, holding out one coin. Under the street is the clockwork that flashes every sign. He can step into any tube that lights beside him just as his own goes dark, so get the timing right and the advertisements will carry him to the window. There are five streets.
+A neon hawker has been chasing a neon bus for years, holding out one coin. Under the street is the clockwork that flashes every sign. He can step into any tube that lights beside him just as his own goes dark, so get the timing right and the advertisements will carry him to the window. There are eight streets.
 
     stet run --watch    # serves the page, and prints its address
     stet prove
@@ -11,7 +11,7 @@ It's HTML and SVG, written in Stet. Stet's pages are experimental, and this one 
 ## Playing
 
 - **File a cam** by clicking a lobe, on the cam, the strip below it or the timing chart. Click again to put it back.
-- **Swap a gear** or **move a wire** by dragging it onto another, or by pressing one and then the other. Tab and Enter or Space work too, and a held key presses a part only once.
+- **Swap a gear,** **move a wire** or, from the sixth street on, **swap a relay** by dragging it onto another, or by pressing one and then the other. Tab and Enter or Space work too, and a held key presses a part only once.
 - The line under the cellar says how far he'll get and what stops him, and the timing chart shows it.
 - P stops the motor, `.` cranks it one tick, H gives a hint, and Ctrl+Z undoes. The crank and Undo repeat while their keys are held, and P doesn't.
 
@@ -26,9 +26,19 @@ The browser remembers which streets are done, and every change to an unfinished 
 - Otherwise he falls at once, even from a lit tube, and walks home. The line of advice says why until he's back in tube 1, though a hint or the words for a held part come first.
 - A change does nothing to a hawker who has already fallen, and a delivery is final.
 
+**Each cam contact works the relay in the socket above it,** and the relay's own contact lights the tube that's plugged in there.
+
+- A plain relay is closed just while the cam's contact is closed, and a contrary one just while it's open.
+- A slow relay is closed just when the cam's contact was closed two ticks earlier, on the machine as it now stands. Ticks 0 and 1 follow ticks 94 and 95, and it remembers nothing from before a change.
+- Relays swap places in sockets or among the spares, so no socket is ever empty. A relay stays in its socket when plugs are swapped. Swapping two of one kind is no change, and the sealed bay's can't be moved.
+- The first five streets have only plain relays, which can't be picked up, and no spare ones.
+- The seventh and eighth streets each have a longer hinted solution than the one before, and neither can be won in fewer than five changes.
+
 **A cam may jump when its gear is swapped.** It goes at once to where the new gear would have brought it, or to its rest if it has no gear. So timing never depends on when a gear was swapped.
 
 **The forecast describes his settled routine,** so he may once get past the tube that it says he reaches.
+
+**The chart shows when each tube is really lit,** and names its relay if that isn't plain. Lobes can be filed and put back from any row.
 
 **The chart's line holds still.** It shows one cycle, from the last change or from tick 0. The part that he has traveled is dim, with its falls, and the part that's still to come is bright.
 
@@ -39,7 +49,7 @@ The browser remembers which streets are done, and every change to an unfinished 
 - Tubes that don't flash, such as the shops' names, run off the knife switch above the motor.
 - A drag moves only the outline of a gear or a plug. The part stays at work in its seat until it's swapped.
 - An arrow can trap him for good between its two tubes. The forecast says so, and it takes another change, or opening the street afresh, to free him.
-- After the fifth street, the bus goes round again.
+- After the eighth street, the bus goes round again.
 
 ## The rules that it keeps
 
