@@ -44,8 +44,11 @@ pub var is_switch_closed = true
 
 pub live lights = @game.lights()
 
-pub live contacts =
-  List.filled_by(@lights.size, contact => @game.machine.is_closed(contact, @game.tick))
+pub live cam_contacts =
+  List.filled_by(@lights.size, contact => @game.machine.is_cam_closed(contact, @game.tick))
+
+pub live relay_contacts =
+  List.filled_by(@lights.size, contact => @game.machine.is_relay_closed(contact, @game.tick))
 
 pub live outlook = forecast.outlook(@checkpoint, route(@signs))
 pub live can_undo = not @entries.is_empty() and not @game.is_delivered()

@@ -9,7 +9,7 @@ pub var is_on = false
 // A browser allows sound only after a click or a key press, so this is made when it's turned on.
 var audio: AudioContext? = none
 
-live contacts = play.contacts
+live contacts = play.relay_contacts
 live tube: Int? = if play.game.hawker is :in_tube(number) { number } else { none }
 
 pub fn toggle() {

@@ -73,7 +73,7 @@ view Works(bay: Int) {
     <cogs.Wheel angle={@angle}/>
     <cam.Disc cam={@clockwork.cams[bay]} angle={@angle} on.file={rim.file(bay, value)}/>
     for follower in 0..2 {
-      <cam.Follower follower={follower} is_closed={play.contacts[bay * 2 + follower]}/>
+      <cam.Follower follower={follower} is_closed={play.cam_contacts[bay * 2 + follower]}/>
     }
   </g>
   <g transform="translate({@layout.cam(bay).x} 331)">

@@ -13,7 +13,7 @@ pub view Relay(contact: Int, socket: Point) {
   <g
     class="relay"
     data-contact={contact}
-    class.closed={play.contacts[contact]}
+    class.closed={play.relay_contacts[contact]}
     transform="translate({socket.svg()})"
   >
     <path class="lead" d="M0 10 V54"/>
@@ -24,7 +24,7 @@ pub view Relay(contact: Int, socket: Point) {
     <circle class="point" cx="10" cy="30" r="2.6"/>
     <path
       class="armature"
-      d={if play.contacts[contact] { "M-11.5 27 H12" } else { "M-11.5 27 L11 19.5" }}
+      d={if play.relay_contacts[contact] { "M-11.5 27 H12" } else { "M-11.5 27 L11 19.5" }}
     />
     <circle class="socket" r="9"/>
   </g>

@@ -47,7 +47,7 @@ spec fn is_ever_delivered(played: Game) -> Bool {
 }
 
 spec fn is_lit(clockwork: Machine, tube: Int, tick: Tick) -> Bool {
-  0 <= tube < clockwork.wires.size and clockwork.is_closed(clockwork.wires[tube], tick)
+  0 <= tube < clockwork.wires.size and clockwork.is_relay_closed(clockwork.wires[tube], tick)
 }
 
 spec fn is_always(played: Game, tube: Int, lit: Bool) -> Bool {

@@ -1,6 +1,7 @@
 import ./cams
 import ./machine { Change }
 import ./meddling { meddle }
+import ./relays { Relay }
 import ./signs
 import ./streets
 
@@ -39,7 +40,8 @@ test "an arrow lures him from a tube that lights on time" {
   // The arrow and the bus both light as he finishes his second stride.
   rims = ["##..##..", "....#...", "....##.."].map(rim => cams.cut(rim))
   row: List<signs.Sign> = [:stall, :arrow, :bus]
-  played = Game(Machine(List.filled(3, some(gears.Gear.medium)), rims), signs.neighbors(row))
+  clockwork = Machine(List.filled(3, some(gears.Gear.medium)), rims, List.filled(6, Relay.plain))
+  played = Game(clockwork, signs.neighbors(row))
   expect outlook(played, signs.route(row)) == :stuck(1, 4, :lured_away)
 }
 

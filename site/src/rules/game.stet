@@ -13,7 +13,7 @@ pub type Game {
   claim @beside.size == @machine.wires.size
   // Whatever has been done to the machine, the tube that he's in has a closed contact behind it.
   claim if @hawker is :in_tube(tube) {
-    tube < @machine.wires.size and @machine.is_closed(@machine.wires[tube], @tick)
+    tube < @machine.wires.size and @machine.is_relay_closed(@machine.wires[tube], @tick)
   }
   // The machine as it stands could have carried him there from the first tube.
   claim if @hawker is :in_tube(tube) { could_carry(@machine, @beside, Spot { tube, tick: @tick }) }
@@ -44,7 +44,7 @@ pub fn Game.lights(self) -> List<Bool> { @machine.lights(@tick) }
 
 spec fn is_fed(game: Game, tube: Int) -> Bool {
   0 <= tube < game.machine.wires.size
-    and game.machine.is_closed(game.machine.wires[tube], game.tick)
+    and game.machine.is_relay_closed(game.machine.wires[tube], game.tick)
 }
 
 spec fn lit_up(before: Game, after: Game, tube: Int) -> Bool {
@@ -210,7 +210,8 @@ spec fn delivers_unaided(won: Game, trip: Trip) -> Bool {
 
 // A fallen hawker starts again within one walk and one cycle, if the first tube ever lights.
 pub proof fn gets_home_and_starts_again(game: Game, lit_at: Tick) {
-  require game.hawker is :fallen(_, _, _) and game.machine.is_closed(game.machine.wires[0], lit_at)
+  require game.hawker is :fallen(_, _, _)
+    and game.machine.is_relay_closed(game.machine.wires[0], lit_at)
   claim any ticks in 1..=20 + gears.cycle { later(game, ticks).hawker == :in_tube(0) }
 
   keeps_walking(game, lit_at, 20 + gears.cycle)
@@ -224,7 +225,8 @@ spec fn longest_wait(game: Game, lit_at: Tick) -> Int {
 
 // Until he starts again, every tick takes one off that wait.
 proof fn keeps_walking(game: Game, lit_at: Tick, ticks: Size) {
-  require game.hawker is :fallen(_, _, _) and game.machine.is_closed(game.machine.wires[0], lit_at)
+  require game.hawker is :fallen(_, _, _)
+    and game.machine.is_relay_closed(game.machine.wires[0], lit_at)
 
   spec now = later(game, ticks)
   claim (any earlier in 1..=ticks { later(game, earlier).hawker == :in_tube(0) })

@@ -1,12 +1,17 @@
 import ./cams
 import ./gears { Gear }
 import ./machine { Change }
+import ./relays { Relay }
 import ./signs
 import ./streets
 
 // The shortest street has only the stall and the bus. Each lobe lasts three ticks.
 fn short_street(bus_rim: Str) -> Game {
-  clockwork = Machine([Gear.medium, Gear.medium], [cams.cut("##..##.."), cams.cut(bus_rim)])
+  clockwork = Machine(
+    [Gear.medium, Gear.medium],
+    [cams.cut("##..##.."), cams.cut(bus_rim)],
+    List.filled(4, Relay.plain),
+  )
   Game(clockwork, signs.neighbors([:stall, :bus]))
 }
 

@@ -1,10 +1,12 @@
 // The clockwork under a street, and the three ways to tinker with it.
 //
-// Each sign has a bay, which holds a gear, a cam and two contacts. Bay 0 has contacts 0 and 1, bay
-// 1 has contacts 2 and 3, and so on. The last bay is the bus company's, and is sealed.
+// Each sign has a bay, which holds a gear, a cam and two contacts, each with a relay in the socket
+// above it. Bay 0 has contacts 0 and 1, bay 1 has contacts 2 and 3, and so on. The last bay is the
+// bus company's, and is sealed.
 import json { Json }
 import ./cams { Cam, Follower, Lobe, Place, followers }
 import ./gears { Gear, Tick }
+import ./relays { Relay }
 
 pub type Change =
   | swap_gears(a: Size, b: Size)
@@ -17,10 +19,14 @@ pub type Machine {
   // There's a mount for each bay's stud, and then one for each peg on the board of spares.
   pub readonly mounts: List<Gear?>,
   pub readonly cams: List<Cam>,
-  // For each tube, this is the contact that its wire is plugged into.
+  // For each tube, this is the contact whose socket its wire is plugged into.
   pub readonly wires: List<Int>,
+  // There's a slot for each contact's socket, and then one for each spare.
+  pub readonly relays: List<Relay>,
 }
   claim 0 < @cams.size <= @mounts.size and @wires.size == @cams.size * followers
+  // No socket is ever empty.
+  claim @wires.size <= @relays.size
   // Every wire goes to a contact that's really there, and no two share one.
   claim every contact in @wires { 0 <= contact < @wires.size }
   claim every a in 0..@wires.size {
@@ -30,11 +36,15 @@ pub type Machine {
   claim every tube in @wires.size - 2..@wires.size { @wires[tube] == tube }
 
 // Builds a machine with each tube wired to the contact of the same number.
-pub fn Machine.new(take mounts: List<Gear?>, take bay_cams: List<Cam>) -> Machine {
-  require 0 < bay_cams.size <= mounts.size
+pub fn Machine.new(
+  take mounts: List<Gear?>,
+  take bay_cams: List<Cam>,
+  take slots: List<Relay>,
+) -> Machine {
+  require 0 < bay_cams.size <= mounts.size and bay_cams.size * followers <= slots.size
 
   wires = List.filled_by(bay_cams.size * followers, tube => tube)
-  Machine { mounts, cams: bay_cams, wires }
+  Machine { mounts, cams: bay_cams, wires, relays: slots }
 }
 
 pub fn Machine.sealed_bay(self) -> Int { @cams.size - 1 }
@@ -51,23 +61,38 @@ pub fn Machine.lobe_at(self, contact: Int, tick: Tick) -> Lobe {
   @cams[contact / followers][@place_at(contact, tick)]
 }
 
-pub fn Machine.is_closed(self, contact: Int, tick: Tick) -> Bool {
+pub fn Machine.is_cam_closed(self, contact: Int, tick: Tick) -> Bool {
   require 0 <= contact < @wires.size
 
   @lobe_at(contact, tick) == :raised
 }
 
+// Whether the relay above a cam's contact has closed its own.
+pub fn Machine.is_relay_closed(self, contact: Int, tick: Tick) -> Bool {
+  require 0 <= contact < @wires.size
+  claim result == match @relays[contact] {
+    :plain => @is_cam_closed(contact, tick)
+    :contrary => not @is_cam_closed(contact, tick)
+    :slow => @is_cam_closed(contact, if tick < 2 { tick + 94 } else { tick - 2 })
+  }
+
+  relay = @relays[contact]
+  relay.closes(@is_cam_closed(contact, relay.tick_heeded(tick)))
+}
+
 // Which tubes are lit. Light is never stored, so it has no way to outlast its contact.
 pub fn Machine.lights(self, tick: Tick) -> List<Bool> {
   claim result.size == @wires.size
-  claim every tube in 0..@wires.size { result[tube] == @is_closed(@wires[tube], tick) }
+  claim every tube in 0..@wires.size { result[tube] == @is_relay_closed(@wires[tube], tick) }
 
-  // A tube that's wired to a smooth cam stays dark, whatever the other cams are doing.
+  // A tube that's wired to a smooth cam stays dark, or lit if its relay is contrary, whatever the
+  // other cams are doing.
   claim every tube in 0..@wires.size {
-    not result[tube] or @cams[@wires[tube] / followers].has(:raised)
+    result[tube] == (@relays[@wires[tube]] == :contrary)
+      or @cams[@wires[tube] / followers].has(:raised)
   }
 
-  @wires.map(contact => @is_closed(contact, tick))
+  @wires.map(contact => @is_relay_closed(contact, tick))
 }
 
 // How many places of a cam a gear has driven past a follower. The cam's wheel has four teeth to a
@@ -83,7 +108,7 @@ spec fn place_brought(gear: Gear?, follower: Int, tick: Int) -> Int {
 }
 
 // The lobe under a contact is the one that its own bay's gear has brought there, on its own bay's
-// cam. The tube that's wired to that contact is lit just when that lobe is raised.
+// cam. The tube that's plugged in above it answers to that cam alone, as its relay's kind says.
 pub proof fn each_bay_drives_its_own_contacts(
   machine: Machine,
   bay: Size,
@@ -95,11 +120,17 @@ pub proof fn each_bay_drives_its_own_contacts(
   spec contact = bay * 2 + follower
   spec place = place_brought(machine.mounts[bay], follower, tick)
   spec lobe = machine.cams[bay][place]
+  spec earlier = machine.cams[bay][place_brought(machine.mounts[bay], follower, (tick + 94) % 96)]
+  spec is_lit = match machine.relays[contact] {
+    :plain => lobe == :raised
+    :contrary => lobe != :raised
+    :slow => earlier == :raised
+  }
 
   claim machine.place_at(contact, tick) == place and machine.lobe_at(contact, tick) == lobe
-  claim machine.is_closed(contact, tick) == (lobe == :raised)
+  claim machine.is_cam_closed(contact, tick) == (lobe == :raised)
   claim every tube in 0..machine.wires.size {
-    if machine.wires[tube] == contact { machine.lights(tick)[tube] == (lobe == :raised) }
+    if machine.wires[tube] == contact { machine.lights(tick)[tube] == is_lit }
   }
 }
 

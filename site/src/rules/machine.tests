@@ -1,8 +1,10 @@
-// It has two bays that can be worked on, the sealed one, and one spare gear.
-fn sample() -> Machine {
+// It has two bays that can be worked on, the sealed one, one spare gear and two spare relays. The
+// first bay's relays are of the kind that's given.
+fn sample(kind: Relay = :plain) -> Machine {
   Machine(
     [Gear.medium, none, Gear.tiny, Gear.large],
     [cams.cut("##......"), cams.cut("#......."), cams.cut("....##..")],
+    [kind, kind, :plain, :plain, :plain, :plain, :contrary, :slow],
   )
 }
 
@@ -35,6 +37,29 @@ test "a tube follows the contact that its wire is moved to" {
   machine = sample().after([:swap_wires(1, 2)])
   expect flashes(machine, 1) == "########################"
   expect flashes(machine, 2) == "......######............"
+}
+
+test "a contrary relay lights its tube between the lobes, and always if there are none" {
+  expect flashes(sample(kind: :contrary), 1) == "######......############"
+  smooth = sample(kind: :contrary).after([:file(0, 0), :file(0, 1)])
+  expect flashes(smooth, 1) == "########################"
+}
+
+test "a slow relay is two ticks behind, and begins with the end of the cycle" {
+  expect flashes(sample(kind: :slow), 0) == "..######................"
+  late = Machine([Gear.medium], [cams.cut(".......#")], [:slow, :plain])
+  expect flashes(late, 0) == "##.....................#"
+}
+
+test "a relay doesn't change what the cam's own contact does" {
+  machine = sample(kind: Relay.all[each(0..3)])
+  for tick in 0..24 { expect machine.is_cam_closed(0, tick) == (tick < 6) }
+}
+
+test "a relay stays in its socket when plugs are swapped" {
+  machine = sample(kind: :slow).after([:swap_wires(1, 3)])
+  expect flashes(machine, 3) == "........######.........."
+  expect flashes(machine, 1) == "........................"
 }
 
 test "the sealed bay, blank places and parts that aren't there are left alone" {

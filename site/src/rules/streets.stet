@@ -3,22 +3,26 @@ import ./cams
 import ./game { Game }
 import ./gears { Gear }
 import ./machine { Change, Machine }
+import ./relays { Relay }
 import ./signs { Sign }
 
-pub data Bay { sign: Sign, gear: Gear?, rim: Text }
+pub data Bay { sign: Sign, gear: Gear?, rim: Text, relays: List<Relay> }
 
 pub data Street {
   name: Text,
   rumor: Text,
   bays: List<Bay>,
   spares: List<Gear?>,
+  spare_relays: List<Relay> = [],
   // What some earlier fitter did to the wiring.
   mistakes: List<Change> = [],
   // One way to mend the street. There are usually others.
   solution: List<Change>,
 }
 
-fn bay(sign: Sign, gear: Gear?, rim: Str) -> Bay { Bay { sign, gear, rim } }
+fn bay(sign: Sign, gear: Gear?, rim: Str, left: Relay = :plain, right: Relay = :plain) -> Bay {
+  Bay { sign, gear, rim, relays: [left, right] }
+}
 
 const lantern_row = Street {
   name: "Lantern Row",
@@ -128,7 +132,8 @@ pub fn Street.signs(self) -> List<Sign> { @bays.map(it => it.sign) }
 // The machine as the player finds it.
 pub fn Street.machine(self) -> Machine {
   mounts = @bays.map(it => it.gear) + @spares
-  Machine(mounts, @bays.map(it => cams.cut(it.rim))).after(@mistakes)
+  slots = @bays.flat_map(it => it.relays) + @spare_relays
+  Machine(mounts, @bays.map(it => cams.cut(it.rim)), slots).after(@mistakes)
 }
 
 pub fn Street.mended_machine(self) -> Machine { @machine().after(@solution) }

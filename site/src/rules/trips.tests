@@ -1,6 +1,7 @@
 import ./cams
 import ./gears { Gear }
 import ./meddling { random_moves }
+import ./relays { Relay }
 import ./signs
 import ./streets
 
@@ -11,7 +12,11 @@ fn row(reached: Set<Spot>, tube: Size) -> Text {
 
 // The shortest street has only the stall and the bus. Each lobe lasts three ticks.
 fn short_street(stall_rim: Str, bus_rim: Str) -> Set<Spot> {
-  clockwork = Machine([Gear.medium, Gear.medium], [cams.cut(stall_rim), cams.cut(bus_rim)])
+  clockwork = Machine(
+    [Gear.medium, Gear.medium],
+    [cams.cut(stall_rim), cams.cut(bus_rim)],
+    List.filled(4, Relay.plain),
+  )
   spots(clockwork, signs.neighbors([:stall, :bus]))
 }
 
