@@ -2,6 +2,7 @@
 import ./play
 import ./rules/hints
 import ./rules/machine { Change, Machine }
+import ./rules/relays
 
 var asked_about: Machine? = none
 
@@ -22,6 +23,7 @@ pub fn put_in_words(change: Change) -> Text {
   match change {
     :swap_wires(a, b) => "Swap plugs {a + 1} and {b + 1}."
     :swap_gears(bay, source) => gear_advice(bay, source)
+    :swap_relays(socket, source) => "Swap {name_relay(socket)} with {name_relay(source)}."
     :file(bay, place) => if @clockwork.cams[bay][place] == :raised {
       "File lobe {place + 1} off the {play.signs[bay].title} cam."
     } else {
@@ -34,4 +36,10 @@ fn gear_advice(bay: Int, source: Int) -> Text {
   gear = @clockwork.mounts[source] else panic("every solution has a gear in each bay")
   home = if source < play.signs.size { "{play.signs[source].title} bay" } else { "spares" }
   "Give the {play.signs[bay].title} bay the {gear.teeth}-tooth gear from the {home}."
+}
+
+fn name_relay(slot: Int) -> Text {
+  kind = @clockwork.relays[slot].name
+  if slot >= @clockwork.wires.size { return "the spare {kind} relay" }
+  "the {kind} relay in the {play.signs[slot / 2].title} bay’s {relays.side(slot)} socket"
 }

@@ -3,7 +3,7 @@ import test_tabs { css, open_tab, role }
 import ./reading {
   expect_machine, follow_hints, his_tube, lit_tubes, make, open_page, wait_for_delivery,
 }
-import ./rules/meddling { meddle }
+import ./rules/meddling { random_change }
 
 with test_tabs
 
@@ -38,7 +38,7 @@ test "two tabs show all the work on a street, through undos, resets, visits and 
         after = versions[number][0]
       }
       else => {
-        change = meddle(before, u8(dice.below(3)), u8(dice.below(256)), u8(dice.below(256)))
+        change = random_change(before, edit dice)
         make(tab, change)
         after.apply(change)
       }

@@ -51,6 +51,8 @@ pub fn make(tab: BrowserTab, change: Change) {
       swap(tab, css("[data-mount='{a}'] .hotspot"), css("[data-mount='{b}'] .hotspot"))
     :swap_wires(a, b) =>
       swap(tab, css("[data-plug='{a}'] .hotspot"), css("[data-plug='{b}'] .hotspot"))
+    :swap_relays(a, b) =>
+      swap(tab, css("[data-relay='{a}'] .hotspot"), css("[data-relay='{b}'] .hotspot"))
     :file(bay, place) => {
       lobe = css("[data-bay='{bay}'] + g [aria-label$='lobe {place + 1}']")
       if tab.count(lobe) == 1 { tab.press_in(lobe, "enter") }

@@ -18,6 +18,12 @@ pub fn next_step(current: Machine, mended: Machine) -> Change? {
     for place in 0..cams.places {
       if current.cams[bay][place] != mended.cams[bay][place] { return :file(bay, place) }
     }
+
+    for socket in bay * followers..(bay + 1) * followers {
+      if current.relays[socket] != mended.relays[socket] {
+        return :swap_relays(socket, misplaced_relay(current, mended, socket))
+      }
+    }
   }
 
   none
@@ -30,4 +36,13 @@ fn misplaced_gear(current: Machine, mended: Machine, bay: Size) -> Size {
   }
 
   panic("tinkering never loses a gear")
+}
+
+// The same for a relay. The spares come last, and one of those is taken before one that's at work.
+fn misplaced_relay(current: Machine, mended: Machine, socket: Size) -> Size {
+  for slot, relay in reverse current.relays {
+    if relay == mended.relays[socket] and relay != mended.relays[slot] { return slot }
+  }
+
+  panic("tinkering never loses a relay")
 }

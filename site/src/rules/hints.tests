@@ -1,4 +1,4 @@
-import ./gears
+import ./gears { Gear }
 import ./meddling { meddle }
 import ./streets
 
@@ -16,6 +16,14 @@ test "Lantern Row's hints come in the order that he meets its faults" {
   var current = streets.all[0].machine()
   taken = follow_hints(edit current, streets.all[0].mended_machine())
   expect taken == [:file(1, 6), :swap_gears(2, 6), :swap_wires(6, 7)]
+}
+
+test "a hint takes a spare relay before one in a socket, and never one that's where it belongs" {
+  rims = List.filled(3, cams.cut("##......"))
+  mounts = List.filled(3, some(Gear.medium))
+  var current = Machine(mounts, rims, [:plain, :plain, :slow, :slow, :plain, :plain, :slow])
+  mended = Machine(mounts, rims, [:slow, :slow, :plain, :slow, :plain, :plain, :plain])
+  expect follow_hints(edit current, mended) == [:swap_relays(0, 6), :swap_relays(1, 2)]
 }
 
 test "the hints lead out of any muddle" (number: streets.Number, steps: List<(u8, u8, u8)>) {

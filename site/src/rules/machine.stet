@@ -1,4 +1,4 @@
-// The clockwork under a street, and the three ways to tinker with it.
+// The clockwork under a street, and the four ways to tinker with it.
 //
 // Each sign has a bay, which holds a gear, a cam and two contacts, each with a relay in the socket
 // above it. Bay 0 has contacts 0 and 1, bay 1 has contacts 2 and 3, and so on. The last bay is the
@@ -12,6 +12,7 @@ pub type Change =
   | swap_gears(a: Size, b: Size)
   | file(bay: Size, place: Place)
   | swap_wires(a: Size, b: Size)
+  | swap_relays(a: Size, b: Size)
 
 pub Change is Json
 
@@ -140,11 +141,18 @@ pub fn Machine.can_move_gear(self, mount: Int) -> Bool {
 
 pub fn Machine.can_move_wire(self, tube: Int) -> Bool { 0 <= tube < @sealed_bay() * followers }
 
+pub fn Machine.can_move_relay(self, slot: Int) -> Bool {
+  0 <= slot < @relays.size and slot / followers != @sealed_bay()
+}
+
+pub fn Machine.has_spare_relays(self) -> Bool { @relays.size > @wires.size }
+
 pub fn Machine.allows(self, change: Change) -> Bool {
   match change {
     :swap_gears(a, b) => @can_move_gear(a) and @can_move_gear(b)
     :file(bay, _) => bay < @sealed_bay()
     :swap_wires(a, b) => @can_move_wire(a) and @can_move_wire(b)
+    :swap_relays(a, b) => @can_move_relay(a) and @can_move_relay(b)
   }
 }
 
@@ -157,16 +165,25 @@ spec fn is_carried_out(change: Change, before: Machine, after: Machine) -> Bool 
   match change {
     :swap_gears(a, b) => after.cams == before.cams
       and after.wires == before.wires
+      and after.relays == before.relays
       and every mount in 0..before.mounts.size {
         after.mounts[mount] == before.mounts[partner(mount, a, b)]
       }
     :swap_wires(a, b) => after.cams == before.cams
       and after.mounts == before.mounts
+      and after.relays == before.relays
       and every tube in 0..before.wires.size {
         after.wires[tube] == before.wires[partner(tube, a, b)]
       }
+    :swap_relays(a, b) => after.cams == before.cams
+      and after.mounts == before.mounts
+      and after.wires == before.wires
+      and every slot in 0..before.relays.size {
+        after.relays[slot] == before.relays[partner(slot, a, b)]
+      }
     :file(filed_bay, filed_place) => after.mounts == before.mounts
       and after.wires == before.wires
+      and after.relays == before.relays
       and every bay in 0..before.cams.size {
         every place in 0..cams.places {
           (after.cams[bay][place] != before.cams[bay][place])
@@ -182,6 +199,7 @@ spec fn is_fair(change: Change, machine: Machine) -> Bool {
   match change {
     :swap_gears(a, b) => max(a, b) < machine.mounts.size and a != last and b != last
     :swap_wires(a, b) => max(a, b) / 2 < last
+    :swap_relays(a, b) => max(a, b) < machine.relays.size and a / 2 != last and b / 2 != last
     :file(bay, _) => bay < last
   }
 }
@@ -194,8 +212,9 @@ pub fn Machine.apply(edit self, change: Change) {
     identical(self, old self)
   }
 
-  // Tinkering never makes or loses a gear, and never puts a lobe where there wasn't one.
-  claim is_permutation(@mounts, old @mounts)
+  // Tinkering never makes, loses or alters a gear or a relay, and never puts a lobe where there
+  // wasn't one.
+  claim is_permutation(@mounts, old @mounts) and is_permutation(@relays, old @relays)
   claim @cams.size == old @cams.size
   claim every bay in 0..@cams.size {
     every place in 0..cams.places {
@@ -207,12 +226,16 @@ pub fn Machine.apply(edit self, change: Change) {
   claim @mounts[@sealed_bay()] == (old @mounts)[@sealed_bay()]
   claim @cams[@sealed_bay()] == (old @cams)[@sealed_bay()]
   claim every tube in @sealed_bay() * followers..@wires.size { @wires[tube] == (old @wires)[tube] }
+  claim every slot in @sealed_bay() * followers..@wires.size {
+    @relays[slot] == (old @relays)[slot]
+  }
 
   if not @allows(change) { return }
   match change {
     :swap_gears(a, b) => @mounts.swap(a, b)
     :file(bay, place) => @cams[bay][place] = cams.worked(@cams[bay][place])
     :swap_wires(a, b) => @wires.swap(a, b)
+    :swap_relays(a, b) => @relays.swap(a, b)
   }
 }
 
@@ -222,10 +245,12 @@ pub spec fn keeps_the_seal(before: Machine, after: Machine) -> Bool {
     and after.mounts[last] == before.mounts[last]
     and after.cams[last] == before.cams[last]
     and every tube in last * 2..before.wires.size { after.wires[tube] == before.wires[tube] }
+    and every slot in last * 2..before.wires.size { after.relays[slot] == before.relays[slot] }
 }
 
 pub spec fn has_the_same_parts(before: Machine, after: Machine) -> Bool {
   is_permutation(after.mounts, before.mounts)
+    and is_permutation(after.relays, before.relays)
     and after.cams.size == before.cams.size
     and every bay in 0..before.cams.size {
       every place in 0..cams.places {

@@ -68,6 +68,17 @@ test "the sealed bay, blank places and parts that aren't there are left alone" {
   expect sample().after([change]) == sample()
 }
 
+test "a relay that's swapped in works at once, and the old one goes among the spares" {
+  machine = sample().after([:swap_relays(1, 7)])
+  expect flashes(machine, 1) == "........######.........."
+  expect flashes(machine, 0) == flashes(sample(), 0) and machine.relays[6..] == [:contrary, :plain]
+}
+
+test "it's no change to swap two relays of one kind, a sealed one or one that isn't there" {
+  (a, b) = each((0, 3), (4, 6), (7, 5), (6, 8))
+  expect sample().after([:swap_relays(a, b)]) == sample()
+}
+
 test "any change is undone by making it again" (change: Change) {
   expect sample().after([change, change]) == sample()
 }
