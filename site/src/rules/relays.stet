@@ -17,4 +17,6 @@ pub fn Relay.closes(self, is_cam_closed: Bool) -> Bool {
 }
 
 // Which of its bay's two sockets this is.
-pub fn side(socket: Int) -> Text { if socket % 2 == 0 { "left" } else { "right" } }
+pub fn side(socket: Int) -> Text {
+  if socket % 2 == 0 { "left" } else { "right" }
+}

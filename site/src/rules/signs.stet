@@ -14,6 +14,12 @@ pub table Sign | title: Str  | first: Str              | second: Str {
   pawnshop     | "Pawnshop"  | "the cat’s low paw"     | "the cat’s high paw"
   laundry      | "Laundry"   | "the wash"              | "the spin"
   gym          | "Gym"       | "the coiled glove"      | "the punch"
+  anchors      | "Anchors"   | "the lowered anchor"    | "the hoisted anchor"
+  conjurer     | "Conjurer"  | "the top hat"           | "the rabbit"
+  clocks       | "Clocks"    | "the pendulum"          | "the cuckoo"
+  florist      | "Florist"   | "the seedling"          | "the sunflower"
+  trombones    | "Brass"     | "the short slide"       | "the long slide"
+  magnets      | "Magnets"   | "the anvil"             | "the magnet’s pull"
   arrow        | "Arrow"     | "the first arrow"       | "the second arrow"
   bus          | "Bus"       | "the bus’s roof"        | "the bus’s window"
 }

@@ -1,5 +1,5 @@
 // The picture on each sign, in a box that's 180 wide and 190 high.
-import ../point { Point, ring }
+import ../point { Point, polar, ring }
 import ../rules/signs { Sign }
 import ./neon { Stroke, fine, tube }
 
@@ -29,6 +29,12 @@ pub table of(sign: Sign) -> Art {
   :pawnshop   => pawnshop()
   :laundry    => laundry()
   :gym        => gym()
+  :anchors    => anchors()
+  :conjurer   => conjurer()
+  :clocks     => clocks()
+  :florist    => florist()
+  :trombones  => trombones()
+  :magnets    => magnets()
   :arrow      => arrow()
   :bus        => bus()
 }
@@ -271,6 +277,166 @@ fn gym() -> Art {
         fine(:cyan, "M-6 0 l10 -10 19 20 19 -20 19 20 19 -20 10 10", aim),
         tube(:red, glove, "{aim} translate(90 0)"),
         fine(:gold, "M112 44 l-4 -14 M100 48 l-12 -10 M138 70 l14 4 M134 82 l10 12"),
+      ]),
+    ],
+  }
+}
+
+fn anchors() -> Art {
+  anchor = "{ring(0, 6, 6)} M0 12 V76 M-16 22 H16 M-34 50 Q-28 76 0 76 Q28 76 34 50 "
+    + "M-39 60 l5 -12 l10 8 M39 60 l-5 -12 l-10 8"
+  (lowered, hoisted) = ("translate(62 98)", "translate(88 34) rotate(-38)")
+  Art {
+    steady: [
+      tube(:orange, "M6 172 V8 H96 M6 44 L42 8 {ring(62, 18, 7)}"),
+      fine(:blue, "M4 186 q11 -9 22 0 t22 0 t22 0 t22 0 t22 0 t22 0 t22 0 t22 0"),
+      fine(:red, "M134 176 l7 -30 h14 l7 30 z M138 162 h20 M148 146 v-12 l12 4 l-12 4"),
+    ],
+    frames: [
+      frame(82, 140, 0, :sitting, [
+        fine(:gold, "M62 30 v8 m0 6 v8 m0 6 v8 m0 6 v8 m0 6 v8"),
+        tube(:cyan, anchor, lowered),
+      ]),
+      frame(152, 42, 14, :sitting, [
+        fine(:gold, "M70 23 l6 4 m5 3 l6 4"),
+        tube(:cyan, anchor, hoisted),
+        fine(:green, "M124 104 q-6 7 0 13 t0 13 M140 96 q6 7 0 13"),
+        fine(:blue, "{ring(108, 122, 2)} {ring(156, 104, 2)} {ring(116, 146, 2)}"),
+      ]),
+    ],
+  }
+}
+
+fn conjurer() -> Art {
+  star = "m0 -8 l2 6 l6 2 l-6 2 l-2 6 l-2 -6 l-6 -2 l6 -2 z"
+  Art {
+    steady: [
+      tube(
+        :violet,
+        "M14 130 a54 9 0 1 0 108 0 a54 9 0 1 0 -108 0 M34 138 L38 182 Q68 192 98 182 L102 138",
+      ),
+      fine(:red, "M36 150 Q68 160 100 150"),
+    ],
+    frames: [
+      frame(28, 104, -8, :sitting, [
+        tube(:cyan, "M170 184 L136 132"),
+        tube(:white, "M133 127 l-7 -11"),
+        fine(:gold, "M112 98 {star} M146 104 {star}"),
+      ]),
+      frame(144, 34, 38, :stiff, [
+        tube(:white, "M50 124 Q40 106 52 94 Q44 72 62 64 H80 Q98 72 90 94 Q102 106 92 124"),
+        tube(:white, "M60 64 Q40 20 54 12 Q70 18 70 62 M74 62 Q84 22 106 20 Q112 34 84 66"),
+        fine(:pink, "M57 28 l7 26 M98 32 l-17 24 M63 79 v2 M79 79 v2 M67 88 h8 l-4 5 z"),
+        fine(:pink, "M58 90 l-20 -3 M84 90 l20 -3"),
+        fine(:gold, "M22 52 {star} M126 84 {star} M160 96 {star}"),
+      ]),
+    ],
+  }
+}
+
+fn clocks() -> Art {
+  Art {
+    steady: [
+      tube(:orange, "M8 46 L56 4 L104 46 M20 38 V112 H92 V38"),
+      fine(:white, "{ring(56, 82, 22)} M56 66 V82 l10 7"),
+      fine(:red, "M46 52 V38 a10 10 0 0 1 20 0 V52 Z"),
+      fine(:green, "M84 114 V150 q-8 12 0 28 q8 -16 0 -28"),
+    ],
+    frames: [
+      frame(18, 142, 14, :sitting, [tube(:gold, "M56 114 L40 166 {ring(36, 177, 11)}")]),
+      frame(160, 94, 52, :stiff, [
+        tube(:gold, "M56 114 L62 166 {ring(63, 177, 11)}"),
+        fine(:cyan, "M68 44 l8 -8 l10 16 l10 -16 l10 16 l8 -8"),
+        tube(
+          :pink,
+          "M112 30 L124 40 Q136 42 140 32 a10 10 0 1 1 18 6 Q156 60 136 60 Q116 58 112 30",
+        ),
+        fine(:gold, "M160 24 l14 -5 l-11 11 l13 4 l-16 2 M151 27 v1 M128 47 q8 7 16 0"),
+      ]),
+    ],
+  }
+}
+
+fn florist() -> Art {
+  var petals = ""
+  for petal in 0..10 {
+    angle = F64(petal * 36)
+    (root, tip) = (polar(15, angle - 18.0), polar(46, angle))
+    petals.add("M{root.svg()} Q{tip.svg()} {polar(15, angle + 18.0).svg()} ")
+  }
+
+  can = "M-18 -14 H16 V18 H-18 Z M16 10 L40 -12 M35 -17 l10 10 M-18 -8 q-16 0 -14 12 t14 8"
+  head = "translate(112 74)"
+  Art {
+    steady: [
+      tube(:orange, "M52 148 H112 V158 H52 Z M58 158 L64 188 H100 L106 158"),
+      fine(:pink, "M150 188 V164 M140 146 q0 18 10 18 t10 -18 l-5 6 l-5 -7 l-5 7 z"),
+    ],
+    frames: [
+      frame(70, 106, 0, :sitting, [
+        tube(:green, "M82 146 V132 q-12 2 -16 -6 M82 136 q4 -12 18 -10 q-2 12 -18 10"),
+        tube(:blue, can, "translate(30 30) rotate(40)"),
+        fine(:cyan, "M66 56 l1 8 M76 54 l4 8 M84 48 l6 6 M88 68 l3 8 M98 62 l5 7"),
+      ]),
+      frame(148, 28, 22, :sitting, [
+        tube(:blue, can, "translate(32 44)"),
+        tube(:green, "M84 146 Q82 118 98 98 M84 128 Q60 130 54 108 Q78 106 84 128"),
+        tube(:green, "M86 130 Q104 112 124 124 Q106 142 86 130"),
+        tube(:gold, petals, head),
+        fine(:orange, "{ring(0, 0, 14)} M-5 -4 v1 M5 -4 v1 M-5 6 h10", head),
+      ]),
+    ],
+  }
+}
+
+fn trombones() -> Art {
+  note = "{ring(0, 0, 4)} M4 0 V-20 q2 8 9 9"
+  aim = "translate(14 150) rotate(-28)"
+  Art {
+    steady: [
+      tube(:gold, "M56 8 H14 a17 17 0 0 1 0 -34 H52 Q72 -26 84 -10 V-52 Q72 -36 52 -34 H30", aim),
+      fine(:orange, "M24 -26 V8 M56 22 H14 l-8 5 v-10 l8 5 M40 8 V22", aim),
+      fine(
+        :violet,
+        "M44 164 V178 l-16 10 M44 178 l16 10 M100 170 H176 M100 178 H176 M100 186 H176",
+      ),
+    ],
+    frames: [
+      frame(106, 96, -20, :sitting, [
+        tube(:cyan, "M58 8 H88 a7 7 0 0 1 0 14 H58 M66 8 V22", aim),
+        fine(:pink, note, "translate(124 170)"),
+      ]),
+      frame(160, 46, 24, :stiff, [
+        tube(:cyan, "M58 8 H160 a7 7 0 0 1 0 14 H58 M128 8 V22", aim),
+        fine(:pink, note, "translate(154 186)"),
+        fine(:red, "M80 66 l12 -18 M90 82 l20 -12 M64 54 l2 -20"),
+        fine(:pink, note, "translate(104 34) rotate(24)"),
+      ]),
+    ],
+  }
+}
+
+fn magnets() -> Art {
+  horseshoe = "M-32 22 V0 a32 32 0 0 1 64 0 V22 H14 V0 a14 14 0 0 0 -28 0 V22 Z"
+  hung = "translate(132 36) rotate(20)"
+  Art {
+    steady: [
+      tube(:red, horseshoe, hung),
+      tube(:white, "M-32 26 v10 h18 v-10 M14 26 v10 h18 v-10", hung),
+      tube(
+        :blue,
+        "M4 142 H98 V154 Q76 158 76 170 Q76 178 90 180 V188 H34 V180 Q48 178 48 168 Q18 164 4 142",
+      ),
+    ],
+    frames: [
+      frame(48, 120, 0, :sitting, [
+        fine(:orange, "M116 186 h22 m0 -4 v8 M148 184 l22 -6 m-1 -4 l2 8"),
+        fine(:green, "M14 100 V62 M2 48 h26 v14 h-26 z"),
+      ]),
+      frame(112, 104, 196, :stiff, [
+        fine(:gold, "M88 66 l-14 10 l8 4 l-16 14 M150 88 l4 16 l-8 -2 l2 20"),
+        fine(:orange, "M170 116 l-6 22 m-4 -1 l8 2 M142 142 l2 22 m-4 0 h8"),
+        fine(:green, "M14 100 V62 M2 48 h26 v14 h-26 z", "translate(30 -14) rotate(56 14 62)"),
       ]),
     ],
   }

@@ -24,6 +24,12 @@ pub table wording(sign: Sign) -> Wording {
   :pawnshop   => says(:pink, "LUCKY PAWN", "WE BUY", "WE KEEP", "LOANS")
   :laundry    => says(:blue, "ONE SOCK", "SAME DAY", "NEXT YEAR", "MOIST")
   :gym        => says(:green, "GLASS JAW", "FIRST HIT", "FREE", "DODGE")
+  :anchors    => says(:cyan, "USED ANCHORS", "SANK", "ONLY ONCE", "HEAVY")
+  :conjurer   => says(:violet, "HAT TRICKS", "NOW OPEN", "NOW NOT", "VOILA")
+  :clocks     => says(:orange, "ABOUT TIME", "BACK AT", "SOME POINT", "LATER")
+  :florist    => says(:green, "LATE BLOOMS", "SAY IT", "YOURSELF", "WILTS")
+  :trombones  => says(:gold, "SAD BRASS", "ONE NOTE", "NO CHANGE", "PARPS")
+  :magnets    => says(:red, "MAGNETS", "PUSH", "TO PULL", "CLANG")
   :arrow      => says(:red, "NO EXIT", "THIS", "WAY", "")
   :bus        => says(:cyan, "NOT STOPPING", "", "", "")
 }
