@@ -2,6 +2,7 @@
 import test_tabs { BrowserTab, becomes_true, css, open_tab }
 import ./point { Point }
 import ./rules/machine { Change, Machine }
+import ./rules/relays { Relay }
 
 // The page gets about one frame for each tick, which keeps the tests quick.
 pub fn open_page() -> BrowserTab {
@@ -103,12 +104,17 @@ pub fn lit_tubes(tab: BrowserTab) -> List<Int> {
 // Follows each plug to the relay under it, and lists the tags of those whose relay is closed.
 pub fn fed_tubes(tab: BrowserTab) -> List<Int> {
   tags = List.filled_by(tab.count(css(".plug")), tube => tube + 1)
-  closed = tags.filter(n => tab.count(css(".closed[data-contact='{n - 1}']")) > 0)
+  closed = tags.filter(n => tab.count(css("[data-relay='{n - 1}'] .closed")) > 0)
   sockets = closed.map(n => tab.attribute(css("[data-contact='{n - 1}']"), "transform"))
   tags.filter(tag => sockets.has(tab.attribute(css("[data-plug='{tag - 1}']"), "transform")))
 }
 
-// Expects the cellar to show this machine's gears, filed lobes and plugs.
+// The kind of relay that's drawn in a slot.
+pub fn relay_in(tab: BrowserTab, slot: Int) -> Relay? {
+  Relay.all.first_where(kind => tab.count(css("[data-relay='{slot}'] .relay-{kind.name}")) == 1)
+}
+
+// Expects the cellar to show this machine's gears, filed lobes, plugs and relays.
 pub fn expect_machine(tab: BrowserTab, clockwork: Machine) {
   for mount, gear in clockwork.mounts {
     expect tab.texts(css("[data-mount='{mount}'] .teeth")).join("").to_int() == gear?.teeth
@@ -122,6 +128,9 @@ pub fn expect_machine(tab: BrowserTab, clockwork: Machine) {
   for tube, contact in clockwork.wires {
     expect place_of(tab, "[data-plug='{tube}']") == place_of(tab, "[data-contact='{contact}']")
   }
+
+  expect tab.count(css("#cellar .relay")) == clockwork.relays.size
+  for slot, kind in clockwork.relays { expect relay_in(tab, slot) == kind }
 }
 
 // Does whatever the night fitter says, until he has nothing more to say.

@@ -8,6 +8,7 @@ import ./floor { Floor }
 import ./hand { Part }
 import ./hotspot { Hotspot }
 import ./motor
+import ./relay
 import ./rim
 import ./train
 import ./wiring
@@ -147,11 +148,24 @@ view Mount(mount: Int) {
   </Movable>
 }
 
+view Relay(slot: Int) {
+  live kind = @clockwork.relays[slot]
+
+  if slot < @clockwork.wires.size {
+    <relay.Body kind={@kind} is_fed={play.cam_contacts[slot]} is_closed={play.relay_contacts[slot]}/>
+  } else {
+    <relay.Unplugged kind={@kind}/>
+  }
+}
+
 view Wires() {
   live tubes = @clockwork.wires.size
 
   for contact in 0..@tubes {
-    <wiring.Relay contact={contact} socket={@layout.socket(contact)}/>
+    <wiring.Socket contact={contact} center={@layout.socket(contact)}/>
+  }
+  for slot in 0..@clockwork.relays.size {
+    <g transform="translate({@layout.relay(slot).svg()})" data-relay={slot}><Relay slot={slot}/></g>
   }
   for tube in 0..@tubes {
     <wiring.Wire tube={tube} terminal={@layout.terminal(tube)} plug={hand.seat(:plug(tube))}/>

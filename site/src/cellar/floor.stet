@@ -28,5 +28,12 @@ pub fn Floor.socket(self, contact: Int) -> Point {
   Point(@cam(contact / 2).x + if contact % 2 == 0 { -51.0 } else { 51.0 }, 62)
 }
 
+// The center of a relay: under its socket's plug, or at the foot of the board of spares.
+pub fn Floor.relay(self, slot: Int) -> Point {
+  spare = slot - @bays * 2
+  if spare < 0 { return @socket(slot).plus(Point(0, 30)) }
+  Point(bays_right + 35.0 + F64(spare) * 48.0, 331)
+}
+
 // Where a tube's wire comes down through the ceiling.
 pub fn Floor.terminal(self, tube: Int) -> Point { Point(@socket(tube).x, 4) }

@@ -1,15 +1,6 @@
 .lead { stroke: #8a5636; stroke-width: 2.5; }
-.case { fill: #1f2a30; stroke: #56646c; }
-.coil { fill: #7d4527; }
-.turns { stroke: #0008; }
-.post, .armature { stroke: #9aa3ab; stroke-width: 2; stroke-linecap: round; }
-.point { fill: #9aa3ab; }
+.lead.fed { stroke: #ff9d54; }
 .socket { fill: #050505; stroke: var(--brass); stroke-width: 4; }
-.closed .case { fill: #2d4652; }
-.closed .coil { fill: #ff9d54; }
-.closed .lead { stroke: #ff9d54; }
-.closed .armature { stroke: #fff; }
-.closed .point { fill: #fff; stroke: #9fe3ff66; stroke-width: 6; }
 
 .sheath { fill: none; stroke: #000; stroke-opacity: 0.6; stroke-width: 8; }
 .strand { fill: none; stroke: color-mix(in srgb, currentColor 42%, #111); stroke-width: 3.6; }

@@ -1,4 +1,4 @@
-// The way from a contact to its tube: a relay, a socket, a plug and a wire.
+// The way from a relay to its tube: a socket, a plug and a wire.
 import ../play
 import ../point { Point }
 import ../street/neon { Gas }
@@ -8,24 +8,11 @@ import ./hotspot { Hotspot }
 // A wire has the color of the shop that it goes to.
 pub fn gas_of(tube: Int) -> Gas { shops.wording(play.signs[tube / 2]).gas }
 
-// The cam's contact feeds the coil, and the coil pulls the armature down to feed the socket.
-pub view Relay(contact: Int, socket: Point) {
-  <g
-    class="relay"
-    data-contact={contact}
-    class.closed={play.relay_contacts[contact]}
-    transform="translate({socket.svg()})"
-  >
-    <path class="lead" d="M0 10 V54"/>
-    <rect class="case" x="-15" y="16" width="30" height="29" rx="3"/>
-    <rect class="coil" x="-8" y="30" width="12" height="13"/>
-    <path class="turns" d="M-8 33 h12 M-8 36.5 h12 M-8 40 h12"/>
-    <path class="post" d="M-11.5 44 V27 M10 44 V31"/>
-    <circle class="point" cx="10" cy="30" r="2.6"/>
-    <path
-      class="armature"
-      d={if play.relay_contacts[contact] { "M-11.5 27 H12" } else { "M-11.5 27 L11 19.5" }}
-    />
+// One lead runs from the cam's contact to the relay's coil, and one from the relay to the plug.
+pub view Socket(contact: Int, center: Point) {
+  <g data-contact={contact} transform="translate({center.svg()})">
+    <path class="lead" class.fed={play.cam_contacts[contact]} d="M0 30 V54"/>
+    <path class="lead" class.fed={play.relay_contacts[contact]} d="M0 10 V30"/>
     <circle class="socket" r="9"/>
   </g>
 }

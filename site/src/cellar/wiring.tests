@@ -4,6 +4,7 @@ import ../point { polar }
 import ../reading {
   carry, crank, lit_tubes, make, number_in, numbers_in, open_page, open_street, place_of,
 }
+import ../rules/relays { Relay }
 import ../rules/streets
 
 with test_tabs
@@ -51,11 +52,17 @@ fn armature_touches(tab: BrowserTab, relay: Str) -> Bool {
   path = numbers_in(tab, armature, "d")
   slope = if path.size == 3 { 0.0 } else { (path[3] - path[1]) / (path[2] - path[0]) }
   over_stud = path[1] + slope * (number_in(tab, stud, "cx") - path[0])
-  gap = number_in(tab, stud, "cy") - number_in(tab, stud, "r") - over_stud
+  gap = (number_in(tab, stud, "cy") - over_stud).abs() - number_in(tab, stud, "r")
 
   // The armature is two units thick.
   expect gap.abs() <= 1.0 or gap > 5.0
   gap <= 1.0
+}
+
+// A relay's case is square, pointed or round.
+fn kind_by_shape(tab: BrowserTab, relay: Str) -> Relay {
+  case = tab.attribute(css("{relay} .case"), "d") else panic("{relay} has no case")
+  if case.has('a') { :slow } else if case.has('L') { :contrary } else { :plain }
 }
 
 // Follows each lobe through its follower, relay, plug and wire, and lists the tags that it feeds.
@@ -71,8 +78,17 @@ fn traced_tubes(tab: BrowserTab) -> List<Int> {
 
     contact = sockets.find(plug) else panic("plug {tube + 1} is in no socket")
     expect (plug.x - buttons_x(tab, contact)).abs() < 2.0
-    is_fed = armature_touches(tab, "[data-contact='{contact}']")
-    expect is_fed == buttons_touch(tab, contact)
+    relay = "[data-relay='{contact}']"
+    expect place_of(tab, relay) == plug.plus(Point(0, 30))
+    (is_fed, is_cam_closed) = (armature_touches(tab, relay), buttons_touch(tab, contact))
+    expect (tab.count(css("{relay} .fed")) == 1) == is_cam_closed
+    match kind_by_shape(tab, relay) {
+      :plain => expect is_fed == is_cam_closed
+      :contrary => expect is_fed != is_cam_closed
+      // One look can't judge a slow relay, so another test watches those from tick to tick.
+      :slow => {}
+    }
+
     if is_fed { tags.push(tube + 1) }
   }
 
