@@ -8,13 +8,16 @@ svg { display: block; width: 100%; min-width: 56rem; max-width: none; }
 .tick { fill: #a49cb6; font-size: 11px; text-anchor: middle; }
 .tag { fill: currentColor; font-size: 13px; font-weight: 700; text-anchor: end; }
 .tube-name { fill: #cfc6dd; font-size: 13px; }
+.relay-name { fill: var(--coin); font-size: 11px; font-style: italic; text-anchor: end; }
 
 .block-raised, .block-filed { cursor: pointer; font-size: 10.5px; }
-.block-raised rect { fill: color-mix(in srgb, currentColor 48%, #100e1c); stroke: #100e1c; }
-.block-raised text { fill: #fff; }
-.block-filed rect { fill: transparent; stroke: currentColor; stroke-opacity: 0.5; stroke-dasharray: 2 3; }
-.block-filed text { fill: #a49cb6; }
-.block-raised:hover rect, .block-filed:hover rect { stroke: #fff; }
+.block-raised rect, .block-filed rect { fill: transparent; stroke: currentColor; stroke-opacity: 0.5; }
+.block-raised text, .block-filed text { fill: #a49cb6; }
+.block-filed rect { stroke-dasharray: 2 3; }
+.lit rect { fill: color-mix(in srgb, currentColor 48%, #100e1c); stroke: #100e1c; stroke-opacity: 1; }
+.lit text { fill: #fff; }
+.lit.block-filed rect { stroke: currentColor; }
+.block-raised:hover rect, .block-filed:hover rect, .lit.block-filed:hover rect { stroke: #fff; }
 
 .trace, .fall, .now { fill: none; pointer-events: none; }
 .trace { stroke: #fff6df; stroke-width: 2.5; stroke-linecap: round; }

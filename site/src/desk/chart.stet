@@ -28,7 +28,7 @@ pub view Chart() {
   <section id="chart" class="chart">
     <h2>"Timing chart"</h2>
     <p>
-      "Each block is a lobe going past a contact, and a click files it. The dim line is where he has been, the bright line is where he’ll go, and × is a fall."
+      "A block is filled in while its tube is lit. Each numbered one is a lobe, and a click files it or puts it back. The dim line is where he has been, the bright line is where he’ll go, and × is a fall."
     </p>
     <div class="paper">
       <svg viewBox="0 0 1280 {@bottom + 4.0}" role="img" aria-label="When each tube is lit">
@@ -50,12 +50,18 @@ pub view Chart() {
 }
 
 view Row(tube: Int) {
+  live relay = @clockwork.relays[@clockwork.wires[tube]]
+
   <g class="gas-{wiring.gas_of(tube).name}" data-row={tube} transform="translate(0 {y_of(tube)})">
     <text class="tag" x="18" y="4">{tube + 1}</text>
     <text class="tube-name" x="28" y="4">{tube_name(play.signs, tube)}</text>
+    if @relay != :plain {
+      <text class="relay-name" x={left - 5.0} y="4">{@relay.name}</text>
+    }
     for block in tape.blocks(@clockwork, tube) key block.start {
       <g
         class="block-{block.lobe.name}"
+        class.lit={block.is_lit}
         role="presentation"
         on.click={rim.file(@clockwork.wires[tube] / 2, block.place)}
       >
@@ -66,7 +72,9 @@ view Row(tube: Int) {
           height="17"
           rx="3"
         />
-        <text x={x_of(block.start) + 6.0} y="2.5">{block.place + 1}</text>
+        if block.lobe != :blank {
+          <text x={x_of(block.start) + 6.0} y="2.5">{block.place + 1}</text>
+        }
       </g>
     }
   </g>

@@ -1,5 +1,8 @@
 import test_tabs { BrowserTab, css }
 import ../reading { crank, follow_hints, his_tube, make, numbers_in, open_page, open_street }
+import ../rules/cams
+import ../rules/gears { Gear }
+import ../rules/machine { Machine }
 import ../rules/meddling { after_moves, random_moves }
 import ../rules/streets
 import ../rules/game { Game }
@@ -7,7 +10,7 @@ import ../rules/game { Game }
 // Whether a row has a lit block that starts at this tick and lasts this long.
 fn has_block(tab: BrowserTab, tag: Int, start: Int, ticks: Int) -> Bool {
   block = "rect[x='{212 + start * 11}'][width='{ticks * 11}']"
-  tab.count(css("[data-row='{tag - 1}'] .block-raised {block}")) == 1
+  tab.count(css("[data-row='{tag - 1}'] .lit {block}")) == 1
 }
 
 test "his line is made of whole stays, each with the way that it ends" {
@@ -21,6 +24,26 @@ test "his line is made of whole stays, each with the way that it ends" {
   ]
 }
 
+// A row's first blocks, such as "2:3-6" for a lit one of lobe 2, with brackets around a dark one.
+fn first_blocks(clockwork: Machine, tube: Int) -> Text {
+  blocks = tape.blocks(clockwork, tube).filter(it => it.start < 12)
+  words = blocks.map(it => {
+    word =
+      "{if it.lobe == :blank { "" } else { "{it.place + 1}:" }}{it.start}-{it.start + it.ticks}"
+    if it.is_lit { word } else { "[{word}]" }
+  })
+
+  words.join(" ")
+}
+
+test "a slow row's lobes come two ticks late, and a contrary row's are dark until they're filed" {
+  rims = [cams.cut(".##....#"), cams.cut("........")]
+  found = Machine([Gear.medium, Gear.medium], rims, [:slow, :contrary, :plain, :plain])
+  filed = found.after([:file(0, 1)])
+  expect first_blocks(filed, 0) == "8:0-2 [2:5-8] 3:8-11"
+  expect first_blocks(filed, 1) == "0-3 [8:3-6] 6-9 2:9-12"
+}
+
 test "the blocks and his line agree with the next cycle of any machine" (
   number: streets.Number,
   seed: u64,
@@ -31,8 +54,7 @@ test "the blocks and his line agree with the next cycle of any machine" (
   line = tape.stays(played)
   for _ in 0..cycle {
     tick = played.tick
-    shown =
-      rows.map(row => row.any(it => it.lobe == :raised and it.start <= tick < it.start + it.ticks))
+    shown = rows.map(row => row.any(it => it.is_lit and it.start <= tick < it.start + it.ticks))
     expect shown == played.lights()
     his_tubes: List<Int> = if played.hawker is :in_tube(tube) { [tube] } else { [] }
     expect line.filter(it => it.start <= tick < it.end).map(it => it.tube) == his_tubes

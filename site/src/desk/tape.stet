@@ -5,22 +5,25 @@ import ../rules/game { Game }
 import ../rules/gears { cycle }
 import ../rules/machine { Machine }
 
-// The time for which one lobe is under a tube's follower, or would be if it hadn't been filed.
-pub data Block { start: Int, ticks: Int, place: Place, lobe: Lobe }
+// The time for which a tube answers to one place on its cam. A blank place has a block only if it
+// lights the tube, as it does through a contrary relay.
+pub data Block { start: Int, ticks: Int, place: Place, lobe: Lobe, is_lit: Bool }
 
 pub fn blocks(clockwork: Machine, tube: Int) -> List<Block> {
   contact = clockwork.wires[tube]
   var found = List<Block>()
   for tick in 0..cycle {
-    place = clockwork.place_at(contact, tick)
+    heeded = clockwork.relays[contact].tick_heeded(tick)
+    place = clockwork.place_at(contact, heeded)
     if found.last()?.place == place {
       found[found.size - 1].ticks += 1
     } else {
-      found.push(Block { start: tick, ticks: 1, place, lobe: clockwork.lobe_at(contact, tick) })
+      (lobe, is_lit) = (clockwork.lobe_at(contact, heeded), clockwork.is_relay_closed(contact, tick))
+      found.push(Block { start: tick, ticks: 1, place, lobe, is_lit })
     }
   }
 
-  found.filter(block => block.lobe != :blank)
+  found.filter(block => block.lobe != :blank or block.is_lit)
 }
 
 pub type Ending = steps_to(tube: Int) | falls | goes_on
