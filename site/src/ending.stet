@@ -19,7 +19,12 @@ const sales: [Sale; streets.count] = [
   Sale {
     note: 1_000_000,
     order: "And one for the journey back.",
-    remark: "That’s five coins returned. The route, it turns out, is circular.",
+    remark: "That’s five coins returned. The terminus, it turns out, is a request stop.",
+  },
+  Sale {
+    note: 20_000_000,
+    order: "No more buns. Well, one.",
+    remark: "The customer is always contrary.",
   },
 ]
 

@@ -1,5 +1,6 @@
 import test_tabs { css }
-import ./reading { open_page }
+import ./reading { make, open_page, open_street }
+import ./rules/streets
 
 with test_tabs
 
@@ -30,4 +31,28 @@ test "he notices a lobe that shouldn't have been filed" {
   tab.click("Bun stall cam: file off lobe 2")
   tab.press("h")
   expect tab.has_text(css(".advice"), "Put lobe 2 back on the Bun stall cam.")
+}
+
+test "on Contrary Wharf he gives its five repairs, and names each relay by its kind and place" {
+  tab = open_street(5)
+  repairs = [
+    "Swap the plain relay in the Anchors bay’s right socket with the spare contrary relay.",
+    "File lobe 4 off the Conjurer cam.",
+    "Swap the plain relay in the Clocks bay’s left socket with the spare slow relay.",
+    "Swap the plain relay in the Clocks bay’s right socket with the slow relay in the Florist bay’s left socket.",
+    "Give the Florist bay the 16-tooth gear from the spares.",
+  ]
+
+  for i, change in streets.all[5].solution {
+    tab.click("Hint")
+    expect tab.texts(css(".advice")) == ["The night fitter says: “{repairs[i]}”"]
+    if change is :swap_relays(a, b) {
+      expect tab.count(css(".hinted")) == 2
+      for slot in [a, b] { expect tab.count(css("[data-relay='{slot}'] .hinted")) == 1 }
+    }
+
+    make(tab, change)
+  }
+
+  expect tab.is_disabled("Hint")
 }

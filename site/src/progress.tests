@@ -14,11 +14,19 @@ fn open_with_save(text: Str) -> BrowserTab {
 
 test "each street can be played to its receipt, which leads to the next" {
   set_time_limit(3m)
-  done = each(0..5)
+  done = each(0..6)
   names = [
-    "Lantern Row", "Wet Market", "Diversion Road", "Mangle Lane", "Terminus Parade", "Lantern Row",
+    "Lantern Row", "Wet Market", "Diversion Road", "Mangle Lane", "Terminus Parade",
+    "Contrary Wharf", "Lantern Row",
   ]
-  sums = ["19 20 1", "99 100 1", "499 500 1", "4,999 5,000 1", "999,999 1,000,000 1"]
+  sums = [
+    "19 20 1",
+    "99 100 1",
+    "499 500 1",
+    "4,999 5,000 1",
+    "999,999 1,000,000 1",
+    "19,999,999 20,000,000 1",
+  ]
   tab = open_with_save("\{\"streets_done\": {done}}")
   expect street_shown(tab) == names[done]
   follow_hints(tab)
@@ -32,6 +40,20 @@ test "each street can be played to its receipt, which leads to the next" {
   expect tab.is_disabled("Undo") and tab.is_enabled("Hint")
   tab.reload()
   expect street_shown(tab) == names[done + 1] and tab.count(css(".stop.paid")) == done + 1
+}
+
+test "a player who finished the five old streets finds Contrary Wharf, and the way there" {
+  set_time_limit(2m)
+  tab = open_with_save(`{"streets_done": 5}`)
+  expect street_shown(tab) == "Contrary Wharf"
+  expect tab.texts(css(".stop.paid")) == ["1", "2", "3", "4", "5"]
+  tab.click(role(:tab, "Terminus Parade"))
+  follow_hints(tab)
+  tab.click("Fast")
+  wait_for_delivery(tab)
+  wait(6s)
+  expect tab.is_visible("Follow the bus to Contrary Wharf")
+  expect not tab.has_text(css(".receipt"), "circular")
 }
 
 test "a street can't be chosen until the bus has gone there" {

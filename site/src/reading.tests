@@ -31,7 +31,7 @@ pub fn hold_key(tab: BrowserTab, key: Str, repeats: Int) {
   tab.key_up(key)
 }
 
-// Swaps two gears or two plugs, by their labels.
+// Swaps two gears, plugs or relays, by their labels.
 pub fn swap(tab: BrowserTab, part: Str, other: Str) {
   tab.press_in(part, "enter")
   tab.press_in(other, "enter")
@@ -138,8 +138,8 @@ pub fn follow_hints(tab: BrowserTab) {
   while tab.is_enabled("Hint") {
     tab.click("Hint")
     var ringed = List<Text>()
-    for n in 0..14 {
-      ringed += ["[data-mount='{n}'] .hinted", "[data-plug='{n}'] .hinted"]
+    for n in 0..16 {
+      ringed += ["[data-mount='{n}'] .hinted", "[data-plug='{n}'] .hinted", "[data-relay='{n}'] .hinted"]
     }
 
     ringed.push(".rim .hinted")

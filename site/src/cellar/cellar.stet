@@ -1,6 +1,7 @@
 // The cellar under the street: the motor, a bay for each sign, and the board of spares.
 import ../fitter
 import ../play
+import ../rules/relays
 import ../rules/signs
 import ./cam
 import ./cogs
@@ -93,6 +94,7 @@ fn is_hinted(part: Part) -> Bool {
   match fitter.hint {
     some(:swap_gears(a, b)) => part == :gear(a) or part == :gear(b)
     some(:swap_wires(a, b)) => part == :plug(a) or part == :plug(b)
+    some(:swap_relays(a, b)) => part == :relay(a) or part == :relay(b)
     else => false
   }
 }
@@ -148,6 +150,16 @@ view Mount(mount: Int) {
   </Movable>
 }
 
+fn relay_label(slot: Int) -> Text {
+  place = if slot < @clockwork.wires.size {
+    "{play.signs[slot / 2].title} {relays.side(slot)} relay"
+  } else {
+    "Spare relay {slot - @clockwork.wires.size + 1}"
+  }
+
+  "{place}: {@clockwork.relays[slot].name}"
+}
+
 view Relay(slot: Int) {
   live kind = @clockwork.relays[slot]
 
@@ -165,7 +177,14 @@ view Wires() {
     <wiring.Socket contact={contact} center={@layout.socket(contact)}/>
   }
   for slot in 0..@clockwork.relays.size {
-    <g transform="translate({@layout.relay(slot).svg()})" data-relay={slot}><Relay slot={slot}/></g>
+    // Relays can be picked up only on a street that has spare ones.
+    if @clockwork.has_spare_relays() {
+      <Movable part={:relay(slot)} label={relay_label(slot)} radius={21} data-relay={slot}>
+        <Relay slot={slot}/>
+      </Movable>
+    } else {
+      <g transform="translate({@layout.relay(slot).svg()})" data-relay={slot}><Relay slot={slot}/></g>
+    }
   }
   for tube in 0..@tubes {
     <wiring.Wire tube={tube} terminal={@layout.terminal(tube)} plug={hand.seat(:plug(tube))}/>
@@ -192,6 +211,7 @@ view Dragged() {
         <circle r="15"/>
         <text y="4.5">{tube + 1}</text>
       }
+      :relay(slot) => <path d={relay.outline(@clockwork.relays[slot])}/>
       :gear(mount) => if @clockwork.mounts[mount] is some(gear) {
         <path d={train.outline(gear.teeth)}/>
         <text y="4.5">{gear.teeth}</text>

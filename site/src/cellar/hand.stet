@@ -1,5 +1,6 @@
-// What the player is holding. A gear or a plug is moved by dragging it onto another, or by pressing
-// one and then the other. Nothing changes until it's put down, so a part can't be lost on the way.
+// What the player is holding. A gear, a plug or a relay is moved by dragging it onto another, or by
+// pressing one and then the other. Nothing changes until it's put down, so a part can't be lost on
+// the way.
 import browser
 import page
 import extra/sortable/dragging
@@ -8,7 +9,7 @@ import ../play
 import ../point { Point }
 import ./floor { Floor }
 
-pub type Part = gear(mount: Size) | plug(tube: Size)
+pub type Part = gear(mount: Size) | plug(tube: Size) | relay(slot: Size)
 
 // A part that's dropped within this distance of a place goes there.
 const reach = 48.0
@@ -48,12 +49,14 @@ pub fn can_move(part: Part) -> Bool {
   match part {
     :gear(mount) => @clockwork.can_move_gear(mount)
     :plug(tube) => @clockwork.can_move_wire(tube)
+    :relay(slot) => @clockwork.can_move_relay(slot)
   }
 }
 
 live of_the_held_kind: List<Part> = match @held {
   some(:gear(_)) => List.filled_by(@clockwork.mounts.size, mount => Part.gear(mount))
   some(:plug(_)) => List.filled_by(@clockwork.wires.size, tube => Part.plug(tube))
+  some(:relay(_)) => List.filled_by(@clockwork.relays.size, slot => Part.relay(slot))
   none => []
 }
 
@@ -64,6 +67,7 @@ pub fn seat(part: Part) -> Point {
   match part {
     :gear(mount) => @layout.mount(mount)
     :plug(tube) => @layout.socket(@clockwork.wires[tube])
+    :relay(slot) => @layout.relay(slot)
   }
 }
 
@@ -80,6 +84,7 @@ pub fn press(part: Part) {
   match (@held, part) {
     (some(:gear(a)), :gear(b)) => play.tinker(:swap_gears(a, b))
     (some(:plug(a)), :plug(b)) => play.tinker(:swap_wires(a, b))
+    (some(:relay(a)), :relay(b)) => play.tinker(:swap_relays(a, b))
     else => {
       @held = part
       return

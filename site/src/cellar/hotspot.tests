@@ -13,15 +13,18 @@ test "a held key files a lobe once" {
 }
 
 // A press picks up or puts down a part, throws the switch, saves a change or is refused.
-fn effects(tab: BrowserTab) -> (List<Text>, Text?, List<Text>) {
+fn effects(tab: BrowserTab) -> (List<Text>, Text?, Text?, List<Text>) {
   pressed_in = tab.texts(css("#cellar [aria-pressed='true']"))
-  (pressed_in, tab.stored(:local, "logbooks"), tab.texts(css(".toast")))
+
+  // A relay and an empty peg have no text to tell them apart.
+  held = if tab.count(css(".held")) == 1 { tab.attribute(css(".held"), "aria-label") } else { none }
+  (pressed_in, held, tab.stored(:local, "logbooks"), tab.texts(css(".toast")))
 }
 
 test "on every part of the cellar, a key acts when it goes down and never when it repeats" {
   set_time_limit(2m)
   key = each("space", "enter")
-  tab = open_street(0)
+  tab = open_street(each(0, 5))
   tab.focus("Bun stall cam: file off lobe 1")
   for _ in 0..tab.count(css("#cellar [tabindex]")) {
     expect tab.count(css("#cellar :focus")) == 1

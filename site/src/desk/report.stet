@@ -28,15 +28,22 @@ fn describe(outlook: Outlook, row: [Sign]) -> Text {
   }
 }
 
+live movable_parts = if play.game.machine.has_spare_relays() {
+  "gears, plugs and relays"
+} else {
+  "gears and plugs"
+}
+
 live advice: Text = match hand.held {
   some(:gear(_)) => "Now choose the gear, stud or peg to swap it with. Escape puts it back."
   some(:plug(_)) => "Now choose the plug to swap it with. Escape puts it back."
+  some(:relay(_)) => "Now choose the relay to swap it with. Escape puts it back."
   none if play.game.is_delivered() =>
     ending.subtitle else "The bus has gone, and he owes the passenger one coin."
   none if fitter.hint is some(hint) => "The night fitter says: “{fitter.put_in_words(hint)}”"
   none if play.game.hawker is :fallen(_, _, :change) =>
     "He fell because the changed clockwork couldn’t have carried him to where he was."
-  none => "To reach the bus, he needs each tube to light just as his goes dark. Click lobes, or drag gears and plugs."
+  none => "To reach the bus, he needs each tube to light just as his goes dark. Click lobes, or drag {@movable_parts}."
 }
 
 pub view Report() {

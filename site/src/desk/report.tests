@@ -182,12 +182,14 @@ test "the report is true after any meddling" (number: streets.Number, seed: u64)
   _ = checked_sentence(street, random_moves(street, seed))
 }
 
-test "the report is true of a thousand machines, which between them get every sentence" {
+test "the report is true of 200 machines on each street, which between them get every sentence" {
   set_time_limit(2m)
-  var sentences = List.filled_by(1000, seed => {
-    street = streets.all[seed % streets.count]
-    checked_sentence(street, random_moves(street, u64(seed)))
-  })
+  var sentences = List<Text>()
+  for number, street in streets.all {
+    for round in 0..200 {
+      sentences.push(checked_sentence(street, random_moves(street, u64(round * 5 + number))))
+    }
+  }
 
   // Chance seldom leaves him in an arrow, so set the trap, and try each way to regear or rewire one
   // while he's inside.

@@ -1,4 +1,4 @@
-// The bus's route: five streets, each with something wrong underneath it.
+// The bus's route: a row of streets, each with something wrong underneath it.
 import ./cams
 import ./game { Game }
 import ./gears { Gear }
@@ -116,7 +116,29 @@ const terminus_parade = Street {
   ],
 }
 
-pub const count = 5
+const contrary_wharf = Street {
+  name: "Contrary Wharf",
+  rumor: "New relays have come in by sea. One disagrees with everything, and two need a moment.",
+  bays: [
+    bay(:stall, Gear.medium, "##..##.."),
+    bay(:anchors, Gear.medium, "#.#.#.#."),
+    bay(:conjurer, Gear.large, ".#####.."),
+    bay(:clocks, Gear.small, "....#.##"),
+    bay(:florist, Gear.small, ".#.#..##", left: :slow),
+    bay(:bus, Gear.tiny, ".##....."),
+  ],
+  spares: [Gear.medium, none],
+  spare_relays: [:contrary, :slow],
+  solution: [
+    :swap_relays(3, 12),
+    :file(2, 3),
+    :swap_relays(6, 13),
+    :swap_relays(7, 8),
+    :swap_gears(4, 6),
+  ],
+}
+
+pub const count = 6
 pub type Number = Int where 0 <= it < count
 
 pub const all: [Street; count] = [
@@ -125,6 +147,7 @@ pub const all: [Street; count] = [
   diversion_road,
   mangle_lane,
   terminus_parade,
+  contrary_wharf,
 ]
 
 pub fn Street.signs(self) -> List<Sign> { @bays.map(it => it.sign) }

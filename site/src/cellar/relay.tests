@@ -1,0 +1,97 @@
+// These are played on Contrary Wharf, whose slots 12 and 13 hold the spares.
+import test_tabs { css, open_tab }
+import ../reading { carry, expect_machine, lit_tubes, make, open_street, relay_in, swap }
+import ../rules/machine { Change }
+import ../rules/streets
+
+with test_tabs
+
+const wharf = 5
+const spare_contrary = "Spare relay 1: contrary"
+const spare_slow = "Spare relay 2: slow"
+
+test "two relays are swapped by two presses, by the keyboard or by a drag" {
+  tab = open_street(wharf)
+  tab.click(spare_contrary)
+  expect tab.has_text(css(".advice"), "Now choose the relay") and tab.count(css(".target")) == 12
+  tab.click("Anchors right relay: plain")
+  swap(tab, "Florist left relay: slow", "Anchors right relay: contrary")
+  tab.drag(spare_slow, "Spare relay 1: plain")
+  changes = [Change.swap_relays(12, 3), :swap_relays(8, 3), :swap_relays(13, 12)]
+  expect_machine(tab, streets.all[wharf].machine().after(changes))
+}
+
+test "a relay that's dropped on any other is swapped with that one, or with none if it's sealed" {
+  set_time_limit(2m)
+  number = each(wharf..streets.count)
+  tab = open_street(number)
+  var expected = streets.all[number].machine()
+  var from = expected.wires.size
+  for slot in 0..expected.wires.size {
+    tab.drag(css("[data-relay='{from}'] .ring"), css("[data-relay='{slot}'] .ring"))
+    expected.apply(:swap_relays(from, slot))
+    expect relay_in(tab, slot) == expected.relays[slot]
+    from = min(slot, expected.wires.size - 3)
+  }
+
+  expect_machine(tab, expected)
+}
+
+test "a relay stays at work in its socket while its outline is dragged" {
+  tab = open_street(wharf)
+  carry(tab, "[data-relay='8']")
+  expect tab.attribute(css(".outline path"), "d")
+    == tab.attribute(css("[data-relay='8'] .case"), "d")
+  expect relay_in(tab, 8) == :slow and lit_tubes(tab).has(9)
+}
+
+test "a relay can't be swapped with a gear or a plug" {
+  tab = open_street(wharf)
+  swap(tab, spare_slow, each("Spare gear 2: none", "Wire 1: his left stride"))
+  expect tab.is_disabled("Undo")
+}
+
+test "swapping two of one kind, or one of the bus's, changes nothing and leaves nothing to undo" {
+  tab = open_street(wharf)
+  swap(tab, "Florist left relay: slow", spare_slow)
+  expect tab.count(css(".held")) == 0
+  swap(tab, spare_contrary, each("Bus left relay: plain", "Bus right relay: plain"))
+  expect tab.has_text(css(".toast"), "sealed by the bus company")
+  expect_machine(tab, streets.all[wharf].machine())
+  expect tab.is_disabled("Undo")
+}
+
+test "swapped relays are saved, shared between tabs, undone and put back" {
+  tab = open_street(wharf)
+  other = open_tab("/")
+  make(tab, :swap_relays(3, 12))
+  make(tab, :swap_relays(6, 13))
+  tab.reload()
+  for shown in [tab, other] {
+    expect [3, 6, 12, 13].map(slot => relay_in(shown, slot)) == [:contrary, :slow, :plain, :plain]
+  }
+
+  tab.click("Undo")
+  expect [3, 6, 12, 13].map(slot => relay_in(tab, slot)) == [:contrary, :plain, :plain, :slow]
+  tab.click("Put everything back")
+  for shown in [tab, other] {
+    expect shown.is_visible(spare_contrary) and shown.is_visible(spare_slow)
+    expect_machine(shown, streets.all[wharf].machine())
+  }
+}
+
+test "a saved swap of a sealed relay, or of one that isn't there, is passed over" {
+  swaps = ["12,10", "11,13", "3,14", "3,12"].map(it => `{"changed":{"swap_relays":[` + it + "]}}")
+  tab = open_street(wharf)
+  tab.store(:local, "logbooks", `{"by_street":[[5,[` + swaps.join(",") + "]]]}")
+  tab.reload()
+  expect_machine(tab, streets.all[wharf].machine().after([:swap_relays(3, 12)]))
+}
+
+test "the first five streets have only plain relays, no spare ones, and none to pick up" {
+  tab = open_street(each(0..wharf))
+  tubes = tab.count(css(".tube"))
+  expect tab.count(css(".relay")) == tubes and tab.count(css(".relay-plain")) == tubes
+  expect tab.count(css(".hotspot .relay")) == 0
+  expect tab.has_text(css(".advice"), "Click lobes, or drag gears and plugs.")
+}
