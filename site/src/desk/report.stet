@@ -17,9 +17,10 @@ fn explain(snag: Snag, next: Int) -> Text {
   }
 }
 
-fn describe(outlook: Outlook, row: [Sign]) -> Text {
+fn describe(outlook: Outlook, row: [Sign], is_running: Bool) -> Text {
   match outlook {
-    :delivery => "That’s the timing. Hands off, and watch him go."
+    :delivery if is_running => "That’s the timing. Hands off, and watch him go."
+    :delivery => "That’s the timing. Start the motor, and watch him go."
     :never_starts => "He can’t set off, since tube 1 never lights."
     :bounced_aside(first, second) =>
       "He’s held in the arrows. Tubes {first + 1} and {second + 1} pass him back and forth."
@@ -52,7 +53,7 @@ pub view Report() {
       if play.game.is_delivered() {
         "He has reached the window."
       } else {
-        {describe(play.outlook, play.signs)}
+        {describe(play.outlook, play.signs, play.is_running)}
       }
     </p>
     <p class="advice" class.hint={fitter.hint is not none} aria-live="polite">{@advice}</p>

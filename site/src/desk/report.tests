@@ -57,6 +57,18 @@ test "the report follows an undo, a reset and a change of street" with test_tabs
   expect tab.texts(css(".outlook")) == [checked_sentence(street, filing)]
 }
 
+test "a mended street asks for the motor while it's stopped, and for hands off while it runs"
+    with test_tabs {
+  tab = open_street(0)
+  for change in streets.all[0].solution { make(tab, change) }
+  stopped = "That’s the timing. Start the motor, and watch him go."
+  expect tab.texts(css(".outlook")) == [stopped]
+  tab.click("Start the motor")
+  expect tab.texts(css(".outlook")) == ["That’s the timing. Hands off, and watch him go."]
+  crank(tab, 1)
+  expect tab.texts(css(".outlook")) == [stopped]
+}
+
 fn blames_a_change(tab: BrowserTab) -> Bool {
   tab.texts(css(".advice"))
     == ["He fell because the changed clockwork couldn’t have carried him to where he was."]
@@ -165,7 +177,7 @@ fn lights_up(glances: [Glance], tube: Int, at: Int) -> Bool {
 // The report's sentence after these moves, which is expected to be true.
 fn checked_sentence(street: Street, moves: [Move]) -> Text {
   (played, row) = (after_moves(street, moves), street.signs())
-  sentence = describe(forecast.outlook(played, signs.route(row)), row)
+  sentence = describe(forecast.outlook(played, signs.route(row)), row, true)
   expect sentence == sentence_from_watching(played, row)
   sentence
 }
