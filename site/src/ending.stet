@@ -26,6 +26,16 @@ const sales: [Sale; streets.count] = [
     order: "No more buns. Well, one.",
     remark: "The customer is always contrary.",
   },
+  Sale {
+    note: 500_000_000,
+    order: "You’re late. So is lunch. Another.",
+    remark: "This receipt was printed two ticks ago.",
+  },
+  Sale {
+    note: 10_000_000_000,
+    order: "The last one. Can you break this?",
+    remark: "That’s eight coins returned. The route, it turns out, is circular.",
+  },
 ]
 
 var stage = Act.returning_the_coin

@@ -14,10 +14,10 @@ fn open_with_save(text: Str) -> BrowserTab {
 
 test "each street can be played to its receipt, which leads to the next" {
   set_time_limit(3m)
-  done = each(0..6)
+  done = each(0..8)
   names = [
     "Lantern Row", "Wet Market", "Diversion Road", "Mangle Lane", "Terminus Parade",
-    "Contrary Wharf", "Lantern Row",
+    "Contrary Wharf", "Dawdle Street", "Last Resort", "Lantern Row",
   ]
   sums = [
     "19 20 1",
@@ -26,6 +26,8 @@ test "each street can be played to its receipt, which leads to the next" {
     "4,999 5,000 1",
     "999,999 1,000,000 1",
     "19,999,999 20,000,000 1",
+    "499,999,999 500,000,000 1",
+    "9,999,999,999 10,000,000,000 1",
   ]
   tab = open_with_save("\{\"streets_done\": {done}}")
   expect street_shown(tab) == names[done]
@@ -35,6 +37,7 @@ test "each street can be played to its receipt, which leads to the next" {
   expect lit_tubes(tab) == fed_tubes(tab)
   wait(6s)
   expect tab.texts(css(".receipt dd")).join(" ") == sums[done]
+  expect tab.has_text(css(".receipt"), "circular") == (done == 7)
   tab.click("Follow the bus to {names[done + 1]}")
   expect street_shown(tab) == names[done + 1] and tab.count(css(".receipt")) == 0
   expect tab.is_disabled("Undo") and tab.is_enabled("Hint")

@@ -188,3 +188,16 @@ test "a click on a block files the cam that the tube is wired to" with test_tabs
   tab.click(css("[data-row='0'] rect[x='{212 + 18 * 11}']"))
   expect tab.is_visible("Noodles cam: put back lobe 7")
 }
+
+test "a relay's name fits between any tube's name and the blocks" with test_tabs {
+  tab = open_street(each(5..streets.count))
+  tubes = tab.count(css("[data-row]"))
+  make(tab, :swap_relays(0, tubes))
+  expect tab.texts(css("[data-row='0'] .relay-name")) == ["contrary"]
+  label = tab.bounding_box(css("[data-row='0'] .relay-name"))
+  expect label.x + label.width < tab.bounding_box(css("[data-row='0'] rect[x='212']")).x
+  for row in 0..tubes {
+    name = tab.bounding_box(css("[data-row='{row}'] .tube-name"))
+    expect name.x + name.width < label.x
+  }
+}

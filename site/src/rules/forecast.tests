@@ -45,6 +45,12 @@ test "an arrow lures him from a tube that lights on time" {
   expect outlook(played, signs.route(row)) == :stuck(1, 4, :lured_away)
 }
 
+test "on Dawdle Street, a slow relay gets him past the arrow" {
+  repairs = streets.all[6].solution
+  expect outlook_after(6, repairs[..3]) == :stuck(5, 8, :lured_away)
+  expect repairs[3] is :swap_relays(6, _) and outlook_after(6, repairs[..4]) is :stuck(8, 9, _)
+}
+
 expect lag(94, 1) == 3 and lag(1, 94) == -3
 
 test "a delivery is forecast just when one is coming" (

@@ -18,6 +18,17 @@ test "Lantern Row's hints come in the order that he meets its faults" {
   expect taken == [:file(1, 6), :swap_gears(2, 6), :swap_wires(6, 7)]
 }
 
+test "from the sixth street on, the hints are the stored solution, and each street has more" {
+  var lengths = List<Int>()
+  for street in streets.all[5..] {
+    var current = street.machine()
+    expect follow_hints(edit current, street.mended_machine()) == street.solution
+    lengths.push(street.solution.size)
+  }
+
+  expect lengths == [5, 7, 9]
+}
+
 test "a hint takes a spare relay before one in a socket, and never one that's where it belongs" {
   rims = List.filled(3, cams.cut("##......"))
   mounts = List.filled(3, some(Gear.medium))

@@ -1,4 +1,4 @@
-// The bus's route: a row of streets, each with something wrong underneath it.
+// The bus's route: eight streets, each with something wrong underneath it.
 import ./cams
 import ./game { Game }
 import ./gears { Gear }
@@ -118,7 +118,7 @@ const terminus_parade = Street {
 
 const contrary_wharf = Street {
   name: "Contrary Wharf",
-  rumor: "New relays have come in by sea. One disagrees with everything, and two need a moment.",
+  rumor: "New relays have come by sea. One disagrees, and two need a moment.",
   bays: [
     bay(:stall, Gear.medium, "##..##.."),
     bay(:anchors, Gear.medium, "#.#.#.#."),
@@ -138,7 +138,61 @@ const contrary_wharf = Street {
   ],
 }
 
-pub const count = 6
+const dawdle_street = Street {
+  name: "Dawdle Street",
+  rumor: "The council’s new arrow is on time, which is the whole trouble.",
+  bays: [
+    bay(:stall, Gear.medium, "##..##.."),
+    bay(:trombones, Gear.large, "#..#.###"),
+    bay(:pawnshop, Gear.large, ".#.##.##"),
+    bay(:arrow, Gear.large, ".#..#.#."),
+    bay(:clocks, Gear.small, "#.#.##.."),
+    bay(:magnets, Gear.medium, "###.###.", left: :slow),
+    bay(:bus, Gear.medium, "....##.."),
+  ],
+  spares: [Gear.small, none],
+  spare_relays: [:contrary, :slow],
+  mistakes: [:swap_wires(9, 10)],
+  solution: [
+    :file(1, 5),
+    :swap_relays(3, 15),
+    :swap_gears(2, 7),
+    :swap_relays(6, 10),
+    :swap_wires(9, 10),
+    :swap_relays(9, 14),
+    :file(5, 2),
+  ],
+}
+
+const last_resort = Street {
+  name: "Last Resort",
+  rumor: "Even the bus has a contrary relay, and that one is under seal.",
+  bays: [
+    bay(:stall, Gear.medium, "##..##.."),
+    bay(:magnets, Gear.medium, "..#####."),
+    bay(:florist, Gear.large, ".###..##"),
+    bay(:conjurer, Gear.large, "#.#...##"),
+    bay(:anchors, Gear.tiny, ".#.####."),
+    bay(:trombones, Gear.medium, "##.#.##.", right: :slow),
+    bay(:bus, Gear.medium, ".....#.#", left: :contrary),
+  ],
+  spares: [Gear.tiny, none],
+  spare_relays: [:contrary, :slow],
+  mistakes: [:swap_wires(6, 8)],
+  solution: [
+    :swap_gears(1, 4),
+    :file(1, 4),
+    :swap_gears(2, 7),
+    :swap_wires(6, 8),
+    :swap_relays(7, 15),
+    :swap_gears(4, 7),
+    :file(4, 3),
+    :swap_relays(9, 11),
+    :swap_relays(10, 14),
+  ],
+}
+
+pub const count = 8
 pub type Number = Int where 0 <= it < count
 
 pub const all: [Street; count] = [
@@ -148,6 +202,8 @@ pub const all: [Street; count] = [
   mangle_lane,
   terminus_parade,
   contrary_wharf,
+  dawdle_street,
+  last_resort,
 ]
 
 pub fn Street.signs(self) -> List<Sign> { @bays.map(it => it.sign) }

@@ -20,6 +20,22 @@ test "every step of a solution is needed" {
   }
 }
 
+test "the last two solutions use every kind of change, and move both new relays into sockets" {
+  street = all[each(6, 7)]
+  var clockwork = street.machine(), used = Set<Text>()
+  for change in street.solution {
+    clockwork.apply(change)
+    used.add(match change {
+      :swap_gears(_, _) => "gear"
+      :file(_, _) => "file"
+      :swap_wires(_, _) => "wire"
+      :swap_relays(socket, _) => clockwork.relays[socket].name
+    })
+  }
+
+  expect ["gear", "file", "wire", "contrary", "slow"].filter(it => not used.has(it)) == []
+}
+
 test "a mended street delivers him, wherever meddling left him" (
   number: Number,
   steps: List<(u8, u8, u8, u8)>,

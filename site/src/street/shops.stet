@@ -28,7 +28,7 @@ pub table wording(sign: Sign) -> Wording {
   :conjurer   => says(:violet, "HAT TRICKS", "NOW OPEN", "NOW NOT", "VOILA")
   :clocks     => says(:orange, "ABOUT TIME", "BACK AT", "SOME POINT", "LATER")
   :florist    => says(:green, "LATE BLOOMS", "SAY IT", "YOURSELF", "WILTS")
-  :trombones  => says(:gold, "SAD BRASS", "ONE NOTE", "NO CHANGE", "PARPS")
+  :trombones  => says(:blue, "SAD BRASS", "ONE NOTE", "NO CHANGE", "PARPS")
   :magnets    => says(:red, "MAGNETS", "PUSH", "TO PULL", "CLANG")
   :arrow      => says(:red, "NO EXIT", "THIS", "WAY", "")
   :bus        => says(:cyan, "NOT STOPPING", "", "", "")
