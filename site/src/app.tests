@@ -1,5 +1,6 @@
-import test_tabs { css, wait }
-import ./reading { fed_tubes, hawker_x, lit_tubes, numbers_in, open_page }
+import test_tabs { css, open_blank_tab, role, wait }
+import ./reading { fed_tubes, hawker_x, lit_tubes, numbers_in, open_page, open_street }
+import ./rules/streets
 
 with test_tabs
 
@@ -98,11 +99,29 @@ test "the help opens at its top, though it's too long for a phone" {
 }
 
 test "the page fits a phone, and the controls are on a laptop's first screen" {
-  tab = open_page()
+  tab = open_street(each(0, 5, 6, 7))
   box = tab.bounding_box(css(".desk"))
   expect box.y + box.height <= 802.0
   tab.resize(390, 800)
   expect not tab.overflows_horizontally(css("html"))
+}
+
+test "all eight streets' buttons fit a phone, in one row" {
+  tab = open_blank_tab()
+  if each(false, true) { tab.add_touch_screen() }
+  tab.resize(390, 800)
+  tab.visit("/")
+  boxes = List.filled_by(8, i => tab.bounding_box(role(:tab, streets.all[i].name)))
+  for i, box in boxes {
+    left = if i == 0 { 0.0 } else { boxes[i - 1].x + boxes[i - 1].width - 0.1 }
+    expect left <= box.x
+      and box.x + box.width <= 390.0
+      and box.width >= 24.0
+      and box.y == boxes[0].y
+  }
+
+  expect not tab.overflows_horizontally(css(".stops"))
+    and not tab.overflows_horizontally(css("html"))
 }
 
 test "the Chart button brings the chart into view" {
