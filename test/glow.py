@@ -1,6 +1,6 @@
 #!/usr/bin/env python3
-"""Checks in screenshots that a lit tube is bright and a dark one is dim, and that the chart's line
-dims once he has traveled it.
+"""Checks in screenshots that a lit tube is bright and a dark one is dim, that the chart's line
+dims once he has traveled it, and that the dotted route and the fallen hawker stand out.
 
 A page test can't see a color, so it would pass with any style sheet.
 """
@@ -24,6 +24,13 @@ MARKS = [
     ("his first fall", ".fall[d^='M443 ']"),
 ]
 
+# Dotted lines on Diversion Road, each with nothing lit near its middle.
+ROUTES = [
+    ("the way from the toaster", ".route:nth-child(3)"),
+    ("the way into the arrow", ".fork.dead-end"),
+    ("the way past the arrow", ".fork:not(.dead-end)"),
+]
+
 
 def take_pictures():
     """Saves the pictures, and returns each tube's box and then each mark's."""
@@ -43,12 +50,39 @@ def take_pictures():
         'for _ in 0..18 { tab.press(".") }',
         'tab.screenshot("glow-chart-24")',
         f"marks = [{marks}]",
-        '(tubes[..] + marks).map(it => "box {it.x.round()} {it.y.round()} {it.height.round()}")',
+        "boxes = tubes[..] + marks",
     ]
+    return boxes_after(steps)
+
+
+def take_street_pictures():
+    """Saves the pictures, and returns the fallen hawker's box and then each route's."""
+    routes = ", ".join(f'tab.bounding_box(css("{route[1]}"))' for route in ROUTES)
+    steps = [
+        'tab = open_tab("/")',
+        'tab.click("Stop the motor")',
+        'for _ in 0..23 { tab.press(".") }',
+        "wait(1s)",
+        'tab.screenshot("glow-fallen")',
+        'him = tab.bounding_box(css(".hawker .backing"))',
+        'tab.store(:local, "progress", `{"streets_done": 2}`)',
+        "tab.reload()",
+        'tab.click("Stop the motor")',
+        'tab.click("Knife switch for the steady tubes")',
+        'tab.screenshot("glow-routes")',
+        f"boxes = [him, {routes}]",
+    ]
+    return boxes_after(steps)
+
+
+def boxes_after(steps):
+    """Runs steps that end by naming some `boxes`, and returns each as (x, y, width, height)."""
+    sides = " ".join(f"{{it.{side}.round()}}" for side in ["x", "y", "width", "height"])
+    steps = steps + [f'boxes.map(it => "box {sides}")']
     printed = subprocess.check_output(
         ["stet", "eval", "site/src/app.stet"], input="; ".join(steps), encoding="utf-8"
     )
-    return [tuple(map(int, box)) for box in re.findall(r"box (\d+) (\d+) (\d+)", printed)]
+    return [tuple(map(int, box)) for box in re.findall(r"box (\d+) (\d+) (\d+) (\d+)", printed)]
 
 
 def read_png(path):
@@ -84,8 +118,31 @@ def read_png(path):
 
 def brightness(picture, box):
     """The brightest pixel on a box's left edge. Other tubes may be inside the box."""
-    x, y, height = box
-    return max(max(row[x - 2 : x + 3]) for row in picture[y : y + height + 1])
+    x, y, _, height = box
+    return brightest_in(picture, (x - 2, y, 4, height))
+
+
+def brightest_in(picture, box):
+    x, y, width, height = box
+    return max(max(row[x : x + width + 1]) for row in picture[y : y + height + 1])
+
+
+def check_the_street():
+    him, *routes = take_street_pictures()
+    assert len(routes) == len(ROUTES)
+
+    # He's lying over a lit line in the noodle shop's window, which would be brighter than he is.
+    fallen = brightest_in(read_png("tmp/screenshots/glow-fallen.png"), him)
+    print(f"the fallen hawker: {fallen}")
+    if not 170 <= fallen <= 210:
+        sys.exit("the fallen hawker should be from 170 to 210, with no lettering showing through")
+
+    picture = read_png("tmp/screenshots/glow-routes.png")
+    for (route, _), (x, y, width, height) in zip(ROUTES, routes):
+        dots = brightest_in(picture, (x + width // 2 - 4, y + height // 2 - 4, 8, 8))
+        print(f"{route}: {dots}")
+        if dots < 200:
+            sys.exit(f"{route} should be at least 200")
 
 
 def main():
@@ -105,6 +162,8 @@ def main():
         print(f"{mark}: {ahead} when it's to come, {behind} when it's past")
         if ahead < 240 or behind > 190:
             sys.exit(f"{mark} should be at least 240 when it's to come, and at most 190 afterward")
+
+    check_the_street()
 
 
 main()

@@ -139,7 +139,11 @@ pub fn follow_hints(tab: BrowserTab) {
     tab.click("Hint")
     var ringed = List<Text>()
     for n in 0..16 {
-      ringed += ["[data-mount='{n}'] .hinted", "[data-plug='{n}'] .hinted", "[data-relay='{n}'] .hinted"]
+      ringed += [
+        "[data-mount='{n}'] .hinted",
+        "[data-plug='{n}'] .hinted",
+        "[data-relay='{n}'] .hinted",
+      ]
     }
 
     ringed.push(".rim .hinted")

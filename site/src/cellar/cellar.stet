@@ -164,7 +164,11 @@ view Relay(slot: Int) {
   live kind = @clockwork.relays[slot]
 
   if slot < @clockwork.wires.size {
-    <relay.Body kind={@kind} is_fed={play.cam_contacts[slot]} is_closed={play.relay_contacts[slot]}/>
+    <relay.Body
+      kind={@kind}
+      is_fed={play.cam_contacts[slot]}
+      is_closed={play.relay_contacts[slot]}
+    />
   } else {
     <relay.Unplugged kind={@kind}/>
   }
@@ -183,7 +187,9 @@ view Wires() {
         <Relay slot={slot}/>
       </Movable>
     } else {
-      <g transform="translate({@layout.relay(slot).svg()})" data-relay={slot}><Relay slot={slot}/></g>
+      <g transform="translate({@layout.relay(slot).svg()})" data-relay={slot}>
+        <Relay slot={slot}/>
+      </g>
     }
   }
   for tube in 0..@tubes {

@@ -18,7 +18,8 @@ pub fn blocks(clockwork: Machine, tube: Int) -> List<Block> {
     if found.last()?.place == place {
       found[found.size - 1].ticks += 1
     } else {
-      (lobe, is_lit) = (clockwork.lobe_at(contact, heeded), clockwork.is_relay_closed(contact, tick))
+      (lobe, is_lit) =
+        (clockwork.lobe_at(contact, heeded), clockwork.is_relay_closed(contact, tick))
       found.push(Block { start: tick, ticks: 1, place, lobe, is_lit })
     }
   }

@@ -15,6 +15,10 @@ pub view Backdrop(row: [Plot]) {
       <stop offset="0" stop-color="#ffd98a" stop-opacity="0.42"/>
       <stop offset="1" stop-color="#ffd98a" stop-opacity="0"/>
     </radialGradient>
+    <radialGradient id="shadow">
+      <stop offset="0.72" stop-color="#05040a" stop-opacity="0.96"/>
+      <stop offset="1" stop-color="#05040a" stop-opacity="0"/>
+    </radialGradient>
     <pattern id="bricks" width="28" height="16" patternUnits="userSpaceOnUse">
       <path d="M0 0.5 h28 M0 8.5 h28 M7 0 v8 M21 8 v8" stroke="#000" stroke-opacity="0.3"/>
     </pattern>

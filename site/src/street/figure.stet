@@ -73,10 +73,16 @@ pub view Figure(stance: Stance) {
 
   <g
     class="hop"
+    class.fallen={not stance.is_lit}
     style.transform="translate({@center.x}px, {@center.y}px) rotate({stance.perch.tilt}deg)"
   >
     <g transform={if stance.is_mirrored { "scale(-1.1 1.1)" } else { "scale(1.1)" }}>
-      if stance.is_lit { <circle r="46" fill="url(#halo)"/> }
+      if stance.is_lit {
+        <circle r="46" fill="url(#halo)"/>
+      } else {
+        // His shadow blots out the lettering behind him, so that his dull glass can be seen.
+        <ellipse class="shadow" cx="4" rx="44" ry="50" fill="url(#shadow)"/>
+      }
       <path class="backing" d="{head} {hat} {apron}"/>
       <Strokes strokes={[body(stance.perch.pose)]} is_lit={stance.is_lit}/>
       <g transform="translate(29 -5)">

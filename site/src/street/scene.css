@@ -4,7 +4,10 @@
 .mirrored-signs { filter: blur(2.2px) saturate(1.6) brightness(1.25); }
 .mirrored-hawker { filter: blur(0.8px); opacity: 0.75; }
 
-.route { stroke: #ffe9c2; stroke-opacity: 0.3; stroke-width: 1.6; stroke-dasharray: 0 7; stroke-linecap: round; }
+.routes { filter: drop-shadow(0 0 1.5px #000) drop-shadow(0 0 1.5px #000); }
+.route { stroke: #ffe9c2; stroke-opacity: 0.85; stroke-width: 3; stroke-dasharray: 0 8; stroke-linecap: round; }
+.route.fork { stroke-opacity: 1; stroke-width: 4.4; }
+.route.dead-end { stroke: #ff7b88; }
 .tag circle { fill: #15121f; stroke: #6d6580; }
 .tag text { fill: #cfc6dd; font-size: 10.5px; font-weight: 700; text-anchor: middle; }
 .tag.taken { opacity: 0; }

@@ -40,8 +40,9 @@ pub view Scene() {
     <div class="camera" class.close-up={ending.subtitle is not none} style.--pan={@pan}>
       <svg viewBox={view_box}><Backdrop row={@row}/></svg>
       <Reflections/>
-      <svg viewBox={view_box}><weather.Tarmac/><Route/></svg>
+      <svg viewBox={view_box}><weather.Tarmac/></svg>
       <svg class="bloom" viewBox={view_box}><CopyOfSigns/></svg>
+      <svg class="routes" viewBox={view_box}><Route/></svg>
       <svg id="signs" viewBox={view_box}><Signs/><Tags/></svg>
       <svg class="hawker" viewBox={view_box}><Figure stance={@stance}/></svg>
       <weather.Rain/>
@@ -82,13 +83,18 @@ view Reflections() {
   </svg>
 }
 
-// A dotted line joins each pair of tubes that are beside each other.
+// A dotted line joins each pair of tubes that are beside each other. Both ways out of a fork are
+// heavier, and the way into an arrow has the arrow's color.
 view Route() {
   for tube, beside in signs.neighbors(play.signs) key tube {
-    for other in beside {
-      if other > tube {
-        <path class="route" d="M{@perches[tube].svg()} L{@perches[other].svg()}"/>
-      }
+    onward = beside.filter(other => other > tube)
+    for other in onward {
+      <path
+        class="route"
+        class.fork={onward.size > 1}
+        class.dead-end={play.signs[other / 2] == :arrow}
+        d="M{@perches[tube].svg()} L{@perches[other].svg()}"
+      />
     }
   }
 }

@@ -44,6 +44,15 @@ test "the dotted lines join just the tubes that are beside each other" {
   }
 }
 
+test "both ways out of a fork are marked, and so are the lines that lead nowhere" {
+  tab = open_street(2)
+  expect tab.count(css(".route.fork")) == 2 and tab.count(css(".route.dead-end")) == 2
+  for (from, to, marks) in [(4, 5, ".fork.dead-end"), (4, 7, ".fork"), (5, 6, ".dead-end")] {
+    expect tab.count(css("{marks}[d='M{tag_place(tab, from).svg()} L{tag_place(tab, to).svg()}']"))
+      == 1
+  }
+}
+
 // Whether a line passes far enough from a tag not to be taken for one that ends there.
 fn is_clear_of(tag: Point, from: Point, to: Point) -> Bool {
   dots = List.filled_by(
