@@ -136,6 +136,7 @@ pub fn Game.refit(edit self, take changed: Machine) {
   claim if old @is_delivered() { identical(self, old self) } else { @machine == old changed }
 
   if @is_delivered() { return }
+  proof trips.is_carried(changed, @beside, Trip { start: @tick, ticks: 0 })
   if @hawker is :in_tube(tube)
       and not trips.spots(changed, @beside).has(Spot { tube, tick: @tick }) {
     @hawker = :fallen(tube, hawker.walk_ticks, :change)

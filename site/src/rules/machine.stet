@@ -135,6 +135,19 @@ pub proof fn each_bay_drives_its_own_contacts(
   }
 }
 
+// Nothing else in the cellar can work a relay: no other bay, no other relay and no plug.
+pub proof fn a_relay_answers_only_to_its_own_cam(
+  machine: Machine,
+  other: Machine,
+  contact: Size,
+  tick: Tick,
+) {
+  require contact < min(machine.wires.size, other.wires.size)
+  require machine.relays[contact] == other.relays[contact]
+  require every at: Tick { machine.is_cam_closed(contact, at) == other.is_cam_closed(contact, at) }
+  claim machine.is_relay_closed(contact, tick) == other.is_relay_closed(contact, tick)
+}
+
 pub fn Machine.can_move_gear(self, mount: Int) -> Bool {
   0 <= mount < @mounts.size and mount != @sealed_bay()
 }
