@@ -4,6 +4,7 @@
 .mirrored-signs { filter: blur(2.2px) saturate(1.6) brightness(1.25); }
 .mirrored-hawker { filter: blur(0.8px); opacity: 0.75; }
 
+/* On the layer itself, this shadow would be worked out again for every frame of rain. */
 .routes { filter: drop-shadow(0 0 1.5px #000) drop-shadow(0 0 1.5px #000); }
 .route { stroke: #ffe9c2; stroke-opacity: 0.85; stroke-width: 3; stroke-dasharray: 0 8; stroke-linecap: round; }
 .route.fork { stroke-opacity: 1; stroke-width: 4.4; }

@@ -42,7 +42,7 @@ pub view Scene() {
       <Reflections/>
       <svg viewBox={view_box}><weather.Tarmac/></svg>
       <svg class="bloom" viewBox={view_box}><CopyOfSigns/></svg>
-      <svg class="routes" viewBox={view_box}><Route/></svg>
+      <svg viewBox={view_box}><g class="routes"><Route/></g></svg>
       <svg id="signs" viewBox={view_box}><Signs/><Tags/></svg>
       <svg class="hawker" viewBox={view_box}><Figure stance={@stance}/></svg>
       <weather.Rain/>
