@@ -49,16 +49,21 @@ The browser remembers which streets are done, and every change to an unfinished 
 - Tubes that don't flash, such as the shops' names, run off the knife switch above the motor.
 - A drag moves only the outline of a gear or a plug. The part stays at work in its seat until it's swapped.
 - An arrow can trap him for good between its two tubes. The forecast says so, and it takes another change, or opening the street afresh, to free him.
+- A plain relay is square, a contrary one pointed and a slow one round. A coil glows while its cam's contact is closed. Among the spares nothing feeds it, so a contrary relay lies there closed.
+- A hint takes a relay from the spares before one from another socket.
+- Last Resort's bus has a contrary relay of its own, under the seal.
+- In a contrary row of the chart, a raised lobe is a dark block with its number, and the lit blocks with no number are the gaps between lobes.
 - After the eighth street, the bus goes round again.
 
 ## The rules that it keeps
 
-The proofs are about site/src/rules, and stop there. That the page hands those rules the right values, and draws what they say, is only tested, by reading its shapes back on all five streets. test/glow.py checks in screenshots that one tube of each kind is bright when it's lit and dim when it's dark, and that a step and a fall on the chart dim once they're past. No test sees any other color.
+The proofs are about site/src/rules, and stop there. That the page hands those rules the right values, and draws what they say, is only tested, by reading its shapes back on all eight streets. test/glow.py checks in screenshots that one tube of each kind is bright when it's lit and dim when it's dark, and that a step and a fall on the chart dim once they're past. It also checks that the dotted route is bright, and that the fallen hawker is gray and hides the lettering behind him. No test sees any other color.
 
 **Every tube lights only because a visible contact has closed.**
 
-- Proved: A flashing tube is lit exactly when the contact at the end of its wire is closed, and that's when a raised lobe is under it. No two tubes share a contact, and a cam with no lobes lights nothing.
-- Only tested: In the picture, each rod rests on its cam, its buttons touch just when it's on a lobe, and only then is the relay's armature down and all of the tube lit, with its line in the shop's window. That holds during a drag too. Every steady tube, the title too, is lit just while the knife switch's blade is in its jaws.
+- Proved: A flashing tube is lit exactly when the relay at the end of its wire is closed. No two tubes share a relay, and every socket has one.
+- Proved: A cam's contact is closed just when a raised lobe is under it. The relay above it answers to that contact alone, as its kind says. So a cam with no lobes keeps a tube lit through a contrary relay, and dark through any other.
+- Only tested: In the picture, each rod rests on its cam, and its buttons touch just when it's on a lobe. Each relay has its kind's shape, and all of a tube is lit, with its line in the shop's window, just when its relay's armature touches its point. That holds during a drag too. Every steady tube, the title too, is lit just while the knife switch's blade is in its jaws.
 
 **Gears keep their true ratios through any change.**
 
@@ -67,7 +72,7 @@ The proofs are about site/src/rules, and stop there. That the page hands those r
 
 **There is always exactly one hawker.** He's a single value with a single place.
 
-- Proved: The tube that he's in always has a closed contact, and as the motor turns he stays until it goes dark. He then steps into the one that he prefers of those beside it that have just lit, and falls only if there's none.
+- Proved: The tube that he's in always has a closed relay, and as the motor turns he stays until it goes dark. He then steps into the one that he prefers of those beside it that have just lit, and falls only if there's none.
 - Proved: The tubes on the way to the bus are each beside the next, passing over any arrow. An arrow's two hang in a row from the tube before them, and no others are beside each other. He prefers an arrow, then the way on, then the way back.
 - Proved: After a fall, if the machine is left alone and tube 1 ever lights, he's back in it within 116 ticks. He can't get up into any other.
 - Only tested: Each street is played with its own list of neighbors, and the dotted lines show them. He's drawn once, with one reflection, at the tube that he's in.
@@ -81,8 +86,9 @@ The proofs are about site/src/rules, and stop there. That the page hands those r
 
 **Each street can be solved with its spare parts.**
 
-- Proved: All five stored solutions reach the window, which the build finds by playing them. A swap or a stroke of the file changes just the parts that it names. It never makes or loses a gear, puts a lobe where there never was one, or touches the sealed bay, and nor can any saved logbook.
-- Only tested: Each solution works from every lit tube at every tick, the hints lead to it from random muddles, and no street solves itself.
+- Proved: All eight stored solutions reach the window, which the build finds by playing them. A swap or a stroke of the file changes just the parts that it names. It never makes, loses or alters a gear or a relay, puts a lobe where there never was one, or touches the sealed bay, and nor can any saved logbook.
+- Only tested: Each solution works from every lit tube at every tick, the hints lead to it from random muddles, and no street solves itself. The first five have no relays to pick up. The last two solutions use every kind of change and both new relays, and on Dawdle Street a slow relay gets him past the arrow.
+- Checked once: Dawdle Street and Last Resort can't be won in fewer than five changes. A separate program tried every machine within four changes of each, about 16 million apiece, from every starting tick, and none delivered him. It agreed with these rules on how many pairs of changes leave a mended street working. It isn't kept here, so a change to either street needs a new search.
 
 **The forecast is true.**
 
