@@ -144,7 +144,10 @@ pub proof fn a_relay_answers_only_to_its_own_cam(
 ) {
   require contact < min(machine.wires.size, other.wires.size)
   require machine.relays[contact] == other.relays[contact]
-  require every at: Tick { machine.is_cam_closed(contact, at) == other.is_cam_closed(contact, at) }
+  require every at: Tick {
+    machine.is_cam_closed(contact, at) == other.is_cam_closed(contact, at)
+  }
+
   claim machine.is_relay_closed(contact, tick) == other.is_relay_closed(contact, tick)
 }
 
