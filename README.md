@@ -8,12 +8,16 @@ A neon hawker has been chasing a neon bus for years, holding out one coin. Under
 
 It's HTML and SVG, written in Stet. Stet's pages are experimental, and this one has only been tried in Chromium.
 
+## A question for the owner
+
+The crank is to take him back to where he was, and leave the parts as they are now. But a change since then may have darkened that tube, or taken away the way to it, and only the clockwork may carry him. That rule is kept, so in just that case he falls from the tube that he was in, and the advice says why. Would you rather the crank refused to go back that far?
+
 ## Playing
 
 - **File a cam** by clicking a lobe, on the cam, the strip below it or the timing chart. Click again to put it back.
 - **Swap a gear,** **move a wire** or, from the sixth street on, **swap a relay** by dragging it onto another, or by pressing one and then the other. Tab and Enter or Space work too, and a held key presses a part only once.
 - The line under the cellar says how far he'll get and what stops him, and the timing chart shows it.
-- P stops the motor, `.` cranks it one tick, H gives a hint, and Ctrl+Z undoes. The crank and Undo repeat while their keys are held, and P doesn't.
+- P stops the motor, `.` cranks it one tick, `,` cranks it back one, H gives a hint, and Ctrl+Z undoes. The crank, either way, and Undo repeat while their keys are held, and P doesn't.
 
 The browser remembers which streets are done, and every change to an unfinished one, so Undo still works after a reload. Tabs share those changes, and a delivery clears its street's in all of them. The page opens on the first street that isn't done, or on Lantern Row if they all are. Whenever a street is opened, he starts again from the stall.
 
@@ -25,6 +29,14 @@ The browser remembers which streets are done, and every change to an unfinished 
 - He stays in his tube exactly if the changed machine could have carried him there: put in tube 1 at some tick when it's lit, and left alone for as long as it takes, he'd be in this tube at this tick of the cycle, with no fall on the way. So in tube 1 he stays if it's still lit. An arrow and the bus's roof go by the same rule.
 - Otherwise he falls at once, even from a lit tube, and walks home. The line of advice says why until he's back in tube 1, though a hint or the words for a held part come first.
 - A change does nothing to a hawker who has already fallen, and a delivery is final.
+
+**The crank turns back.** It stops the motor and turns it back one tick, and tick 95 comes before tick 0.
+
+- He goes back to where he was at that tick, in a tube or on his walk home, so it takes back a fall too. The one exception is in the question above.
+- It isn't an undo. It never alters a part, what's saved, or what Undo would do.
+- One crank forward and then one back, short of a delivery, leave the clockwork, the lights and the hawker just as they were.
+- Each tick forward, by motor or crank, can be cranked back once, but only the latest 96 are kept. Opening a street or reloading forgets them, and tabs don't share them.
+- With none left, or after a delivery, the button is disabled and the key does nothing.
 
 **Each cam contact works the relay in the socket above it,** and the relay's own contact lights the tube that's plugged in there.
 
@@ -40,7 +52,9 @@ The browser remembers which streets are done, and every change to an unfinished 
 
 **The chart shows when each tube is really lit,** and names its relay if that isn't plain. Lobes can be filed and put back from any row.
 
-**The chart's line holds still.** It shows one cycle, from the last change or from tick 0. The part that he has traveled is dim, with its falls, and the part that's still to come is bright.
+**The chart's line holds still.** It shows one cycle, from the last change or from tick 0. The part that he has traveled is dim, with its falls, and the part that's still to come is bright. What the crank takes back is bright again.
+
+**The controls fit a phone 390 pixels wide,** and the whole of every hint is in view in a window of 1280 by 800.
 
 ## Choices that the brief left open
 
@@ -53,6 +67,8 @@ The browser remembers which streets are done, and every change to an unfinished 
 - A hint takes a relay from the spares before one from another socket.
 - Last Resort's bus has a contrary relay of its own, under the seal.
 - In a contrary row of the chart, a raised lobe is a dark block with its number, and the lit blocks with no number are the gaps between lobes.
+- Cranking back from tick 0 brings back the chart's line of the cycle before. At a tick when the machine was different, the line starts afresh from there, as it does after a change.
+- A change forgets no ticks. So if one has taken away a tube that he was in, undoing it lets the crank take him back there.
 - After the eighth street, the bus goes round again.
 
 ## The rules that it keeps
