@@ -8,6 +8,7 @@ import ./rules/logbook { Entry }
 import ./rules/machine { Change, Machine }
 import ./rules/signs { neighbors, route }
 import ./rules/streets
+import ./rules/timeline { Timeline }
 
 pub table Speed | label: Str | ticks_per_second: F64 {
   slow          | "Slow"     | 2.5
@@ -27,17 +28,18 @@ live logbooks = storage.slot("logbooks", Logbooks {}, on.outside_change: follow_
 live entries: List<Entry> = @logbooks.value.by_street.get(@street_number) else []
 live logged_machine = logbook.replay(@street.machine(), @entries)
 
-pub var game = Game(@logged_machine, neighbors(@signs))
-
-// The game as it was at the last change, or the start of this cycle. Forecasts are made from here,
-// so they needn't be made again at every tick.
-pub var checkpoint = @game
+var played = Timeline(Game(@logged_machine, neighbors(@signs)))
+pub live game = @played.game
+pub live checkpoint = @played.checkpoint
 
 pub var is_running = true
 pub var speed = Speed.usual
 
 // How far the motor has turned toward its next tick, from 0 up to 1.
 var part_tick = 0.0
+
+// In the middle of a tick, no follower is on the very edge of a lobe.
+const mid_tick = 0.5
 
 // The knife switch feeds every tube that doesn't flash, such as the shops' names.
 pub var is_switch_closed = true
@@ -56,8 +58,7 @@ pub live motor_position = F64(@game.tick) + @part_tick
 
 pub fn open_street(number: streets.Number) {
   @street_number = number
-  @game = Game(@logged_machine, neighbors(@signs))
-  @checkpoint = @game
+  @played = Timeline(Game(@logged_machine, neighbors(@signs)))
   @part_tick = 0.0
   @is_running = true
 }
@@ -84,10 +85,7 @@ pub fn take_back() {
   follow_logbook()
 }
 
-fn follow_logbook() {
-  @game.refit(@logged_machine)
-  @checkpoint = @game
-}
+fn follow_logbook() { @played.refit(@logged_machine) }
 
 pub fn start_or_stop() { @is_running = not @is_running }
 
@@ -97,15 +95,13 @@ pub fn set_speed(chosen: Speed) { @speed = chosen }
 pub fn crank() {
   if @game.is_delivered() { return }
   @is_running = false
-  advance()
-
-  // In the middle of a tick, no follower is on the very edge of a lobe.
-  @part_tick = 0.5
+  advance(@part_tick)
+  @part_tick = mid_tick
 }
 
-fn advance() {
-  @game.advance()
-  if @game.tick == 0 { @checkpoint = @game }
+// Cranking back will bring the motor to `back_to`, which is a part of the tick that's ending.
+fn advance(back_to: F64) {
+  @played.advance(back_to)
   if @game.is_delivered() { finish_street(@street_number) }
 }
 
@@ -129,7 +125,7 @@ task run_motor {
     last_frame = now
     while @part_tick >= 1.0 {
       @part_tick -= 1.0
-      advance()
+      advance(mid_tick)
     }
   }
 }
