@@ -69,6 +69,8 @@ test "the help opens and closes" {
   tab = open_page()
   tab.click("How it works")
   expect tab.has_text(css("dialog"), "Crank one tick")
+  expect tab.has_text(css("dialog"), "Crank back one tick")
+    and tab.texts(css("dialog kbd")).has(",")
   expect tab.has_text(css("dialog"), "if you take away the way he came, he falls")
   tab.click("Back to work")
   expect tab.count(css("dialog")) == 0

@@ -54,6 +54,7 @@ pub live relay_contacts =
 
 pub live outlook = forecast.outlook(@checkpoint, route(@signs))
 pub live can_undo = not @entries.is_empty() and not @game.is_delivered()
+pub live can_crank_back = @played.can_turn_back()
 pub live motor_position = F64(@game.tick) + @part_tick
 
 pub fn open_street(number: streets.Number) {
@@ -97,6 +98,13 @@ pub fn crank() {
   @is_running = false
   advance(@part_tick)
   @part_tick = mid_tick
+}
+
+// Stops the motor, and turns it back by one tick.
+pub fn crank_back() {
+  if not @can_crank_back { return }
+  @is_running = false
+  @part_tick = @played.turn_back()
 }
 
 // Cranking back will bring the motor to `back_to`, which is a part of the tick that's ending.

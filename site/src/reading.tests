@@ -24,6 +24,13 @@ pub fn crank(tab: BrowserTab, ticks: Int) {
   for _ in 0..ticks { tab.press(".") }
 }
 
+pub fn crank_back(tab: BrowserTab, ticks: Int) {
+  for _ in 0..ticks { tab.press(",") }
+}
+
+// The tick that the chart's marker is on.
+pub fn marked_tick(tab: BrowserTab) -> F64 { (number_in(tab, "#chart .now", "d") - 217.5) / 11.0 }
+
 // Presses a key once, and keeps it down while it repeats.
 pub fn hold_key(tab: BrowserTab, key: Str, repeats: Int) {
   tab.key_down(key)

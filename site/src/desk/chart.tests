@@ -1,5 +1,7 @@
 import test_tabs { BrowserTab, css }
-import ../reading { crank, follow_hints, his_tube, make, numbers_in, open_page, open_street }
+import ../reading {
+  crank, crank_back, follow_hints, his_tube, make, numbers_in, open_page, open_street,
+}
 import ../rules/cams
 import ../rules/gears { Gear }
 import ../rules/machine { Machine }
@@ -169,6 +171,41 @@ test "after a change, the next cycle's part of his line is bright, though it's l
   expect drawn(tab, ".to-come") == "1:0-6 step 2:6-8"
   crank(tab, 1)
   expect drawn(tab, ".traveled") == ""
+}
+
+test "the part of his line that's cranked back is bright again, and the line holds still"
+    with test_tabs {
+  tab = open_street(0)
+  crank(tab, 7)
+  expect drawn(tab, ".traveled") == "1:0-6 step 2:6-7"
+  crank_back(tab, 2)
+  expect drawn(tab, ".traveled") == "1:0-5"
+  expect drawn(tab, ".to-come") == "1:5-6 step 2:6-12 step 3:12-21 ×21 {second_trip}"
+}
+
+test "cranking back from tick 0 brings back the line of the cycle before" with test_tabs {
+  set_time_limit(2m)
+  tab = open_street(0)
+  crank(tab, 50)
+  make(tab, :swap_wires(6, 7))
+  crank(tab, 46)
+  expect drawn(tab, ".traveled") == ""
+  crank_back(tab, 1)
+  expect drawn(tab, ".traveled") == "1:50-54 step 2:54-60 step 3:60-69 ×69"
+  crank_back(tab, 27)
+  expect drawn(tab, ".traveled") == "1:50-54 step 2:54-60 step 3:60-68"
+  expect drawn(tab, ".to-come") == "3:68-69 ×69 1:0-6 step 2:6-12 step 3:12-21 ×21 1:48-50"
+}
+
+test "cranked back past a change, his line shows what the changed machine will do" with test_tabs {
+  tab = open_street(0)
+  crank(tab, 22)
+  make(tab, :file(1, 6))
+  crank_back(tab, 5)
+  expect drawn(tab, ".traveled") == ""
+  expect drawn(tab, ".to-come").starts_with("3:17-18 step 4:18-24 ×24")
+  crank(tab, 2)
+  expect drawn(tab, ".traveled") == "3:17-18 step 4:18-19"
 }
 
 test "none of his line is bright once he's at the window" with test_tabs {

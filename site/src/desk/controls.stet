@@ -4,10 +4,11 @@ import widgets/shortcuts { Command }
 import ../fitter
 import ../play { Speed }
 
-pub type Shortcut = start_or_stop | crank | undo | hint
+pub type Shortcut = start_or_stop | crank_back | crank | undo | hint
 
 pub live commands = [
   Command { id: Shortcut.start_or_stop, label: "Stop or start the motor", keys: "p" },
+  Command { id: Shortcut.crank_back, label: "Crank back one tick", keys: "," },
   Command { id: Shortcut.crank, label: "Crank one tick", keys: "." },
   Command { id: Shortcut.undo, label: "Undo", keys: "mod+z" },
   Command { id: Shortcut.hint, label: "Hint", keys: "h" },
@@ -19,6 +20,7 @@ pub fn press_key(event: KeyEvent) {
   shortcut = @listener.press(event, @commands) else return
   match shortcut {
     :start_or_stop => if not event.repeat { play.start_or_stop() }
+    :crank_back => play.crank_back()
     :crank => play.crank()
     :undo => play.take_back()
     :hint => fitter.ask()
@@ -44,6 +46,9 @@ pub view Controls() {
       on.click={play.start_or_stop()}
     >
       <Icon name={if play.is_running { icons.pause } else { icons.play }}/>
+    </IconButton>
+    <IconButton label="Crank back one tick" disabled={not play.can_crank_back} on.click={play.crank_back()}>
+      <Icon name={icons.step_back}/>
     </IconButton>
     <IconButton label="Crank one tick" on.click={play.crank()}>
       <Icon name={icons.step_forward}/>
