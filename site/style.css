@@ -13,9 +13,9 @@
 
 :root, body, main { background: var(--night); }
 
-/* The street and its cellar are sized to fit in the window together. */
+/* The street and its cellar are sized to fit in the window, with the masthead, the controls and a hint. */
 main {
-  width: min(100%, max(60rem, (100dvh - 6.6rem) * 1280 / 780));
+  width: min(100%, max(60rem, (100dvh - 8.5rem) * 1280 / 780));
   margin-inline: auto;
 }
 

@@ -1,4 +1,5 @@
 // Your Change, Sir: a street of neon signs, and the clockwork underneath that flashes them.
+import widgets/floating
 import widgets/tabs
 import widgets/toasts
 import widgets/tooltips
@@ -18,7 +19,8 @@ view Page() {
     <Masthead/>
     <tabs.Panel id="streets" class="stage"><Stage key={play.street_number}/></tabs.Panel>
     <toasts.ToastList/>
-    <tooltips.Tooltips delay={500ms}/>
+    // Below a control, its tip would cover the hint.
+    <tooltips.Tooltips placement={floating.Placement { side: :top, align: :center }} delay={500ms}/>
   </main>
 }
 

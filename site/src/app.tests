@@ -126,6 +126,30 @@ test "all eight streets' buttons fit a phone, in one row" {
     and not tab.overflows_horizontally(css("html"))
 }
 
+test "every control fits a phone, with the two cranks side by side" {
+  tab = open_blank_tab()
+  if each(false, true) { tab.add_touch_screen() }
+  tab.resize(390, 800)
+  tab.visit("/")
+  tab.click("Stop the motor")
+  labels = [
+    "Hint",
+    "Chart",
+    "Undo",
+    "Put everything back",
+    "Start the motor",
+    "Slow",
+    "Usual",
+    "Fast",
+  ]
+  (back, forward) = (tab.bounding_box("Crank back one tick"), tab.bounding_box("Crank one tick"))
+  for box in labels.map(label => tab.bounding_box(label)) + [back, forward] {
+    expect box.x >= 0.0 and box.x + box.width <= 390.0 and box.width >= 24.0
+  }
+
+  expect back.y == forward.y and back.x + back.width <= forward.x
+}
+
 test "the Chart button brings the chart into view" {
   tab = open_page()
   tab.click("Chart")

@@ -47,12 +47,14 @@ pub view Controls() {
     >
       <Icon name={if play.is_running { icons.pause } else { icons.play }}/>
     </IconButton>
-    <IconButton label="Crank back one tick" disabled={not play.can_crank_back} on.click={play.crank_back()}>
-      <Icon name={icons.step_back}/>
-    </IconButton>
-    <IconButton label="Crank one tick" on.click={play.crank()}>
-      <Icon name={icons.step_forward}/>
-    </IconButton>
+    <div class="cranks">
+      <IconButton label="Crank back one tick" disabled={not play.can_crank_back} on.click={play.crank_back()}>
+        <Icon name={icons.step_back}/>
+      </IconButton>
+      <IconButton label="Crank one tick" on.click={play.crank()}>
+        <Icon name={icons.step_forward}/>
+      </IconButton>
+    </div>
     <div class="segmented" role="group" aria-label="Motor speed">
       for speed in Speed.all {
         <button class="small" aria-pressed={play.speed == speed} on.click={play.set_speed(speed)}>

@@ -4,3 +4,10 @@ p { margin: 0; }
 .outlook.good { color: #7df0ab; }
 .advice { color: #a49cb6; font-size: 0.8rem; }
 .advice.hint { color: #7df0ab; font-weight: 600; }
+
+/* In a wide window the advice runs on under the controls, so that the longest hint takes one line. */
+@media (min-width: 60rem) {
+  .report { display: contents; }
+  .outlook { flex: 1 1 22rem; }
+  .advice { flex-basis: 100%; order: 1; }
+}
