@@ -48,7 +48,11 @@ pub view Controls() {
       <Icon name={if play.is_running { icons.pause } else { icons.play }}/>
     </IconButton>
     <div class="cranks">
-      <IconButton label="Crank back one tick" disabled={not play.can_crank_back} on.click={play.crank_back()}>
+      <IconButton
+        label="Crank back one tick"
+        disabled={not play.can_crank_back}
+        on.click={play.crank_back()}
+      >
         <Icon name={icons.step_back}/>
       </IconButton>
       <IconButton label="Crank one tick" on.click={play.crank()}>
