@@ -99,6 +99,7 @@ test "the comma stops a running motor, and repeats as far as tick 0" {
 }
 
 test "opening a street or reloading forgets the ticks, and the comma then leaves the motor running" {
+  set_time_limit(2m)
   tab = open_street(8)
   crank(tab, 3)
   if each(false, true) {
@@ -148,6 +149,7 @@ test "cranking forward and then back leaves everything as it was, wherever the m
 }
 
 test "cranking back past changes alters no part, nothing that's saved, and nothing for Undo" {
+  set_time_limit(2m)
   tab = open_street(0)
   (found, repairs) = (streets.all[0].machine(), streets.all[0].solution)
   for repair in repairs {

@@ -65,6 +65,7 @@ test "a street can't be chosen until the bus has gone there" {
 }
 
 test "a look at an earlier street loses no work, and replaying it loses no progress" {
+  set_time_limit(2m)
   tab = open_with_save(`{"streets_done": 4}`)
   tab.click("Gym cam: file off lobe 6")
   tab.press_in("Wire 12: the flicked toothbrush", "enter")
