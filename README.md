@@ -88,8 +88,8 @@ The proofs are about site/src/rules, and stop there. That the page hands those r
 
 **There is always exactly one hawker.** He's a single value with a single place.
 
-- Proved: The tube that he's in always has a closed relay, and as the motor turns forward he stays until it goes dark. He then steps into the one that he prefers of those beside it that have just lit, and falls only if there's none.
-- Proved: The tubes on the way to the bus are each beside the next, passing over any arrow. An arrow's two hang in a row from the tube before them, and no others are beside each other. He prefers an arrow, then the way on, then the way back.
+- Proved: The tube that he's in always has a closed relay, and as the motor turns forward he stays until it goes dark. He then steps into a tube beside it that has just lit, the one that he prefers if there are several, and falls only if there's none.
+- Proved: Each tube on the way to the bus is beside the next. An arrow is a dead end of two tubes, which branches off from the tube before it. No other tubes are beside each other. He prefers an arrow, then the way on, then the way back.
 - Proved: After a fall, if the machine is left alone and tube 1 ever lights, he's back in it within 116 ticks forward. Unless the fall is cranked back, he can't get up into any other.
 - Only tested: Each street is played with its own list of neighbors, and the dotted lines show them. He's drawn once, with one reflection, at the tube that he's in.
 
@@ -97,13 +97,15 @@ The proofs are about site/src/rules, and stop there. That the page hands those r
 
 - Proved: Whenever he's in a tube, even after cranking back, the machine as it stands could have carried him there from tube 1, by the same steps that the motor makes him take. So a street is won only on a machine that can take him from the stall to the window by itself.
 - Proved: No change moves him into another tube. He stays exactly if the new machine could have brought him there, however long that would take, and working that out always ends. A change leaves a fallen hawker, and a delivery, as they were.
-- Proved: A fall is put down to a change just when one caused it, for as long as he's on the pavement.
+- Proved: A change gets the blame for a fall just when it caused the fall, and keeps it until he's off the pavement.
 - Only tested: Each kind of change goes through that rule, from this tab or another, and the advice gives the reason for the fall.
 
 **The crank turns back time, and nothing else.**
 
-- Proved: It goes back exactly one tick, leaves the machine as it is, and never makes or takes back a delivery. He's where he was at that tick, unless that's a tube that the machine as it stands couldn't have carried him to, and then he has just fallen from it.
-- Proved: Each tick forward is kept until it's cranked back or 96 later ones are kept, and a change forgets none. Short of a delivery, one tick forward can always be cranked back, and then the machine, the tick and the hawker are as they were, and so the lights are too.
+- Proved: It goes back exactly one tick, leaves the machine as it is, and never wins the street. He's where he was at that tick. But if he was in a tube, and the changed machine couldn't have carried him there, he falls from it.
+- Proved: The latest 96 ticks are kept until they're cranked back, and a change forgets none.
+- Proved: Short of a delivery, a tick forward can always be cranked straight back. The machine, the tick, the lights and the hawker are then as they were.
+- Only tested: A delivery can't be cranked back. Until then every kept tick can be, even after a change.
 - Only tested: The drawn gears come back to the same angle, and the chart's line brightens again. What's saved and what Undo would do are left alone. The button and the key stop the motor, and do nothing with no tick to take back. Opening a street or reloading forgets the ticks, and tabs don't share them.
 
 **Each street can be solved with its spare parts.**
@@ -115,7 +117,7 @@ The proofs are about site/src/rules, and stop there. That the page hands those r
 **The forecast is true.**
 
 - Proved: It promises a delivery exactly when one will come, however long that takes. When it finds that a tube never lights, is stuck on or never goes dark, that's so at every tick.
-- Proved: The game that it's worked out from, if left alone, leads to the one that's being played, through any changes and any cranking back.
+- Proved: It's never out of date. After any changes and any cranking back, it's still about the game that's being played.
 - Only tested: Which tube he reaches, or which two he's held in, how early or late the next one is, that an arrow is to blame, and the wording. Whole sentences are compared with a slow model that just watches, on over a thousand machines. That the forecast always comes to an answer is only tested too.
 
 The chart, dragging and the page's fit in a window are only tested, and so is that an undo or a reload brings back the right machine. Of the sound, tests check just the pitches and that turning it on breaks nothing. Indexes and `require` lines that aren't proved, such as that a route includes tube 1, are checked as the page runs.
