@@ -8,10 +8,6 @@ A neon hawker has been chasing a neon bus for years, holding out one coin. Under
 
 It's HTML and SVG, written in Stet. Stet's pages are experimental, and this one has only been tried in Chromium.
 
-## A question for the owner
-
-The crank is to take him back to where he was, and leave the parts as they are now. But a change since then may have darkened that tube, or taken away the way to it, and only the clockwork may carry him. That rule is kept, so in just that case he falls from the tube that he was in, and the advice says why. Would you rather the crank refused to go back that far?
-
 ## Playing
 
 - **File a cam** by clicking a lobe, on the cam, the strip below it or the timing chart. Click again to put it back.
@@ -19,7 +15,7 @@ The crank is to take him back to where he was, and leave the parts as they are n
 - The line under the cellar says how far he'll get and what stops him, and the timing chart shows it.
 - P stops the motor, `.` cranks it one tick, `,` cranks it back one, H gives a hint, and Ctrl+Z undoes. The crank, either way, and Undo repeat while their keys are held, and P doesn't.
 
-The browser remembers which streets are done, and every change to an unfinished one, so Undo still works after a reload. Tabs share those changes, and a delivery clears its street's in all of them. The page opens on the first street that isn't done, or on Lantern Row if they all are. Whenever a street is opened, he starts again from the stall.
+The browser remembers which streets are done, and every change to an unfinished one, so Undo still works after a reload. Tabs share those changes, and a delivery clears its street's in all of them. The page opens on the first street that isn't done, or on Lantern Row if they all are.
 
 ## What the owner has settled
 
@@ -32,11 +28,14 @@ The browser remembers which streets are done, and every change to an unfinished 
 
 **The crank turns back.** It stops the motor and turns it back one tick, and tick 95 comes before tick 0.
 
-- He goes back to where he was at that tick, in a tube or on his walk home, so it takes back a fall too. The one exception is in the question above.
+- He goes back to where he was at that tick, in a tube or on his walk home, so it takes back a fall too.
+- It doesn't refuse to go back past a change. If the changed machine couldn't have carried him to the tube that he was in, he falls from it, and the advice says why.
 - It isn't an undo. It never alters a part, what's saved, or what Undo would do.
 - One crank forward and then one back, short of a delivery, leave the clockwork, the lights and the hawker just as they were.
 - Each tick forward, by motor or crank, can be cranked back once, but only the latest 96 are kept. Opening a street or reloading forgets them, and tabs don't share them.
 - With none left, or after a delivery, the button is disabled and the key does nothing.
+
+**Opening a street, or reloading, starts him from the stall at tick 0.** A machine that was about to deliver him from somewhere else may then not deliver him, and the forecast says so truly. No change has been lost when that happens.
 
 **Each cam contact works the relay in the socket above it,** and the relay's own contact lights the tube that's plugged in there.
 

@@ -1,5 +1,10 @@
 import test_tabs { BrowserTab, css, role, wait }
-import ./reading { fed_tubes, follow_hints, lit_tubes, open_page, wait_for_delivery }
+import ./reading {
+  crank, expect_machine, fed_tubes, follow_hints, lit_tubes, make, open_page, open_street,
+  wait_for_delivery,
+}
+import ./rules/machine { Change }
+import ./rules/streets
 
 with test_tabs
 
@@ -84,6 +89,17 @@ test "a reload loses no work" {
   tab.click("Gym cam: file off lobe 6")
   tab.reload()
   expect tab.is_visible("Gym cam: put back lobe 6")
+}
+
+test "a reload may take away a promised delivery, but it keeps every change" {
+  changes = [Change.swap_gears(2, 3), :file(1, 0), :swap_wires(0, 4), :swap_wires(1, 5)]
+  tab = open_street(1)
+  crank(tab, 6)
+  for change in changes { make(tab, change) }
+  expect tab.has_text(css(".outlook"), "That’s the timing")
+  tab.reload()
+  expect tab.has_text(css(".outlook"), "Tube 2 lights 4 ticks too soon")
+  expect_machine(tab, streets.all[1].machine().after(changes))
 }
 
 test "putting everything back can still be undone after a look at another street" {
