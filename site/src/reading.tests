@@ -1,5 +1,5 @@
 // Helpers that work the page and read its drawings back, as a player would.
-import test_tabs { BrowserTab, becomes_true, css, open_tab }
+import test_tabs { BrowserTab, becomes_true, css, open_blank_tab, open_tab }
 import ./point { Point }
 import ./rules/machine { Change, Machine }
 import ./rules/relays { Relay }
@@ -17,6 +17,17 @@ pub fn open_street(number: Int) -> BrowserTab {
   tab.store(:local, "progress", "\{\"streets_done\": {number}}")
   tab.reload()
   tab.click("Stop the motor")
+  tab
+}
+
+// The same on a touch screen of 390 by 844, at its full frame rate.
+pub fn open_phone(number: Int) -> BrowserTab {
+  tab = open_blank_tab()
+  tab.add_touch_screen()
+  tab.resize(390, 844)
+  tab.store(:local, "progress", "\{\"streets_done\": {number}}")
+  tab.visit("/")
+  tab.press("p")
   tab
 }
 
