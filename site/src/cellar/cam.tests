@@ -1,7 +1,10 @@
-// Fingers on the Noodles cam of Lantern Row, which has lobes 2, 3, 5, 6 and 7.
+// Fingers on turning cams. Most are on the Noodles cam of Lantern Row, which has lobes 2, 3, 5, 6
+// and 7.
+import random
 import test_tabs { BrowserTab, becomes_true, css, wait }
 import ../point { Point }
 import ../reading { expect_machine, number_in, open_phone, place_of }
+import ../rules/machine { Machine }
 import ../rules/streets
 
 with test_tabs
@@ -12,11 +15,15 @@ fn angle_of(tab: BrowserTab, bay: Int) -> F64 {
   number_in(tab, "[data-bay='{bay}'] .cam", "transform")
 }
 
-// Puts a finger on a cam as it's now turned. `along` goes round it in places, so 5.5 is the middle
-// of the sixth.
-fn touch(tab: BrowserTab, bay: Int, along: F64) -> Point {
+// A point on a cam as it's now turned. `along` goes round it in places, so 5.5 is the middle of the
+// sixth.
+fn spot_on(tab: BrowserTab, bay: Int, along: F64, radius: F64) -> Point {
   bearing = angle_of(tab, bay) - 45.0 - along * 45.0
-  spot = place_of(tab, "[data-bay='{bay}']").plus(polar(37, bearing))
+  place_of(tab, "[data-bay='{bay}']").plus(polar(radius, bearing))
+}
+
+fn touch(tab: BrowserTab, bay: Int, along: F64) -> Point {
+  spot = spot_on(tab, bay, along, 37)
   tab.finger_down(css("#cellar"), spot.x, spot.y)
   spot
 }
@@ -63,4 +70,81 @@ test "a finger that scrolls the cellar or the page from a lobe files nothing" {
   tab.finger_up()
   wait(500ms)
   expect tab.bounding_box(css("#cellar")) != before and tab.is_disabled("Undo")
+}
+
+test "on any cam, at any speed and however long it's held, a tap changes just what it landed on" {
+  set_time_limit(3m)
+  number = each(0, 3, 7)
+  var dice = random.new(u64(number)), expected = streets.all[number].machine()
+  tab = open_phone(number)
+  tab.set_frame_rate(15)
+
+  // This is wide enough for every cam to be in reach.
+  tab.resize(960, 844)
+  for _ in 0..24 {
+    tab.click(["Slow", "Usual", "Fast"][dice.below(3)])
+    if tab.is_visible("Start the motor") or dice.below(4) == 0 { tab.press("p") }
+    wait(Duration.from_ms(dice.below(300)))
+    (bay, place) = (dice.below(expected.cams.size), dice.below(cams.places))
+    along = F64(place) + 0.1 + dice.float() * 0.8
+
+    // The disc is inside the lobes and the wheel is outside them, each less than a finger away.
+    radius = [26.0, 33.0, 37.0, 40.0, 47.0][dice.below(5)]
+    spot = spot_on(tab, bay, along, radius)
+
+    // A follower's rod lies over the place that's under it, and isn't a lobe.
+    if is_by_a_rod(tab, bay, spot) { continue }
+    tab.finger_down(css("#cellar"), spot.x, spot.y)
+    wait([0ms, 100ms, 400ms, 1s][dice.below(4)])
+    expect_lobes(tab, expected)
+    tab.finger_up()
+    if 30.0 < radius < 43.0 { expected.apply(:file(bay, place)) }
+    expect_lobes(tab, expected)
+  }
+
+  expect_machine(tab, expected)
+  expect expected != streets.all[number].machine()
+}
+
+fn is_by_a_rod(tab: BrowserTab, bay: Int, spot: Point) -> Bool {
+  bearing = place_of(tab, "[data-bay='{bay}']").bearing_to(spot)
+  (bearing.abs() - 45.0).abs() < 8.0
+}
+
+fn expect_lobes(tab: BrowserTab, clockwork: Machine) {
+  var filed = List<Text>()
+  for cam in clockwork.cams {
+    for place, lobe in cam {
+      if lobe == :filed { filed.push("{place + 1}") }
+    }
+  }
+
+  expect tab.texts(css(".number-filed")) == filed
+}
+
+test "two fingers each file their own lobe, and an interrupted one files nothing" {
+  tab = run_at_fast()
+  (first, second) = (spot_on(tab, 0, 4.5, 37), spot_on(tab, noodles, 5.5, 37))
+  tab.finger_down(css("#cellar"), first.x, first.y)
+  tab.cancel_touch()
+  expect tab.is_disabled("Undo")
+  tab.finger_down(css("#cellar"), first.x, first.y)
+  tab.finger_down(css("#cellar"), second.x, second.y, finger: 2)
+  let_it_turn(tab, 1)
+  tab.finger_up()
+  expect_machine(tab, streets.all[0].machine().after([:file(0, 4)]))
+  tab.finger_up(finger: 2)
+  expect_machine(tab, streets.all[0].machine().after([:file(0, 4), :file(noodles, 5)]))
+}
+
+test "a mouse files a lobe as its button goes down, and no other as it comes up" {
+  tab = run_at_fast()
+  spot = spot_on(tab, noodles, 5.5, 37)
+  tab.point_at(css("#cellar"), spot.x, spot.y)
+  tab.pointer_down()
+  filed = streets.all[0].machine().after([:file(noodles, 5)])
+  expect_machine(tab, filed)
+  let_it_turn(tab, each(0.0, 1.0))
+  tab.pointer_up()
+  expect_machine(tab, filed)
 }
