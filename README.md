@@ -37,6 +37,10 @@ The browser remembers which streets are done, and every change to an unfinished 
 
 **Opening a street, or reloading, starts him from the stall at tick 0.** A machine that was about to deliver him from somewhere else may then not deliver him, and the forecast says so truly. No change has been lost when that happens.
 
+**A tap or a drop changes only the part that the player pointed at, or nothing.**
+
+- On a cam, a finger changes the lobe that it landed on, once, when it lifts, however far the cam has turned. One that lands on no lobe, or scrolls the cellar or the page, changes none. A mouse changes the lobe as its button goes down.
+
 **Each cam contact works the relay in the socket above it,** and the relay's own contact lights the tube that's plugged in there.
 
 - A plain relay is closed just while the cam's contact is closed, and a contrary one just while it's open.
@@ -61,6 +65,7 @@ The browser remembers which streets are done, and every change to an unfinished 
 - If two tubes light together, he prefers an arrow, then the way to the bus, then the way back.
 - Tubes that don't flash, such as the shops' names, run off the knife switch above the motor.
 - A drag moves only the outline of a gear or a plug. The part stays at work in its seat until it's swapped.
+- A pen works a cam as a finger does. Parts that hold still, such as the strip below a cam, are ordinary buttons, so a phone may give them a tap that just misses.
 - An arrow can trap him for good between its two tubes. The forecast says so, and it takes another change, or opening the street afresh, to free him.
 - A plain relay is square, a contrary one pointed and a slow one round. A coil glows while its cam's contact is closed. Among the spares nothing feeds it, so a contrary relay lies there closed.
 - A hint takes a relay from the spares before one from another socket.

@@ -1,4 +1,5 @@
 // A cam, and the followers that ride on it.
+import browser
 import ../point { polar }
 import ../rules/cams { Cam, Place }
 
@@ -17,16 +18,39 @@ fn lobe_outline(place: Int) -> Text {
   "M0 0 L{polar(lobe_radius, front).svg()} {arc} Z"
 }
 
-// A lobe is filed as soon as it's pressed, since it would have moved on by the end of a click. A
-// finger has to tap, or scrolling past would file it.
+// A browser sends a finger that has missed to a lobe nearby, so the event's own target won't do.
+fn lobe_under(finger: PointerEvent) -> Place? {
+  element = try document.element_from_point(finger.client_x, finger.client_y)
+  Place.of(try (try element.get_attribute("data-place")).to_int())
+}
+
+// A lobe is chosen as soon as it's pressed, since it will have moved on by the release. A mouse
+// files it at once. A finger or a pen files it on lifting, or scrolling past would file it.
 pub view Disc(cam: Cam, angle: F64, on.file: Place) {
+  // The lobe that each finger landed on.
+  var touched = Map<Int, Place>()
+
+  fn press(place: Place, event: PointerEvent) {
+    if event.button != 0 { return }
+    if not event.touch and not event.pen {
+      on.file(place)
+    } else if lobe_under(event) is some(landed_on) {
+      @touched[event.id] = landed_on
+    }
+  }
+
   <g class="cam" transform="rotate({angle.to_fixed(2)})">
     for place, lobe in cam key place {
       if lobe != :blank {
+        // With a handler for moves, a lobe hears of the release wherever it has turned to.
         <path
           class="lobe lobe-{lobe.name}"
           d={lobe_outline(place)}
-          on.mousedown={if event.button == 0 { on.file(place) }}
+          data-place={place}
+          on.pointerdown={press(place, event)}
+          on.pointermove={}
+          on.pointerup={if @touched.swap_remove(event.id) is some(landed_on) { on.file(landed_on) }}
+          on.pointercancel={_ = @touched.swap_remove(event.id)}
         />
       }
     }
