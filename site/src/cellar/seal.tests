@@ -1,6 +1,7 @@
 // The notice that the bus's bay is sealed.
 import test_tabs { BrowserTab, css, wait }
-import ../reading { marked_tick, open_street }
+import ../reading { make, marked_tick, open_phone, open_street }
+import ../rules/streets
 
 with test_tabs
 
@@ -18,4 +19,86 @@ test "three clicks on the bus's gear show one notice, which leaves the crank fre
   expect not tab.bounding_box(notice()).overlaps(tab.bounding_box("Crank one tick"))
   tab.click("Crank one tick")
   expect marked_tick(tab) == 1.0 and tab.count(notice()) == 1
+}
+
+const within_reach = "button, .hotspot, .lobe, .relay, [data-row], .advice"
+
+// The notice is there once, all in the window, for a screen reader too, and it hides nothing that
+// can be pressed and no hint.
+fn expect_notice_in_the_clear(tab: BrowserTab, width: F64, height: F64) {
+  expect tab.count(notice()) == 1 and tab.count(css("[aria-live] *", text: words)) == 1
+  box = tab.bounding_box(notice())
+  expect 0.0 <= box.x and box.x + box.width <= width
+  expect 0.0 <= box.y and box.y + box.height <= height
+  expect tab.bounding_boxes(css(within_reach)).filter(it => it.overlaps(box)) == []
+}
+
+test "however the bay is pressed, the notice is in view and covers nothing" {
+  set_time_limit(3m)
+  (number, is_phone) = (each(0, 7), each(false, true))
+  tab = if is_phone { open_phone(number) } else { open_street(number) }
+  (width, height) = if is_phone { (390.0, 844.0) } else { (1280.0, 800.0) }
+  bay = streets.all[number].machine().sealed_bay()
+  var sealed: List<Text> = [
+    "[data-mount='{bay}'] .ring",
+    "[data-plug='{bay * 2}'] .ring",
+    "[data-bay='{bay}'] + g .hotspot:last-child .ring",
+    "[data-row='{bay * 2 + 1}'] > g:last-child",
+  ]
+
+  if number == 7 { sealed.push("[data-relay='{bay * 2}'] .ring") }
+  for part in sealed {
+    for _ in 0..2 { tab.click(css(part)) }
+    wait(500ms)
+    expect_notice_in_the_clear(tab, width, height)
+    tab.scroll_by(css(".advice"), 0, 2000)
+    expect_notice_in_the_clear(tab, width, height)
+    tab.scroll_by(css(".advice"), 0, -2000)
+    wait(5s)
+    expect tab.count(notice()) == 0
+  }
+}
+
+test "the notice moves nothing from under the pointer, whatever the forecast's length" {
+  set_time_limit(2m)
+  tab = if each(false, true) { open_phone(0) } else { open_street(0) }
+  if each(false, true) {
+    make(tab, :swap_wires(0, 5))
+    expect tab.texts(css(".outlook")) == ["He can’t set off, since tube 1 never lights."]
+  }
+
+  tab.press("h")
+  tab.focus(bus_gear)
+  before = tab.bounding_boxes(css(within_reach))
+  tab.press("enter")
+  box = tab.bounding_box(notice())
+  expect tab.bounding_boxes(css(within_reach)) == before and not before.any(it => it.overlaps(box))
+  expect tab.has_text(css(".advice"), "The night fitter says")
+}
+
+test "the notice goes five seconds after the last press, even with the pointer on it" {
+  tab = open_street(0)
+  tab.click(bus_gear)
+  wait(3s)
+  tab.click(bus_gear)
+  tab.hover(notice())
+  wait(4900ms)
+  expect tab.count(notice()) == 1
+  wait(200ms)
+  expect tab.count(notice()) == 0
+}
+
+test "the notice goes at the next change of any kind" {
+  tab = open_street(0)
+  make(tab, :file(0, 0))
+  tab.click(bus_gear)
+  expect tab.count(notice()) == 1
+  match each(0..4) {
+    0 => make(tab, :file(1, 6))
+    1 => make(tab, :swap_wires(0, 1))
+    2 => tab.click("Undo")
+    else => tab.click("Put everything back")
+  }
+
+  expect tab.count(notice()) == 0
 }
