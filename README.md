@@ -41,6 +41,8 @@ The browser remembers which streets are done, and every change to an unfinished 
 
 - On a cam, a finger changes the lobe that it landed on, once, when it lifts, however far the cam has turned. One that lands on no lobe, or scrolls the cellar or the page, changes none. A mouse changes the lobe as its button goes down.
 
+**The sealed bay's notice shows once,** however often the bay is pressed, and covers no button and no part. It can be read without scrolling at 1280 by 800 and on a phone of 390 by 844, and a screen reader announces it. It goes by itself, or at the next change.
+
 **Each cam contact works the relay in the socket above it,** and the relay's own contact lights the tube that's plugged in there.
 
 - A plain relay is closed just while the cam's contact is closed, and a contrary one just while it's open.
@@ -66,6 +68,7 @@ The browser remembers which streets are done, and every change to an unfinished 
 - Tubes that don't flash, such as the shops' names, run off the knife switch above the motor.
 - A drag moves only the outline of a gear or a plug. The part stays at work in its seat until it's swapped.
 - A pen works a cam as a finger does. Parts that hold still, such as the strip below a cam, are ordinary buttons, so a phone may give them a tap that just misses.
+- The sealed bay's notice lies over the forecast until five seconds after the last press. That line is in view from both the cellar and the chart, and the hint below it stays readable.
 - An arrow can trap him for good between its two tubes. The forecast says so, and it takes another change, or opening the street afresh, to free him.
 - A plain relay is square, a contrary one pointed and a slow one round. A coil glows while its cam's contact is closed. Among the spares nothing feeds it, so a contrary relay lies there closed.
 - A hint takes a relay from the spares before one from another socket.
@@ -130,9 +133,10 @@ The chart, dragging and the page's fit in a window are only tested, and so is th
 
 Under site/src, rules/ has the machine, the hawker, the streets and the ticks that can be cranked back, with no vars or views. play.stet holds the game, saves the logbooks and turns the motor. street/ and cellar/ draw the two halves of the picture, and desk/ has the controls, the chart and the receipt.
 
-The page uses Stet's look, icons, tabs, dialog, toasts, tooltips and shortcuts, and the dragging from extra/sortable. It leaves these:
+The page uses Stet's look, icons, tabs, dialog, tooltips and shortcuts, and the dragging from extra/sortable. It leaves these:
 
 - Sortable's lists, since parts here swap places and aren't put in order.
 - extra/undo, since each street's saved logbook is already a history, and Undo just drops its last entry.
 - extra/zoomable, whose drag to pan would compete with dragging a part. On a phone the cellar scrolls sideways, and the street follows the hawker.
+- Toasts for the sealed bay's notice, since they stack, can't be taken down at a change, and keep to one place in the window while the parts scroll under it.
 - A dialog for the receipt, which would dim the street just as the bus leaves.

@@ -1,7 +1,6 @@
 // Your Change, Sir: a street of neon signs, and the clockwork underneath that flashes them.
 import widgets/floating
 import widgets/tabs
-import widgets/toasts
 import widgets/tooltips
 import ./cellar/cellar { Cellar }
 import ./cellar/hand
@@ -18,7 +17,6 @@ view Page() {
   <main class="dark" on.keydown.escape={hand.let_go()} on.keydown={controls.press_key(event)}>
     <Masthead/>
     <tabs.Panel id="streets" class="stage"><Stage key={play.street_number}/></tabs.Panel>
-    <toasts.ToastList/>
     // Below a control, its tip would cover the hint.
     <tooltips.Tooltips placement={floating.Placement { side: :top, align: :center }} delay={500ms}/>
   </main>

@@ -4,7 +4,6 @@
 import browser
 import page
 import extra/sortable/dragging
-import widgets/toasts
 import ../play
 import ../point { Point }
 import ./floor { Floor }
@@ -32,12 +31,13 @@ live drag = dragging.drag<Part>(
 
 pub live is_dragging = @drag.is_lifted
 
-// An undo or a new street may move the very part that's held.
+// An undo or a new street may move the very part that's held. A refusal is old news by then too.
 task let_go_after_any_change {
   restart on @clockwork, @is_delivered
 
   @drag.stop()
   let_go()
+  refuse.stop()
 }
 
 pub fn let_go() {
@@ -71,9 +71,14 @@ pub fn seat(part: Part) -> Point {
   }
 }
 
-pub fn refuse() {
-  toasts.show("That bay is sealed by the bus company. The bus keeps its own time.")
+// The sealed bay's notice shows while this runs.
+pub action refuse() {
+  restart if running
+
+  await sleep(5s)
 }
+
+pub live is_refused = refuse.running
 
 pub fn press(part: Part) {
   if not can_move(part) {

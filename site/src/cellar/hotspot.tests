@@ -18,7 +18,7 @@ fn effects(tab: BrowserTab) -> (List<Text>, Text?, Text?, List<Text>) {
 
   // A relay and an empty peg have no text to tell them apart.
   held = if tab.count(css(".held")) == 1 { tab.attribute(css(".held"), "aria-label") } else { none }
-  (pressed_in, held, tab.stored(:local, "logbooks"), tab.texts(css(".toast")))
+  (pressed_in, held, tab.stored(:local, "logbooks"), tab.texts(css(".refusal")))
 }
 
 test "on every part of the cellar, a key acts when it goes down and never when it repeats" {
@@ -37,7 +37,7 @@ test "on every part of the cellar, a key acts when it goes down and never when i
     tab.key_up(key)
     expect effects(tab) == pressed
 
-    // Only three refusals show at once, so each is left to fade.
+    // Only one refusal shows at a time, so each is left to go.
     wait(6s)
     tab.press("tab")
   }

@@ -56,7 +56,7 @@ test "swapping two of one kind, or one of the bus's, changes nothing and leaves 
   swap(tab, "Florist left relay: slow", spare_slow)
   expect tab.count(css(".held")) == 0
   swap(tab, spare_contrary, each("Bus left relay: plain", "Bus right relay: plain"))
-  expect tab.has_text(css(".toast"), "sealed by the bus company")
+  expect tab.has_text(css(".refusal"), "sealed by the bus company")
   expect_machine(tab, streets.all[wharf].machine())
   expect tab.is_disabled("Undo")
 }

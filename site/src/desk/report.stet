@@ -49,13 +49,20 @@ live advice: Text = match hand.held {
 
 pub view Report() {
   <div class="report">
-    <p class="outlook" class.good={play.outlook == :delivery} role="status">
-      if play.game.is_delivered() {
-        "He has reached the window."
-      } else {
-        {describe(play.outlook, play.signs, play.is_running)}
-      }
-    </p>
+    <div class="headline">
+      <p class="outlook" class.good={play.outlook == :delivery} role="status">
+        if play.game.is_delivered() {
+          "He has reached the window."
+        } else {
+          {describe(play.outlook, play.signs, play.is_running)}
+        }
+      </p>
+      <div aria-live="polite">
+        if hand.is_refused {
+          <p class="refusal">"That bay is sealed by the bus company. The bus keeps its own time."</p>
+        }
+      </div>
+    </div>
     <p class="advice" class.hint={fitter.hint is not none} aria-live="polite">{@advice}</p>
   </div>
 }
