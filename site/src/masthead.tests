@@ -1,7 +1,11 @@
 // The button of the street that's being played opens it afresh.
-import test_tabs { BrowserTab, becomes_true, css, role, wait }
-import ./reading { crank, expect_machine, follow_hints, his_tube, make, marked_tick, open_street }
+import random
+import test_tabs { BrowserTab, becomes_true, css, open_tab, role, wait }
+import ./reading {
+  crank, expect_machine, follow_hints, his_tube, make, marked_tick, open_phone, open_street,
+}
 import ./rules/machine { Change }
+import ./rules/meddling { random_change }
 import ./rules/streets
 
 with test_tabs
@@ -44,4 +48,85 @@ test "during the sale or at the receipt, it brings back the broken street, which
   expect tab.is_disabled("Undo")
   expect tab.texts(css(".stop.paid")) == ["1"] and tab.is_enabled(role(:tab, "Wet Market"))
   always(() => tab.count(css(".receipt, .subtitle, .bus-gone")) == 0, () => wait(7s))
+}
+
+// Leaves Lantern Row in any state: changed, cranked, delivered, or with a part held or refused.
+fn play_about(tab: BrowserTab, seed: u64) {
+  var dice = random.new(seed)
+  if seed % 3 == 0 { follow_hints(tab) }
+  crank(tab, 50 + dice.below(10))
+  if tab.is_disabled("Fast") {
+    wait(Duration.from_ms(dice.below(8000)))
+    return
+  }
+
+  for _ in 0..3 {
+    make(tab, random_change(streets.all[0].machine(), edit dice))
+  }
+
+  tab.click(["Slow", "Usual", "Fast"][dice.below(3)])
+  tab.press("h")
+  tab.press_in(css("[data-plug='{dice.below(8)}'] .hotspot"), "enter")
+  tab.press_in("Bus gear: 16 teeth", "enter")
+}
+
+fn all_that_shows(tab: BrowserTab) -> (Text, F64, List<Text>, List<Text>, Text?, Text?) {
+  marked = tab.texts(css(".held, .hinted, .taken, .paid, .plug.live, .number-filed"))
+  (
+    tab.screen(),
+    marked_tick(tab),
+    marked,
+    tab.texts(css(".refusal")),
+    tab.stored(:local, "logbooks"),
+    tab.stored(:local, "progress"),
+  )
+}
+
+test "from any state, it does just what coming back from another street does, and saves nothing" {
+  set_time_limit(3m)
+  seed = u64(each(0..8))
+  tabs = ["staying", "leaving"].map(browser => open_tab("/", browser: browser))
+  for tab in tabs {
+    tab.set_frame_rate(7)
+    tab.store(:local, "progress", `{"streets_done": 8}`)
+    tab.reload()
+    tab.press("p")
+    play_about(tab, seed)
+  }
+
+  saved = tabs[0].stored(:local, "logbooks")
+  own_button = role(:tab, "Lantern Row")
+  for name in ["Wet Market", "Lantern Row"] { tabs[1].click(role(:tab, name)) }
+  match seed % 4 {
+    0 => tabs[0].click(own_button)
+    1 => tabs[0].tap(own_button)
+    2 => tabs[0].press_in(own_button, "enter")
+    else => tabs[0].press_in(own_button, "space")
+  }
+
+  expect all_that_shows(tabs[0]) == all_that_shows(tabs[1])
+  expect tabs[0].stored(:local, "logbooks") == saved and tabs[0].count(css(".stop.paid")) == 8
+}
+
+test "it takes a phone's cellar back to the motor, as a visit to another street does" {
+  tab = open_phone(0)
+  tab.scroll_by(css("#cellar-frame"), 300, 0)
+  expect tab.bounding_box(css("#cellar")).x == -300.0
+  tab.tap(role(:tab, "Lantern Row"))
+  expect tab.bounding_box(css("#cellar")).x == 0.0
+}
+
+test "nothing else among the streets' buttons opens it afresh" {
+  tab = open_street(0)
+  crank(tab, 3)
+
+  // This is a street that hasn't been reached.
+  box = tab.bounding_box(role(:tab, "Wet Market"))
+  row = tab.bounding_box(css(".stops"))
+  tab.point_at(css(".stops"), box.x + box.width / 2.0 - row.x, row.height / 2.0)
+  tab.pointer_down()
+  tab.pointer_up()
+  tab.focus(role(:tab, "Lantern Row"))
+  for key in ["right", "home", "tab"] { tab.press(key) }
+  expect marked_tick(tab) == 3.0
 }
