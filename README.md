@@ -37,6 +37,9 @@ The browser remembers which streets are done, and every change to an unfinished 
 
 **Opening a street, or reloading, starts him from the stall at tick 0.** A machine that was about to deliver him from somewhere else may then not deliver him, and the forecast says so truly. No change has been lost when that happens.
 
+- The button of the street that's being played opens it afresh, by mouse, finger or keyboard, just as coming back from another street does. The motor is running, and there are no ticks to crank back.
+- An unfinished street keeps its changes, and Undo still takes them back. After a delivery, the sale and the receipt go, and the street is broken again, but stays marked as done.
+
 **A tap or a drop changes only the part that the player pointed at, or nothing.**
 
 - On a cam, a finger changes the lobe that it landed on, once, when it lifts, however far the cam has turned. One that lands on no lobe, or scrolls the cellar or the page, changes none. A mouse changes the lobe as its button goes down.

@@ -16,7 +16,7 @@ import ./street/scene { Scene }
 view Page() {
   <main class="dark" on.keydown.escape={hand.let_go()} on.keydown={controls.press_key(event)}>
     <Masthead/>
-    <tabs.Panel id="streets" class="stage"><Stage key={play.street_number}/></tabs.Panel>
+    <tabs.Panel id="streets" class="stage"><Stage key={play.visit}/></tabs.Panel>
     // Below a control, its tip would cover the hint.
     <tooltips.Tooltips placement={floating.Placement { side: :top, align: :center }} delay={500ms}/>
   </main>

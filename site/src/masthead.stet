@@ -1,4 +1,5 @@
 // The page's title, and the stops on the bus's route.
+import browser
 import icons { Icon }
 import widgets/tabs
 import ./desk/controls { IconButton }
@@ -14,8 +15,13 @@ const numbers: List<streets.Number> = List.filled_by(streets.count, number => nu
 
 live not_reached: List<Int> = numbers.filter(it => it > progress.streets_done).map(it => Int(it))
 
-fn choose(number: streets.Number) {
-  if number != play.street_number or play.game.is_delivered() { play.open_street(number) }
+// The tabs don't report a press on the one that's selected, or let its click bubble. So the click
+// is caught on its way in. A finger or a key sends one too.
+fn reopen_on_click(row: HTMLElement) {
+  row.on_click(click => {
+    pressed = click.target?.as<Element>()?.closest("[aria-selected='true']")
+    if pressed is not none { play.open_street(play.street_number) }
+  }, capture: true)
 }
 
 pub view Masthead() {
@@ -41,7 +47,8 @@ pub view Masthead() {
       items={numbers}
       selected={play.street_number}
       disabled={@not_reached}
-      on.select={choose(value)}
+      on.select={play.open_street(value)}
+      on.mount={reopen_on_click(element)}
     >
       view label(number) {
         <span class="stop" class.paid={number < progress.streets_done} aria-hidden="true">

@@ -20,6 +20,9 @@ pub var street_number: streets.Number = progress.next_street
 pub live street = streets.all[@street_number]
 pub live signs = @street.signs()
 
+// This changes whenever a street is opened, even if it's the same one.
+pub var visit = 0
+
 // The logbooks of the unfinished streets. Every tab writes in the same ones.
 data Logbooks { by_street: Map<Int, List<Entry>> = Map() }
 Logbooks is Json
@@ -58,7 +61,11 @@ pub live can_crank_back = @played.can_turn_back()
 pub live motor_position = F64(@game.tick) + @part_tick
 
 pub fn open_street(number: streets.Number) {
+  // It can't lose a change, or the record of a delivery.
+  claim never uses Storage.set
+
   @street_number = number
+  @visit += 1
   @played = Timeline(Game(@logged_machine, neighbors(@signs)))
   @part_tick = 0.0
   @is_running = true

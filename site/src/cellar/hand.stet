@@ -33,7 +33,7 @@ pub live is_dragging = @drag.is_lifted
 
 // An undo or a new street may move the very part that's held. A refusal is old news by then too.
 task let_go_after_any_change {
-  restart on @clockwork, @is_delivered
+  restart on @clockwork, @is_delivered, play.visit
 
   @drag.stop()
   let_go()
