@@ -1,4 +1,5 @@
 // Scrolling during a drag, in a window that's too small for the cellar or the page.
+import random
 import test_tabs { BrowserTab, css, wait }
 import ../point { Point }
 import ../reading { expect_machine, open_street }
@@ -50,4 +51,80 @@ test "a plug goes back if the page has been scrolled until the pointer is well b
   expect middle_of(tab, "[data-plug='4'] .ring").y == pointer.y - 80.0
   tab.pointer_up()
   expect tab.is_disabled("Undo") and tab.count(css(".held")) == 0
+}
+
+// The part that the pointer is on or just beside, as the window shows them.
+fn part_at(tab: BrowserTab, kind: Str, count: Int, pointer: Point) -> Int? {
+  distances = List.filled_by(
+    count,
+    n => (middle_of(tab, "[data-{kind}='{n}'] .ring").distance_to(pointer), n),
+  )
+
+  (distance, nearest) = try distances.min()
+  if distance <= 36.0 { nearest } else { none }
+}
+
+test "through any scrolling the outline stays under the pointer, and the drop goes to what's there" {
+  set_time_limit(3m)
+  kind = each("mount", "plug", "relay")
+  var dice = random.new(u64(kind.size)), expected = streets.all[7].machine(), swaps = 0
+  count = match kind {
+    "mount" => expected.mounts.size
+    "plug" => expected.wires.size
+    else => expected.relays.size
+  }
+
+  tab = open_narrow(7)
+  for _ in 0..8 {
+    scroll(tab, -960, -900)
+
+    // These are in view, and not sealed.
+    in_view = List
+      .filled_by(count, n => n)
+      .filter(n => middle_of(tab, "[data-{kind}='{n}'] .ring").x < 600.0)
+    (from, over) = (in_view[dice.below(in_view.size)], in_view[dice.below(in_view.size)])
+    pointer = hold_over(tab, "[data-{kind}='{from}']", "[data-{kind}='{over}']")
+    for _ in 0..2 {
+      scroll(tab, F64(dice.below(300) - 60), [0.0, 0.0, 20.0, 60.0][dice.below(4)])
+      expect middle_of(tab, ".outline").distance_to(pointer) < 5.0
+    }
+
+    if part_at(tab, kind, count, pointer) is some(to) {
+      swaps += 1
+      expected.apply(match kind {
+        "mount" => :swap_gears(from, to)
+        "plug" => :swap_wires(from, to)
+        else => :swap_relays(from, to)
+      })
+    }
+
+    tab.pointer_up()
+    expect_machine(tab, expected)
+    expect tab.count(css(".held, .outline")) == 0
+  }
+
+  expect 0 < swaps < 8
+}
+
+test "a drop that's beyond the cellar's edge doesn't go to a part that's out of sight there" {
+  tab = open_street(0)
+  tab.resize(800, 900)
+  pointer = hold_over(tab, "[data-plug='0']", "[data-plug='6']")
+
+  // A test's pointer can't leave the window, so the window leaves the pointer.
+  tab.resize(640, 900)
+  expect pointer.x > 660.0 and middle_of(tab, "[data-plug='6'] .ring") == pointer
+  expect tab.count(css(".outline")) == 1
+  tab.pointer_up()
+  expect tab.is_disabled("Undo") and tab.count(css(".held")) == 0
+}
+
+test "a scroll doesn't bring back a drag that Escape has abandoned" {
+  tab = open_narrow(0)
+  _ = hold_over(tab, "[data-plug='0']", "[data-plug='4']")
+  tab.press("escape")
+  scroll(tab, 154, 0)
+  expect tab.count(css(".outline")) == 0
+  tab.pointer_up()
+  expect tab.is_disabled("Undo")
 }
