@@ -43,6 +43,7 @@ The browser remembers which streets are done, and every change to an unfinished 
 **A tap or a drop changes only the part that the player pointed at, or nothing.**
 
 - On a cam, a finger changes the lobe that it landed on, once, when it lifts, however far the cam has turned. One that lands on no lobe, or scrolls the cellar or the page, changes none. A mouse changes the lobe as its button goes down.
+- During a drag, the outline stays under the pointer when the cellar or the page scrolls. The gear, plug or relay is swapped with whichever is there when it's let go. If none is, it goes back.
 
 **The sealed bay's notice shows once,** however often the bay is pressed, and covers no button and no part. It can be read without scrolling at 1280 by 800 and on a phone of 390 by 844, and a screen reader announces it. It goes by itself, or at the next change.
 
@@ -69,7 +70,7 @@ The browser remembers which streets are done, and every change to an unfinished 
 - With nowhere to step, he falls, walks home unlit and starts again.
 - If two tubes light together, he prefers an arrow, then the way to the bus, then the way back.
 - Tubes that don't flash, such as the shops' names, run off the knife switch above the motor.
-- A drag moves only the outline of a gear or a plug. The part stays at work in its seat until it's swapped.
+- A drag moves only the outline of a gear or a plug. The part stays at work in its seat until it's swapped. A drop that's just beside a part counts as on it, unless it's past the side of the cellar's frame.
 - A pen works a cam as a finger does. Parts that hold still, such as the strip below a cam, are ordinary buttons, so a phone may give them a tap that just misses.
 - The sealed bay's notice lies over the forecast until five seconds after the last press. That line is in view from both the cellar and the chart, and the hint below it stays readable.
 - An arrow can trap him for good between its two tubes. The forecast says so, and it takes another change, or opening the street afresh, to free him.

@@ -116,8 +116,22 @@ fn follow() {
   @dragged_to = Point((@drag.pointer.x - box.x) * scale, (@drag.pointer.y - box.y) * scale)
 }
 
+// A scroll moves the cellar under a pointer that's holding still.
+task follow_the_cellar {
+  run while @is_dragging
+
+  await page.watch_rect("#cellar", _ => follow())
+}
+
+// Beyond the frame, there are only parts that have been scrolled out of sight.
+fn is_over_the_frame() -> Bool {
+  frame = page.rect("#cellar-frame") else return false
+  frame.x <= @drag.pointer.x <= frame.x + frame.width
+}
+
 fn drop() {
-  if @dragged_to is some(point) {
+  follow()
+  if @dragged_to is some(point) and is_over_the_frame() {
     // A sealed part counts too, or a drop on it would go to its neighbor.
     nearest = @of_the_held_kind.min_by(part => seat(part).distance_to(point))
     if nearest is some(part) and seat(part).distance_to(point) <= reach { press(part) }

@@ -128,3 +128,14 @@ test "a scroll doesn't bring back a drag that Escape has abandoned" {
   tab.pointer_up()
   expect tab.is_disabled("Undo")
 }
+
+test "a finger that lifts a part by resting on it, and never moves, swaps nothing" {
+  tab = open_narrow(0)
+  tab.drag(css("[data-plug='0'] .ring"), css("[data-plug='4'] .ring"))
+  seat = reading.place_of(tab, "[data-plug='2']")
+  tab.finger_down(css("#cellar"), seat.x, seat.y)
+  wait(1s)
+  expect middle_of(tab, ".outline").distance_to(middle_of(tab, "[data-plug='2'] .ring")) < 1.5
+  tab.finger_up()
+  expect_machine(tab, streets.all[0].machine().after([:swap_wires(0, 4)]))
+}
