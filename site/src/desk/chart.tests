@@ -1,4 +1,4 @@
-import test_tabs { BrowserTab, css }
+import test_tabs { BrowserTab, css, open_tab, role, wait }
 import ../reading {
   crank, crank_back, follow_hints, his_tube, make, numbers_in, open_page, open_street,
 }
@@ -216,6 +216,43 @@ test "none of his line is bright once he's at the window" with test_tabs {
   expect drawn(tab, ".to-come") == "9:53-54 step 10:54-55"
   crank(tab, 1)
   expect drawn(tab, ".to-come") == "" and drawn(tab, ".traveled").ends_with("9:48-54 step 10:54-55")
+}
+
+// Lantern Row, which is done, stopped at tick 0, and a second tab that's stopped on Wet Market.
+fn open_two_streets() -> (BrowserTab, BrowserTab) {
+  tab = open_street(1)
+  tab.click(role(:tab, "Lantern Row"))
+  tab.press("p")
+  other = open_tab("/")
+  other.press("p")
+  (tab, other)
+}
+
+test "work on another street, in another tab, leaves his trip on the chart, even at the receipt"
+    with test_tabs {
+  set_time_limit(2m)
+  (tab, other) = open_two_streets()
+  is_won = each(false, true)
+  if is_won { follow_hints(tab) }
+  crank(tab, if is_won { 54 } else { 30 })
+  wait(6s)
+  expect tab.is_visible(css(".receipt")) == is_won
+  trip = drawn(tab, ".traveled")
+  expect trip.starts_with("1:0-6 step 2:6-12")
+  expect trip.ends_with(if is_won { "9:48-54 step 10:54-55" } else { "3:12-21 ×21" })
+  for button in ["Cobbler cam: file off lobe 1", "Undo"] {
+    other.click(button)
+    expect drawn(tab, ".traveled") == trip
+  }
+}
+
+test "a change to this street, in another tab, starts his line afresh" with test_tabs {
+  (tab, other) = open_two_streets()
+  crank(tab, 30)
+  other.click(role(:tab, "Lantern Row"))
+  other.click("Noodles cam: file off lobe 7")
+  expect tab.is_visible("Noodles cam: put back lobe 7") and drawn(tab, ".traveled") == ""
+  expect drawn(tab, ".to-come").starts_with("1:48-54 step 2:54-60 step 3:60-66 step 4:66-72 ×72")
 }
 
 test "a click on a block files the cam that the tube is wired to" with test_tabs {
