@@ -1,11 +1,12 @@
-import test_tabs { BrowserTab, css, open_tab, role, wait }
+import random
+import test_tabs { BrowserTab, css, role, wait }
 import ../reading {
   crank, crank_back, follow_hints, his_tube, make, numbers_in, open_page, open_street,
 }
 import ../rules/cams
 import ../rules/gears { Gear }
 import ../rules/machine { Machine }
-import ../rules/meddling { after_moves, random_moves }
+import ../rules/meddling { after_moves, random_change, random_moves }
 import ../rules/streets
 import ../rules/game { Game }
 
@@ -223,7 +224,7 @@ fn open_two_streets() -> (BrowserTab, BrowserTab) {
   tab = open_street(1)
   tab.click(role(:tab, "Lantern Row"))
   tab.press("p")
-  other = open_tab("/")
+  other = open_page()
   other.press("p")
   (tab, other)
 }
@@ -243,6 +244,32 @@ test "work on another street, in another tab, leaves his trip on the chart, even
   for button in ["Cobbler cam: file off lobe 1", "Undo"] {
     other.click(button)
     expect drawn(tab, ".traveled") == trip
+  }
+}
+
+test "nothing that's done on another street alters this one's machine, hawker or chart"
+    with test_tabs {
+  set_time_limit(3m)
+  var dice = random.new(u64(each(0..3)))
+  (tab, other) = open_two_streets()
+  change = random_change(streets.all[0].machine(), edit dice)
+  make(tab, change)
+  crank(tab, 5 + dice.below(40))
+  before = (drawn(tab, ".traveled"), drawn(tab, ".to-come"), his_tube(tab))
+  for step in 0..8 {
+    match step {
+      3 => other.press("ctrl+z")
+      5 => other.click("Put everything back")
+      6 => follow_hints(other)
+      7 => {
+        other.press("p")
+        reading.wait_for_delivery(other)
+      }
+      else => make(other, random_change(streets.all[1].machine(), edit dice))
+    }
+
+    expect (drawn(tab, ".traveled"), drawn(tab, ".to-come"), his_tube(tab)) == before
+    reading.expect_machine(tab, streets.all[0].machine().after([change]))
   }
 }
 

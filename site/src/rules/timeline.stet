@@ -63,6 +63,14 @@ pub fn Timeline.advance(edit self, part_tick: F64) {
 pub fn Timeline.refit(edit self, take changed: Machine) {
   require changed.wires.size == @game.machine.wires.size
   claim identical(@past, old @past)
+  claim old @game.is_delivered() or @game.machine == old changed
+
+  // The chart's line starts from the checkpoint, and only a real change may move that.
+  claim if @game.machine == old @game.machine {
+    identical(self, old self)
+  } else {
+    identical(@checkpoint, @game)
+  }
 
   @game.refit(changed)
   @checkpoint = @game
