@@ -61,7 +61,9 @@ The browser remembers which streets are done, and every change to an unfinished 
 
 **The chart shows when each tube is really lit,** and names its relay if that isn't plain. Lobes can be filed and put back from any row.
 
-**The chart's line holds still.** It shows one cycle, from the last change or from tick 0. The part that he has traveled is dim, with its falls, and the part that's still to come is bright. What the crank takes back is bright again.
+**The chart's line holds still.** It shows one cycle, from the last change or from tick 0. The part that he has traveled is dim, with its falls, and the part that's still to come is bright. What the crank takes back is bright again. A change to this street starts the line afresh, from whichever tab it comes.
+
+**What's done on one street never alters another street's machine, hawker or chart.**
 
 **The controls fit a phone 390 pixels wide,** and the whole of every hint is in view in a window of 1280 by 800.
 
@@ -80,6 +82,7 @@ The browser remembers which streets are done, and every change to an unfinished 
 - In a contrary row of the chart, a raised lobe is a dark block with its number, and the lit blocks with no number are the gaps between lobes.
 - Cranking back from tick 0 brings back the chart's line of the cycle before. At a tick when the machine was different, the line starts afresh from there, as it does after a change.
 - A change forgets no ticks. So if one has taken away a tube that he was in, undoing it lets the crank take him back there.
+- A tab that's left at a delivery takes no more changes, so it keeps his winning trip on the chart even if another tab plays that street again.
 - After the eighth street, the bus goes round again.
 
 ## The rules that it keeps

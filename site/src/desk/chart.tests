@@ -282,6 +282,18 @@ test "a change to this street, in another tab, starts his line afresh" with test
   expect drawn(tab, ".to-come").starts_with("1:48-54 step 2:54-60 step 3:60-66 step 4:66-72 ×72")
 }
 
+test "a delivery is final on the chart too, though another tab plays the street again"
+    with test_tabs {
+  set_time_limit(2m)
+  (tab, other) = open_two_streets()
+  follow_hints(tab)
+  crank(tab, 54)
+  trip = drawn(tab, ".traveled")
+  other.click(role(:tab, "Lantern Row"))
+  other.click("Noodles cam: file off lobe 2")
+  expect trip.starts_with("1:0-6") and drawn(tab, ".traveled") == trip
+}
+
 test "a click on a block files the cam that the tube is wired to" with test_tabs {
   tab = open_page()
   tab.press_in("Wire 1: his left stride", "enter")

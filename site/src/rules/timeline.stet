@@ -72,6 +72,7 @@ pub fn Timeline.refit(edit self, take changed: Machine) {
     identical(@checkpoint, @game)
   }
 
+  if @game.is_delivered() or changed == @game.machine { return }
   @game.refit(changed)
   @checkpoint = @game
 }
@@ -103,7 +104,7 @@ pub fn Timeline.turn_back(edit self) -> F64 {
   earlier = @past.pop() else panic("there's a tick to take back")
   @game = earlier.game
   @checkpoint = earlier.checkpoint
-  if @game.machine != clockwork { @refit(clockwork) }
+  @refit(clockwork)
   earlier.part_tick
 }
 
