@@ -1,5 +1,6 @@
 // A cam, and the followers that ride on it.
 import browser
+import page
 import ../point { polar }
 import ../rules/cams { Cam, Place }
 
@@ -24,19 +25,27 @@ fn lobe_under(finger: PointerEvent) -> Place? {
   Place.of(try (try element.get_attribute("data-place")).to_int())
 }
 
+// The lobe that a finger landed on, and where the cellar was in the window then.
+data Landing { place: Place, cellar: page.Rect? }
+
 // A lobe is chosen as soon as it's pressed, since it will have moved on by the release. A mouse
 // files it at once. A finger or a pen files it on lifting, or scrolling past would file it.
 pub view Disc(cam: Cam, angle: F64, on.file: Place) {
-  // The lobe that each finger landed on.
-  var touched = Map<Int, Place>()
+  var fingers = Map<Int, Landing>()
 
   fn press(place: Place, event: PointerEvent) {
     if event.button != 0 { return }
     if not event.touch and not event.pen {
       on.file(place)
     } else if lobe_under(event) is some(landed_on) {
-      @touched[event.id] = landed_on
+      @fingers[event.id] = Landing { place: landed_on, cellar: page.rect("#cellar") }
     }
+  }
+
+  // A finger that starts a scroll is canceled, but one that catches a scroll as it glides isn't.
+  fn lift(finger: Int) {
+    landing = @fingers.swap_remove(finger) else return
+    if page.rect("#cellar") == landing.cellar { on.file(landing.place) }
   }
 
   <g class="cam" transform="rotate({angle.to_fixed(2)})">
@@ -49,8 +58,8 @@ pub view Disc(cam: Cam, angle: F64, on.file: Place) {
           data-place={place}
           on.pointerdown={press(place, event)}
           on.pointermove={}
-          on.pointerup={if @touched.swap_remove(event.id) is some(landed_on) { on.file(landed_on) }}
-          on.pointercancel={_ = @touched.swap_remove(event.id)}
+          on.pointerup={lift(event.id)}
+          on.pointercancel={_ = @fingers.swap_remove(event.id)}
         />
       }
     }

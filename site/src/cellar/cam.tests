@@ -72,6 +72,16 @@ test "a finger that scrolls the cellar or the page from a lobe files nothing" {
   expect tab.bounding_box(css("#cellar")) != before and tab.is_disabled("Undo")
 }
 
+// The browser doesn't cancel such a touch, and the glide goes on a little after the finger lands.
+test "a finger that catches the cellar or the page as it glides files nothing" {
+  (across, down) = each((20.0, 0.0), (0.0, 20.0))
+  tab = run_at_fast()
+  _ = touch(tab, noodles, 5.5)
+  tab.scroll_by(css("#cellar-frame"), across, down)
+  tab.finger_up()
+  expect tab.is_disabled("Undo")
+}
+
 test "on any cam, at any speed and however long it's held, a tap changes just what it landed on" {
   set_time_limit(3m)
   number = each(0, 3, 7)
