@@ -13,6 +13,7 @@ It's HTML and SVG, written in Stet. Stet's pages are experimental, and this one 
 - **File a cam** by clicking a lobe, on the cam, the strip below it or the timing chart. Click again to put it back.
 - **Swap a gear,** **move a wire** or, from the sixth street on, **swap a relay** by dragging it onto another, or by pressing one and then the other. Tab and Enter or Space work too, and a held key presses a part only once.
 - The line under the cellar says how far he'll get and what stops him, and the timing chart shows it.
+- A street's own button, at the top, starts it again from the stall.
 - P stops the motor, `.` cranks it one tick, `,` cranks it back one, H gives a hint, and Ctrl+Z undoes. The crank, either way, and Undo repeat while their keys are held, and P doesn't.
 
 The browser remembers which streets are done, and every change to an unfinished one, so Undo still works after a reload. Tabs share those changes, and a delivery clears its street's in all of them. The page opens on the first street that isn't done, or on Lantern Row if they all are.
@@ -87,7 +88,7 @@ The browser remembers which streets are done, and every change to an unfinished 
 
 ## The rules that it keeps
 
-The proofs are about site/src/rules, and stop there. That the page hands those rules the right values, and draws what they say, is only tested, by reading its shapes back on all eight streets. test/glow.py checks in screenshots that one tube of each kind is bright when it's lit and dim when it's dark, and that a step and a fall on the chart dim once they're past. It also checks that the dotted route is bright, and that the fallen hawker is gray and hides the lettering behind him. No test sees any other color.
+The proofs are about site/src/rules, and stop there, apart from the one about opening a street. That the page hands those rules the right values, and draws what they say, is only tested, by reading its shapes back on all eight streets. test/glow.py checks in screenshots that one tube of each kind is bright when it's lit and dim when it's dark, and that a step and a fall on the chart dim once they're past. It also checks that the dotted route is bright, and that the fallen hawker is gray and hides the lettering behind him. No test sees any other color.
 
 **Every tube lights only because a visible contact has closed.**
 
@@ -134,7 +135,21 @@ The proofs are about site/src/rules, and stop there. That the page hands those r
 - Proved: It's never out of date. After any changes and any cranking back, it's still about the game that's being played.
 - Only tested: Which tube he reaches, or which two he's held in, how early or late the next one is, that an arrow is to blame, and the wording. Whole sentences are compared with a slow model that just watches, on over a thousand machines. That the forecast always comes to an answer is only tested too.
 
-The chart, dragging and the page's fit in a window are only tested, and so is that an undo or a reload brings back the right machine. Of the sound, tests check just the pitches and that turning it on breaks nothing. Indexes and `require` lines that aren't proved, such as that a route includes tube 1, are checked as the page runs.
+**Opening a street afresh loses nothing.**
+
+- Proved: The function that opens a street writes nothing to the browser's storage, where the changes and the deliveries are kept.
+- Only tested: The street then shows those changes. Its own button does just what coming back from another street does.
+
+**One street never alters another.**
+
+- Proved: Giving a game the machine that it already has, or any machine after a delivery, leaves the hawker, the kept ticks and the start of the chart's line as they were. Any other machine is taken, and the line starts afresh.
+- Only tested: A street is given the machine from its own logbook, whatever another tab does on another street.
+
+**A tap or a drop changes only the part that was pointed at.**
+
+- Only tested: Random taps on turning cams, at each speed, and drags through random scrolls, are compared with what's under the finger or the pointer. The fingers are Chromium's emulated ones, and no test uses a pen.
+
+The chart, dragging, the sealed bay's notice and the page's fit in a window are only tested, and so is that an undo or a reload brings back the right machine. Of the sound, tests check just the pitches and that turning it on breaks nothing. Indexes and `require` lines that aren't proved, such as that a route includes tube 1, are checked as the page runs.
 
 ## The code
 
