@@ -59,7 +59,9 @@ pub view Report() {
       </p>
       <div aria-live="polite">
         if hand.is_refused {
-          <p class="refusal">"That bay is sealed by the bus company. The bus keeps its own time."</p>
+          <p class="refusal">
+            "That bay is sealed by the bus company. The bus keeps its own time."
+          </p>
         }
       </div>
     </div>
