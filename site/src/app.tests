@@ -1,5 +1,6 @@
 import test_tabs { css, open_blank_tab, role, wait }
-import ./reading { fed_tubes, hawker_x, lit_tubes, numbers_in, open_page, open_street }
+import ./helpers/opening { open_page, open_street }
+import ./helpers/reading { fed_tubes, hawker_x, lit_tubes, numbers_in }
 import ./rules/streets
 
 with test_tabs

@@ -1,9 +1,8 @@
 // The crank is turned back here, on streets that have just been opened and stopped at tick 0.
 import test_tabs { BrowserTab, becomes_true, css, open_tab, role, wait }
-import ./reading {
-  crank, crank_back, expect_machine, follow_hints, his_tube, hold_key, lit_tubes, make, marked_tick,
-  open_street, relay_in,
-}
+import ./helpers/opening { open_street }
+import ./helpers/reading { expect_machine, fed_tubes, his_tube, lit_tubes, marked_tick, relay_in }
+import ./helpers/working { crank, crank_back, follow_hints, hold_key, make, wait_for_delivery }
 import ./rules/streets
 
 with test_tabs
@@ -41,7 +40,7 @@ test "a fall is taken back, and the street can then be mended ahead of him" {
   expect marked_tick(tab) == 14.0 and his_tube(tab) == ["3"]
   follow_hints(tab)
   tab.click("Start the motor")
-  always(() => his_tube(tab) != [], () => reading.wait_for_delivery(tab))
+  always(() => his_tube(tab) != [], () => wait_for_delivery(tab))
   expect marked_tick(tab) == 66.0
 }
 
@@ -129,7 +128,7 @@ test "after a delivery the crank won't turn back, and the sale goes on" {
 fn picture(tab: BrowserTab) -> (List<Text?>, List<Int>, List<Int>, Text?) {
   turning = [".windings"] + List.filled_by(5, bay => "[data-bay='{bay}'] .cam")
   angles = turning.map(it => tab.attribute(css(it), "transform"))
-  (angles, reading.fed_tubes(tab), lit_tubes(tab), his_place(tab))
+  (angles, fed_tubes(tab), lit_tubes(tab), his_place(tab))
 }
 
 test "cranking forward and then back leaves everything as it was, wherever the motor had stopped" {

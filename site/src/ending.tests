@@ -1,5 +1,7 @@
 import test_tabs { css, wait }
-import ./reading { follow_hints, lit_tubes, open_page, wait_for_delivery }
+import ./helpers/opening { open_page }
+import ./helpers/reading { lit_tubes }
+import ./helpers/working { follow_hints, wait_for_delivery }
 
 with test_tabs
 

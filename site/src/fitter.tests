@@ -1,5 +1,6 @@
 import test_tabs { BrowserTab, css, open_blank_tab }
-import ./reading { make, open_page, open_street }
+import ./helpers/opening { open_page, open_street }
+import ./helpers/working { make }
 import ./rules/streets
 
 with test_tabs

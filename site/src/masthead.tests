@@ -1,9 +1,9 @@
 // The button of the street that's being played opens it afresh.
 import random
 import test_tabs { BrowserTab, becomes_true, css, open_tab, role, wait }
-import ./reading {
-  crank, expect_machine, follow_hints, his_tube, make, marked_tick, open_phone, open_street,
-}
+import ./helpers/opening { open_phone, open_street }
+import ./helpers/reading { expect_machine, his_tube, marked_tick }
+import ./helpers/working { crank, follow_hints, make }
 import ./rules/machine { Change }
 import ./rules/meddling { random_change }
 import ./rules/streets

@@ -1,8 +1,8 @@
 import random
 import test_tabs { css, open_tab, role }
-import ./reading {
-  expect_machine, follow_hints, his_tube, lit_tubes, make, open_page, wait_for_delivery,
-}
+import ./helpers/opening { open_page }
+import ./helpers/reading { expect_machine, his_tube, lit_tubes }
+import ./helpers/working { follow_hints, make, wait_for_delivery }
 import ./rules/meddling { random_change }
 
 with test_tabs
@@ -10,7 +10,7 @@ with test_tabs
 test "two tabs show all the work on a street, through undos, resets, visits and reloads" {
   set_time_limit(3m)
   var dice = random.new(u64(each(0..4)))
-  tabs = [reading.open_street(1), open_tab("/")]
+  tabs = [opening.open_street(1), open_tab("/")]
   var on_show = [1, 1]
 
   // The model has every machine that each street has been, apart from those that were undone.
@@ -54,14 +54,14 @@ test "two tabs show all the work on a street, through undos, resets, visits and 
 
 test "any change that takes away the way he came drops him, from either tab, running or stopped" {
   set_time_limit(2m)
-  tabs = [reading.open_street(0), open_tab("/")]
+  tabs = [opening.open_street(0), open_tab("/")]
   tabs[1].click("Stop the motor")
   (tab, meddler) = (tabs[0], tabs[each(0, 1)])
 
   // This repair is ahead of him, and lets him into tube 4.
-  reading.crank(tab, 14)
+  working.crank(tab, 14)
   meddler.click("Noodles cam: file off lobe 7")
-  reading.crank(tab, 5)
+  working.crank(tab, 5)
   expect his_tube(tab) == ["4"]
   if each(false, true) { tab.click("Start the motor") }
   meddler.click(each("Noodles cam: put back lobe 7", "Undo", "Put everything back"))
@@ -71,7 +71,7 @@ test "any change that takes away the way he came drops him, from either tab, run
 
 test "a delivery clears its own street's work, and no other's" {
   set_time_limit(2m)
-  tab = reading.open_street(1)
+  tab = opening.open_street(1)
   tab.click("Cobbler cam: file off lobe 1")
   tab.click(role(:tab, "Lantern Row"))
   follow_hints(tab)
@@ -114,7 +114,7 @@ test "a saved change that no player could make is passed over" {
 }
 
 test "logbooks that can't be read don't cost the streets that are done" {
-  tab = reading.open_street(2)
+  tab = opening.open_street(2)
   tab.store(:local, "logbooks", "bun")
   tab.reload()
   expect_machine(tab, streets.all[2].machine())

@@ -1,8 +1,7 @@
 import test_tabs { BrowserTab, css, role, wait }
-import ./reading {
-  crank, expect_machine, fed_tubes, follow_hints, lit_tubes, make, open_page, open_street,
-  wait_for_delivery,
-}
+import ./helpers/opening { open_page, open_street }
+import ./helpers/reading { expect_machine, fed_tubes, lit_tubes }
+import ./helpers/working { crank, follow_hints, make, wait_for_delivery }
 import ./rules/machine { Change }
 import ./rules/streets
 

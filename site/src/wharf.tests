@@ -1,6 +1,8 @@
 // Contrary Wharf is played here from tick 0, with the motor stopped and him in tube 1.
 import test_tabs { BrowserTab, css }
-import ./reading { crank, his_tube, lit_tubes, make, open_street, relay_in }
+import ./helpers/opening { open_street }
+import ./helpers/reading { his_tube, lit_tubes, number_in, relay_in }
+import ./helpers/working { crank, make }
 import ./rules/machine { Change }
 
 with test_tabs
@@ -39,7 +41,7 @@ fn chart_row(tab: BrowserTab, tag: Int, ticks: Int) -> Text {
     if tab.count(css(block)) == 0 {
       row.add(".")
     } else {
-      row.add("#".repeat(reading.number_in(tab, block, "width").to_int_clamped(0, 1056) / 11))
+      row.add("#".repeat(number_in(tab, block, "width").to_int_clamped(0, 1056) / 11))
     }
   }
 

@@ -2,8 +2,9 @@
 // and 7.
 import random
 import test_tabs { BrowserTab, becomes_true, css, wait }
+import ../helpers/opening { open_phone }
+import ../helpers/reading { expect_machine, number_in, place_of }
 import ../point { Point }
-import ../reading { expect_machine, number_in, open_phone, place_of }
 import ../rules/machine { Machine }
 import ../rules/streets
 

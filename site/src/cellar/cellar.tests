@@ -1,5 +1,6 @@
 import test_tabs { BrowserTab, css, wait }
-import ../reading { expect_machine, fed_tubes, lit_tubes, numbers_in, open_page, open_street }
+import ../helpers/opening { open_page, open_street }
+import ../helpers/reading { expect_machine, fed_tubes, lit_tubes, numbers_in }
 import ../rules/streets
 
 with test_tabs

@@ -1,8 +1,10 @@
 // These tests count the teeth that are drawn, and measure how far each gear has turned.
 import math { pi }
 import test_tabs { BrowserTab, css, wait }
+import ../helpers/opening { open_page, open_street }
+import ../helpers/reading { number_in, numbers_in, place_of }
+import ../helpers/working { carry, crank, make }
 import ../point { Point }
-import ../reading { carry, crank, make, number_in, numbers_in, open_page, open_street, place_of }
 import ../rules/streets
 
 with test_tabs

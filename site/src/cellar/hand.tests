@@ -1,8 +1,9 @@
 // Scrolling during a drag, in a window that's too small for the cellar or the page.
 import random
 import test_tabs { BrowserTab, css, wait }
+import ../helpers/opening { open_street }
+import ../helpers/reading { expect_machine, place_of }
 import ../point { Point }
-import ../reading { expect_machine, open_street }
 import ../rules/streets
 
 with test_tabs
@@ -23,7 +24,7 @@ fn middle_of(tab: BrowserTab, selector: Str) -> Point {
 fn hold_over(tab: BrowserTab, part: Str, other: Str) -> Point {
   tab.hover(css("{part} .ring"))
   tab.pointer_down()
-  seat = reading.place_of(tab, other)
+  seat = place_of(tab, other)
   for y in [seat.y + 20.0, seat.y] { tab.point_at(css("#cellar"), seat.x, y) }
   middle_of(tab, "{other} .ring")
 }
@@ -132,7 +133,7 @@ test "a scroll doesn't bring back a drag that Escape has abandoned" {
 test "a finger that lifts a part by resting on it, and never moves, swaps nothing" {
   tab = open_narrow(0)
   tab.drag(css("[data-plug='0'] .ring"), css("[data-plug='4'] .ring"))
-  seat = reading.place_of(tab, "[data-plug='2']")
+  seat = place_of(tab, "[data-plug='2']")
   tab.finger_down(css("#cellar"), seat.x, seat.y)
   wait(1s)
   expect middle_of(tab, ".outline").distance_to(middle_of(tab, "[data-plug='2'] .ring")) < 1.5

@@ -1,5 +1,6 @@
 import test_tabs { BrowserTab, css, wait }
-import ../reading { hold_key, open_street }
+import ../helpers/opening { open_street }
+import ../helpers/working { hold_key }
 
 with test_tabs
 

@@ -1,6 +1,8 @@
 // These are played on Contrary Wharf, whose slots 12 and 13 hold the spares.
 import test_tabs { css, open_tab }
-import ../reading { carry, expect_machine, lit_tubes, make, open_street, relay_in, swap }
+import ../helpers/opening { open_street }
+import ../helpers/reading { expect_machine, lit_tubes, relay_in }
+import ../helpers/working { carry, make, swap }
 import ../rules/machine { Change }
 import ../rules/streets
 

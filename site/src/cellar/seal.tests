@@ -1,6 +1,8 @@
 // The notice that the bus's bay is sealed.
 import test_tabs { BrowserTab, css, wait }
-import ../reading { make, marked_tick, open_phone, open_street }
+import ../helpers/opening { open_phone, open_street }
+import ../helpers/reading { marked_tick }
+import ../helpers/working { make }
 import ../rules/streets
 
 with test_tabs

@@ -1,9 +1,9 @@
 // These tests go by the shapes that are drawn, as a player does, and not by what they're called.
 import test_tabs { BrowserTab, css, wait }
+import ../helpers/opening { open_page, open_street }
+import ../helpers/reading { lit_tubes, number_in, numbers_in, place_of }
+import ../helpers/working { carry, crank, make }
 import ../point { polar }
-import ../reading {
-  carry, crank, lit_tubes, make, number_in, numbers_in, open_page, open_street, place_of,
-}
 import ../rules/relays { Relay }
 import ../rules/streets
 

@@ -1,14 +1,14 @@
 import random
 import test_tabs { BrowserTab, css, role, wait }
-import ../reading {
-  crank, crank_back, follow_hints, his_tube, make, numbers_in, open_page, open_street,
-}
+import ../helpers/opening { open_page, open_street }
+import ../helpers/reading { expect_machine, his_tube, numbers_in }
+import ../helpers/working { crank, crank_back, follow_hints, make, wait_for_delivery }
 import ../rules/cams
+import ../rules/game { Game }
 import ../rules/gears { Gear }
 import ../rules/machine { Machine }
 import ../rules/meddling { after_moves, random_change, random_moves }
 import ../rules/streets
-import ../rules/game { Game }
 
 // Whether a row has a lit block that starts at this tick and lasts this long.
 fn has_block(tab: BrowserTab, tag: Int, start: Int, ticks: Int) -> Bool {
@@ -263,13 +263,13 @@ test "nothing that's done on another street alters this one's machine, hawker or
       6 => follow_hints(other)
       7 => {
         other.press("p")
-        reading.wait_for_delivery(other)
+        wait_for_delivery(other)
       }
       else => make(other, random_change(streets.all[1].machine(), edit dice))
     }
 
     expect (drawn(tab, ".traveled"), drawn(tab, ".to-come"), his_tube(tab)) == before
-    reading.expect_machine(tab, streets.all[0].machine().after([change]))
+    expect_machine(tab, streets.all[0].machine().after([change]))
   }
 }
 

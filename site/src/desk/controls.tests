@@ -1,5 +1,7 @@
 import test_tabs { css, wait }
-import ../reading { hold_key, lit_tubes, numbers_in, open_page }
+import ../helpers/opening { open_page }
+import ../helpers/reading { lit_tubes, numbers_in }
+import ../helpers/working { hold_key }
 
 with test_tabs
 

@@ -1,5 +1,7 @@
 import test_tabs { BrowserTab, css, role }
-import ../reading { crank, his_tube, lit_tubes, make, open_street, swap }
+import ../helpers/opening { open_street }
+import ../helpers/reading { his_tube, lit_tubes }
+import ../helpers/working { crank, make, swap }
 import ../rules/game { Game }
 import ../rules/gears { cycle }
 import ../rules/machine { Change }

@@ -1,6 +1,8 @@
 import test_tabs { BrowserTab, css, role }
+import ../helpers/opening { open_street }
+import ../helpers/reading { lit_tubes, numbers_in, place_of }
+import ../helpers/working { crank, make }
 import ../point { polar }
-import ../reading { crank, lit_tubes, make, numbers_in, open_street, place_of }
 import ../rules/game { Game }
 import ../rules/meddling { random_moves }
 import ../rules/streets
