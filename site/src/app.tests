@@ -1,5 +1,5 @@
-import test_tabs { css, open_blank_tab, role, wait }
-import ./helpers/opening { open_page, open_street }
+import test_tabs { css, role, wait }
+import ./helpers/opening { Device, open_page, open_street, phone }
 import ./helpers/reading { fed_tubes, hawker_x, lit_tubes, numbers_in }
 import ./rules/streets
 
@@ -110,10 +110,7 @@ test "the page fits a phone, and the controls are on a laptop's first screen" {
 }
 
 test "all eight streets' buttons fit a phone, in one row" {
-  tab = open_blank_tab()
-  if each(false, true) { tab.add_touch_screen() }
-  tab.resize(390, 800)
-  tab.visit("/")
+  tab = open_page(device: Device { ..phone, height: 800, has_touch_screen: each(false, true) })
   boxes = List.filled_by(8, i => tab.bounding_box(role(:tab, streets.all[i].name)))
   for i, box in boxes {
     left = if i == 0 { 0.0 } else { boxes[i - 1].x + boxes[i - 1].width - 0.1 }
@@ -128,10 +125,7 @@ test "all eight streets' buttons fit a phone, in one row" {
 }
 
 test "every control fits a phone, with the two cranks side by side" {
-  tab = open_blank_tab()
-  if each(false, true) { tab.add_touch_screen() }
-  tab.resize(390, 800)
-  tab.visit("/")
+  tab = open_page(device: Device { ..phone, height: 800, has_touch_screen: each(false, true) })
   tab.click("Stop the motor")
   labels = [
     "Hint",

@@ -1,6 +1,6 @@
 // The crank is turned back here, on streets that have just been opened and stopped at tick 0.
 import test_tabs { BrowserTab, becomes_true, css, open_tab, role, wait }
-import ./helpers/opening { open_street }
+import ./helpers/opening { open_finished_route, open_street }
 import ./helpers/reading { expect_machine, fed_tubes, his_tube, lit_tubes, marked_tick, relay_in }
 import ./helpers/working { crank, crank_back, follow_hints, hold_key, make, wait_for_delivery }
 import ./rules/streets
@@ -99,7 +99,7 @@ test "the comma stops a running motor, and repeats as far as tick 0" {
 
 test "opening a street or reloading forgets the ticks, and the comma then leaves the motor running" {
   set_time_limit(2m)
-  tab = open_street(8)
+  tab = open_finished_route()
   crank(tab, 3)
   if each(false, true) {
     tab.reload()

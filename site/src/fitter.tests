@@ -1,5 +1,5 @@
-import test_tabs { BrowserTab, css, open_blank_tab }
-import ./helpers/opening { open_page, open_street }
+import test_tabs { BrowserTab, css }
+import ./helpers/opening { Device, laptop, open_page, open_street }
 import ./helpers/working { make }
 import ./rules/streets
 
@@ -76,7 +76,6 @@ test "the whole of every hint is in view in a window of 1280 by 800" {
   number = each(0..streets.count)
   street = streets.all[number]
   tab = open_street(number)
-  tab.resize(1280, 800)
   for change in street.solution {
     expect_hint_in_view(tab)
     make(tab, change)
@@ -97,13 +96,7 @@ test "the whole of every hint is in view in a window of 1280 by 800" {
 
 test "a hint that names two sockets is in view beside a touch screen's larger buttons too" {
   set_time_limit(2m)
-  tab = open_blank_tab()
-  tab.add_touch_screen()
-  tab.resize(1280, 800)
-  tab.visit("/")
-  tab.store(:local, "progress", `{"streets_done": 5}`)
-  tab.reload()
-  tab.press("p")
+  tab = open_street(5, device: Device { ..laptop, has_touch_screen: true })
   for change in streets.all[5].solution[..3] { make(tab, change) }
   expect_hint_in_view(tab)
   expect tab.has_text(

@@ -1,7 +1,7 @@
 // The button of the street that's being played opens it afresh.
 import random
-import test_tabs { BrowserTab, becomes_true, css, open_tab, role, wait }
-import ./helpers/opening { open_phone, open_street }
+import test_tabs { BrowserTab, becomes_true, css, role, wait }
+import ./helpers/opening { open_finished_route, open_street, phone }
 import ./helpers/reading { expect_machine, his_tube, marked_tick }
 import ./helpers/working { crank, follow_hints, make }
 import ./rules/machine { Change }
@@ -85,15 +85,8 @@ fn all_that_shows(tab: BrowserTab) -> (Text, F64, List<Text>, List<Text>, Text?,
 test "from any state, it does just what coming back from another street does, and saves nothing" {
   set_time_limit(3m)
   seed = u64(each(0..8))
-  tabs = ["staying", "leaving"].map(browser => open_tab("/", browser: browser))
-  for tab in tabs {
-    tab.set_frame_rate(7)
-    tab.store(:local, "progress", `{"streets_done": 8}`)
-    tab.reload()
-    tab.press("p")
-    play_about(tab, seed)
-  }
-
+  tabs = ["staying", "leaving"].map(browser => open_finished_route(browser: browser))
+  for tab in tabs { play_about(tab, seed) }
   saved = tabs[0].stored(:local, "logbooks")
   own_button = role(:tab, "Lantern Row")
   for name in ["Wet Market", "Lantern Row"] { tabs[1].click(role(:tab, name)) }
@@ -109,7 +102,7 @@ test "from any state, it does just what coming back from another street does, an
 }
 
 test "it takes a phone's cellar back to the motor, as a visit to another street does" {
-  tab = open_phone(0)
+  tab = open_street(0, device: phone)
   tab.scroll_by(css("#cellar-frame"), 300, 0)
   expect tab.bounding_box(css("#cellar")).x == -300.0
   tab.tap(role(:tab, "Lantern Row"))

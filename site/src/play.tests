@@ -107,9 +107,7 @@ test "with no room to save, the player is told, and can still tinker and undo" {
 test "a saved change that no player could make is passed over" {
   changes = [`"swap_gears":[0,4]`, `"file":[4,0]`, `"swap_wires":[0,99]`, `"file":[1,6]`]
   list = changes.map(change => `{"changed":{` + change + "}}").join(",")
-  tab = open_page()
-  tab.store(:local, "logbooks", `{"by_street":[[0,[` + list + "]]]}")
-  tab.reload()
+  tab = open_page(logbooks: `{"by_street":[[0,[` + list + "]]]}")
   expect_machine(tab, streets.all[0].machine().after([:file(1, 6)]))
 }
 
@@ -118,4 +116,16 @@ test "logbooks that can't be read don't cost the streets that are done" {
   tab.store(:local, "logbooks", "bun")
   tab.reload()
   expect_machine(tab, streets.all[2].machine())
+}
+
+test "a page that's open carries on when a forged or senseless save arrives from another tab" {
+  tab = opening.open_street(5)
+  changes = [
+    `"swap_gears":[0,5]`, `"file":[5,1]`, `"swap_wires":[0,99]`, `"swap_relays":[12,10]`,
+    `"swap_relays":[3,14]`, `"swap_relays":[3,12]`,
+  ]
+  list = changes.map(change => `{"changed":{` + change + "}}").join(",")
+  tab.store(:local, "logbooks", `{"by_street":[[5,[` + list + "]]]}")
+  tab.store(:local, "progress", each("bun", `{"streets_done": 9}`))
+  expect_machine(tab, streets.all[5].machine().after([:swap_relays(3, 12)]))
 }

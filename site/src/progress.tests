@@ -1,5 +1,5 @@
 import test_tabs { BrowserTab, css, role, wait }
-import ./helpers/opening { open_page, open_street }
+import ./helpers/opening { open_page, open_street, streets_done }
 import ./helpers/reading { expect_machine, fed_tubes, lit_tubes }
 import ./helpers/working { crank, follow_hints, make, wait_for_delivery }
 import ./rules/machine { Change }
@@ -8,13 +8,6 @@ import ./rules/streets
 with test_tabs
 
 fn street_shown(tab: BrowserTab) -> Text { tab.texts(css(".street-name strong"))[0] }
-
-fn open_with_save(text: Str) -> BrowserTab {
-  tab = open_page()
-  tab.store(:local, "progress", text)
-  tab.reload()
-  tab
-}
 
 test "each street can be played to its receipt, which leads to the next" {
   set_time_limit(3m)
@@ -33,7 +26,7 @@ test "each street can be played to its receipt, which leads to the next" {
     "499,999,999 500,000,000 1",
     "9,999,999,999 10,000,000,000 1",
   ]
-  tab = open_with_save("\{\"streets_done\": {done}}")
+  tab = open_page(progress: streets_done(done))
   expect street_shown(tab) == names[done]
   follow_hints(tab)
   tab.click("Fast")
@@ -51,7 +44,7 @@ test "each street can be played to its receipt, which leads to the next" {
 
 test "a player who finished the five old streets finds Contrary Wharf, and the way there" {
   set_time_limit(2m)
-  tab = open_with_save(`{"streets_done": 5}`)
+  tab = open_page(progress: streets_done(5))
   expect street_shown(tab) == "Contrary Wharf"
   expect tab.texts(css(".stop.paid")) == ["1", "2", "3", "4", "5"]
   tab.click(role(:tab, "Terminus Parade"))
@@ -64,13 +57,13 @@ test "a player who finished the five old streets finds Contrary Wharf, and the w
 }
 
 test "a street can't be chosen until the bus has gone there" {
-  tab = open_with_save(`{"streets_done": 1}`)
+  tab = open_page(progress: streets_done(1))
   expect tab.is_enabled(role(:tab, "Wet Market")) and tab.is_disabled(role(:tab, "Diversion Road"))
 }
 
 test "a look at an earlier street loses no work, and replaying it loses no progress" {
   set_time_limit(2m)
-  tab = open_with_save(`{"streets_done": 4}`)
+  tab = open_page(progress: streets_done(4))
   tab.click("Gym cam: file off lobe 6")
   tab.press_in("Wire 12: the flicked toothbrush", "enter")
   tab.click(role(:tab, "Lantern Row"))
@@ -84,7 +77,7 @@ test "a look at an earlier street loses no work, and replaying it loses no progr
 }
 
 test "a reload loses no work" {
-  tab = open_with_save(`{"streets_done": 4}`)
+  tab = open_page(progress: streets_done(4))
   tab.click("Gym cam: file off lobe 6")
   tab.reload()
   expect tab.is_visible("Gym cam: put back lobe 6")
@@ -102,7 +95,7 @@ test "a reload may take away a promised delivery, but it keeps every change" {
 }
 
 test "putting everything back can still be undone after a look at another street" {
-  tab = open_with_save(`{"streets_done": 4}`)
+  tab = open_page(progress: streets_done(4))
   tab.click("Gym cam: file off lobe 6")
   tab.click("Put everything back")
   tab.click(role(:tab, "Lantern Row"))
@@ -112,5 +105,5 @@ test "putting everything back can still be undone after a look at another street
 }
 
 test "a save that makes no sense starts the route again" {
-  expect street_shown(open_with_save(each("bun", `{"streets_done": 9}`))) == "Lantern Row"
+  expect street_shown(open_page(progress: each("bun", `{"streets_done": 9}`))) == "Lantern Row"
 }

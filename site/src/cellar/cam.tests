@@ -2,7 +2,7 @@
 // and 7.
 import random
 import test_tabs { BrowserTab, becomes_true, css, wait }
-import ../helpers/opening { open_phone }
+import ../helpers/opening { Device, open_street, phone }
 import ../helpers/reading { expect_machine, number_in, place_of }
 import ../point { Point }
 import ../rules/machine { Machine }
@@ -37,7 +37,7 @@ fn let_it_turn(tab: BrowserTab, places: F64) {
 }
 
 fn run_at_fast() -> BrowserTab {
-  tab = open_phone(0)
+  tab = open_street(0, device: phone)
   tab.click("Fast")
   tab.click("Start the motor")
   tab
@@ -87,11 +87,9 @@ test "on any cam, at any speed and however long it's held, a tap changes just wh
   set_time_limit(3m)
   number = each(0, 3, 7)
   var dice = random.new(u64(number)), expected = streets.all[number].machine()
-  tab = open_phone(number)
-  tab.set_frame_rate(15)
 
   // This is wide enough for every cam to be in reach.
-  tab.resize(960, 844)
+  tab = open_street(number, device: Device { ..phone, width: 960, frames_per_second: 15 })
   for _ in 0..24 {
     tab.click(["Slow", "Usual", "Fast"][dice.below(3)])
     if tab.is_visible("Start the motor") or dice.below(4) == 0 { tab.press("p") }

@@ -1,7 +1,7 @@
 // Scrolling during a drag, in a window that's too small for the cellar or the page.
 import random
 import test_tabs { BrowserTab, css, wait }
-import ../helpers/opening { open_street }
+import ../helpers/opening { Device, laptop, open_street }
 import ../helpers/reading { expect_machine, place_of }
 import ../point { Point }
 import ../rules/streets
@@ -9,9 +9,7 @@ import ../rules/streets
 with test_tabs
 
 fn open_narrow(number: Int) -> BrowserTab {
-  tab = open_street(number)
-  tab.resize(640, 900)
-  tab
+  open_street(number, device: Device { ..laptop, width: 640, height: 900 })
 }
 
 // Where something is in the window.

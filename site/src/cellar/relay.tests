@@ -84,9 +84,7 @@ test "swapped relays are saved, shared between tabs, undone and put back" {
 
 test "a saved swap of a sealed relay, or of one that isn't there, is passed over" {
   swaps = ["12,10", "11,13", "3,14", "3,12"].map(it => `{"changed":{"swap_relays":[` + it + "]}}")
-  tab = open_street(wharf)
-  tab.store(:local, "logbooks", `{"by_street":[[5,[` + swaps.join(",") + "]]]}")
-  tab.reload()
+  tab = open_street(wharf, logbooks: `{"by_street":[[5,[` + swaps.join(",") + "]]]}")
   expect_machine(tab, streets.all[wharf].machine().after([:swap_relays(3, 12)]))
 }
 

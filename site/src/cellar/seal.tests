@@ -1,6 +1,6 @@
 // The notice that the bus's bay is sealed.
 import test_tabs { BrowserTab, css, wait }
-import ../helpers/opening { open_phone, open_street }
+import ../helpers/opening { Device, laptop, open_street, phone }
 import ../helpers/reading { marked_tick }
 import ../helpers/working { make }
 import ../rules/streets
@@ -27,19 +27,18 @@ const within_reach = "button, .hotspot, .lobe, .relay, [data-row], .advice"
 
 // The notice is there once, all in the window, for a screen reader too, and it hides nothing that
 // can be pressed and no hint.
-fn expect_notice_in_the_clear(tab: BrowserTab, width: F64, height: F64) {
+fn expect_notice_in_the_clear(tab: BrowserTab, device: Device) {
   expect tab.count(notice()) == 1 and tab.count(css("[aria-live] *", text: words)) == 1
   box = tab.bounding_box(notice())
-  expect 0.0 <= box.x and box.x + box.width <= width
-  expect 0.0 <= box.y and box.y + box.height <= height
+  expect 0.0 <= box.x and box.x + box.width <= F64(device.width)
+  expect 0.0 <= box.y and box.y + box.height <= F64(device.height)
   expect tab.bounding_boxes(css(within_reach)).filter(it => it.overlaps(box)) == []
 }
 
 test "however the bay is pressed, the notice is in view and covers nothing" {
   set_time_limit(3m)
-  (number, is_phone) = (each(0, 7), each(false, true))
-  tab = if is_phone { open_phone(number) } else { open_street(number) }
-  (width, height) = if is_phone { (390.0, 844.0) } else { (1280.0, 800.0) }
+  (number, device) = (each(0, 7), each(laptop, phone))
+  tab = open_street(number, device: device)
   bay = streets.all[number].machine().sealed_bay()
   var sealed: List<Text> = [
     "[data-mount='{bay}'] .ring",
@@ -52,9 +51,9 @@ test "however the bay is pressed, the notice is in view and covers nothing" {
   for part in sealed {
     for _ in 0..2 { tab.click(css(part)) }
     wait(500ms)
-    expect_notice_in_the_clear(tab, width, height)
+    expect_notice_in_the_clear(tab, device)
     tab.scroll_by(css(".advice"), 0, 2000)
-    expect_notice_in_the_clear(tab, width, height)
+    expect_notice_in_the_clear(tab, device)
     tab.scroll_by(css(".advice"), 0, -2000)
     wait(5s)
     expect tab.count(notice()) == 0
@@ -63,7 +62,7 @@ test "however the bay is pressed, the notice is in view and covers nothing" {
 
 test "the notice moves nothing from under the pointer, whatever the forecast's length" {
   set_time_limit(2m)
-  tab = if each(false, true) { open_phone(0) } else { open_street(0) }
+  tab = open_street(0, device: each(laptop, phone))
   if each(false, true) {
     make(tab, :swap_wires(0, 5))
     expect tab.texts(css(".outlook")) == ["He can’t set off, since tube 1 never lights."]

@@ -1,5 +1,5 @@
 import test_tabs { BrowserTab, css, role }
-import ../helpers/opening { open_street }
+import ../helpers/opening { open_finished_route, open_street }
 import ../helpers/reading { lit_tubes, numbers_in, place_of }
 import ../helpers/working { crank, make }
 import ../point { polar }
@@ -111,7 +111,7 @@ test "through random meddling, there's one hawker, who's drawn where the rules h
   street = streets.all[number]
 
   // Coming from another street mustn't bring anything of it along.
-  tab = open_street(streets.count)
+  tab = open_finished_route()
   if number > 0 {
     tab.click(role(:tab, street.name))
     tab.click("Stop the motor")
