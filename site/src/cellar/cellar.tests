@@ -1,10 +1,14 @@
 import test_tabs { BrowserTab, css, wait }
 import ../helpers/opening { open_page, open_street }
-import ../helpers/reading { expect_machine, fed_tubes, lit_tubes, numbers_in }
+import ../helpers/reading { expect_machine, fed_tubes, lit_tubes, numbers_in, place_of }
+import ../helpers/working { start_drag }
+import ../point { Point }
 import ../rules/streets
 
 with test_tabs
 
+const spare_8_teeth = "[data-mount='5']"
+const spare_16_teeth = "[data-mount='6']"
 const wire_1 = "Wire 1: his left stride"
 const wire_3 = "Wire 3: the dipped chopsticks"
 
@@ -16,13 +20,6 @@ fn gears_shown(tab: BrowserTab) -> Text {
 }
 
 const gears_as_found = "16 16 - 16 16 8 16"
-
-fn start_drag(tab: BrowserTab, from: (F64, F64), to: (F64, F64)) {
-  tab.point_at(css("#cellar"), from.0, from.1)
-  tab.pointer_down()
-  tab.point_at(css("#cellar"), (from.0 + to.0) / 2.0, 150)
-  tab.point_at(css("#cellar"), to.0, to.1)
-}
 
 test "pressing one gear and then another swaps them" {
   tab = open_page()
@@ -95,18 +92,19 @@ test "the bus's bay says that it's sealed" {
 
 test "gears and plugs can be dragged" {
   tab = open_page()
-  start_drag(tab, (1220, 252), (650, 280))
+  start_drag(tab, spare_16_teeth, Point(650, 280))
   tab.pointer_up()
   expect gears_shown(tab) == "16 16 16 16 16 8 -"
-  start_drag(tab, (184, 62), (389, 62))
+  expect place_of(tab, "[data-plug='0']") == Point(183.8, 62)
+  start_drag(tab, "[data-plug='0']", Point(389, 62))
   tab.pointer_up()
   expect fed_tubes(tab) == [3, 4, 5, 9] and tab.count(css(".held")) == 0
 }
 
 test "a dragged part's outline follows the pointer, until it's put down" {
-  (from, number) = each(((1220.0, 112.0), "8"), ((389.0, 62.0), "3"))
+  (part, number) = each((spare_8_teeth, "8"), ("[data-plug='2']", "3"))
   tab = open_page()
-  start_drag(tab, from, (540, 200))
+  start_drag(tab, part, Point(540, 200))
   expect tab.texts(css(".outline")) == [number]
   expect numbers_in(tab, ".outline", "transform") == [540.0, 200.0]
   tab.pointer_up()
@@ -115,8 +113,10 @@ test "a dragged part's outline follows the pointer, until it's put down" {
 
 test "a gear goes back if it's dropped on nothing, on the sealed bay or where it came from" {
   tab = open_page()
-  for place in [(540.0, 120.0), (1057.0, 276.0), (1220.0, 112.0)] {
-    start_drag(tab, (1220, 112), place)
+  home = Point(1220, 112)
+  expect place_of(tab, spare_8_teeth) == home
+  for place in [Point(540, 120), Point(1057, 276), home] {
+    start_drag(tab, spare_8_teeth, place)
     tab.pointer_up()
     expect gears_shown(tab) == gears_as_found and tab.count(css(".held")) == 0
   }
@@ -151,12 +151,12 @@ test "a part that's dropped on any other is swapped with that one, or with none 
 
 test "Escape abandons a drag" {
   tab = open_page()
-  start_drag(tab, (1220, 252), (650, 280))
+  start_drag(tab, spare_16_teeth, Point(650, 280))
   tab.press("escape")
   expect tab.count(css(".outline")) == 0
   tab.pointer_up()
   expect gears_shown(tab) == gears_as_found
-  expect numbers_in(tab, "[data-mount='6']", "transform") == [1220.0, 252.0]
+  expect place_of(tab, spare_16_teeth) == Point(1220, 252)
 }
 
 test "a gear that's swapped in while the motor runs turns its cam at the true ratio" {

@@ -3,7 +3,7 @@ import math { pi }
 import test_tabs { BrowserTab, css, wait }
 import ../helpers/opening { open_page, open_street }
 import ../helpers/reading { number_in, numbers_in, place_of }
-import ../helpers/working { carry, crank, make }
+import ../helpers/working { bare_spot, crank, make, start_drag }
 import ../point { Point }
 import ../rules/streets
 
@@ -101,7 +101,7 @@ test "the ratios hold through a swap and an undo, while the motor runs" {
 test "every cam that turns has gears in mesh to turn it, in the middle of a drag" {
   set_time_limit(2m)
   tab = open_street(0)
-  carry(tab, each("[data-mount='1']", "[data-mount='5']"))
+  start_drag(tab, each("[data-mount='1']", "[data-mount='5']"), bare_spot)
   expect_true_ratios(tab, () => crank(tab, 2))
 }
 

@@ -3,6 +3,7 @@ import random
 import test_tabs { BrowserTab, css, wait }
 import ../helpers/opening { Device, laptop, open_street }
 import ../helpers/reading { expect_machine, place_of }
+import ../helpers/working { start_drag }
 import ../point { Point }
 import ../rules/streets
 
@@ -18,15 +19,6 @@ fn middle_of(tab: BrowserTab, selector: Str) -> Point {
   Point(box.x + box.width / 2.0, box.y + box.height / 2.0)
 }
 
-// Drags one part over another and keeps hold of it. Returns where the pointer is.
-fn hold_over(tab: BrowserTab, part: Str, other: Str) -> Point {
-  tab.hover(css("{part} .ring"))
-  tab.pointer_down()
-  seat = place_of(tab, other)
-  for y in [seat.y + 20.0, seat.y] { tab.point_at(css("#cellar"), seat.x, y) }
-  middle_of(tab, "{other} .ring")
-}
-
 // Scrolls the cellar across and the page down, with the pointer still.
 fn scroll(tab: BrowserTab, across: F64, down: F64) {
   if across != 0.0 { tab.scroll_by(css("#cellar-frame"), across, 0) }
@@ -36,7 +28,8 @@ fn scroll(tab: BrowserTab, across: F64, down: F64) {
 
 test "a plug is swapped with the one that has been scrolled under the pointer" {
   tab = open_narrow(0)
-  pointer = hold_over(tab, "[data-plug='0']", "[data-plug='4']")
+  start_drag(tab, "[data-plug='0']", place_of(tab, "[data-plug='4']"))
+  pointer = middle_of(tab, "[data-plug='4'] .ring")
   scroll(tab, middle_of(tab, "[data-plug='6'] .ring").x - pointer.x, 0)
   expect middle_of(tab, ".outline").distance_to(pointer) < 1.5
   tab.pointer_up()
@@ -45,7 +38,8 @@ test "a plug is swapped with the one that has been scrolled under the pointer" {
 
 test "a plug goes back if the page has been scrolled until the pointer is well below the plugs" {
   tab = open_narrow(0)
-  pointer = hold_over(tab, "[data-plug='0']", "[data-plug='4']")
+  start_drag(tab, "[data-plug='0']", place_of(tab, "[data-plug='4']"))
+  pointer = middle_of(tab, "[data-plug='4'] .ring")
   scroll(tab, 0, 80)
   expect middle_of(tab, "[data-plug='4'] .ring").y == pointer.y - 80.0
   tab.pointer_up()
@@ -82,7 +76,8 @@ test "through any scrolling the outline stays under the pointer, and the drop go
       .filled_by(count, n => n)
       .filter(n => middle_of(tab, "[data-{kind}='{n}'] .ring").x < 600.0)
     (from, over) = (in_view[dice.below(in_view.size)], in_view[dice.below(in_view.size)])
-    pointer = hold_over(tab, "[data-{kind}='{from}']", "[data-{kind}='{over}']")
+    start_drag(tab, "[data-{kind}='{from}']", place_of(tab, "[data-{kind}='{over}']"))
+    pointer = middle_of(tab, "[data-{kind}='{over}'] .ring")
     for _ in 0..2 {
       scroll(tab, F64(dice.below(300) - 60), [0.0, 0.0, 20.0, 60.0][dice.below(4)])
       expect middle_of(tab, ".outline").distance_to(pointer) < 5.0
@@ -108,7 +103,8 @@ test "through any scrolling the outline stays under the pointer, and the drop go
 test "a drop that's beyond the cellar's edge doesn't go to a part that's out of sight there" {
   tab = open_street(0)
   tab.resize(800, 900)
-  pointer = hold_over(tab, "[data-plug='0']", "[data-plug='6']")
+  start_drag(tab, "[data-plug='0']", place_of(tab, "[data-plug='6']"))
+  pointer = middle_of(tab, "[data-plug='6'] .ring")
 
   // A test's pointer can't leave the window, so the window leaves the pointer.
   tab.resize(640, 900)
@@ -120,7 +116,7 @@ test "a drop that's beyond the cellar's edge doesn't go to a part that's out of 
 
 test "a scroll doesn't bring back a drag that Escape has abandoned" {
   tab = open_narrow(0)
-  _ = hold_over(tab, "[data-plug='0']", "[data-plug='4']")
+  start_drag(tab, "[data-plug='0']", place_of(tab, "[data-plug='4']"))
   tab.press("escape")
   scroll(tab, 154, 0)
   expect tab.count(css(".outline")) == 0

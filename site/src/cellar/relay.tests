@@ -2,7 +2,7 @@
 import test_tabs { css, open_tab }
 import ../helpers/opening { open_street }
 import ../helpers/reading { expect_machine, lit_tubes, relay_in }
-import ../helpers/working { carry, make, swap }
+import ../helpers/working { bare_spot, make, start_drag, swap }
 import ../rules/machine { Change }
 import ../rules/streets
 
@@ -41,7 +41,7 @@ test "a relay that's dropped on any other is swapped with that one, or with none
 
 test "a relay stays at work in its socket while its outline is dragged" {
   tab = open_street(wharf)
-  carry(tab, "[data-relay='8']")
+  start_drag(tab, "[data-relay='8']", bare_spot)
   expect tab.attribute(css(".outline path"), "d")
     == tab.attribute(css("[data-relay='8'] .case"), "d")
   expect relay_in(tab, 8) == :slow and lit_tubes(tab).has(9)

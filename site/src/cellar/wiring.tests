@@ -2,7 +2,7 @@
 import test_tabs { BrowserTab, css, wait }
 import ../helpers/opening { open_page, open_street }
 import ../helpers/reading { lit_tubes, number_in, numbers_in, place_of }
-import ../helpers/working { carry, crank, make }
+import ../helpers/working { bare_spot, crank, make, start_drag }
 import ../point { polar }
 import ../rules/relays { Relay }
 import ../rules/streets
@@ -126,7 +126,7 @@ test "the contacts keep up with the cams between ticks, while the motor runs" {
 
 test "a lit tube's wire still reaches its contact while its plug is being dragged" {
   tab = open_street(0)
-  carry(tab, "[data-plug='0']")
+  start_drag(tab, "[data-plug='0']", bare_spot)
   expect lit_tubes(tab).has(1)
   expect numbers_in(tab, "[data-wire='0'] .strand", "d")[6..]
     == numbers_in(tab, "[data-contact='0']", "transform")
@@ -135,7 +135,7 @@ test "a lit tube's wire still reaches its contact while its plug is being dragge
 test "every lit tube can be traced to its lobe in the middle of a drag" {
   set_time_limit(2m)
   tab = open_street(0)
-  carry(tab, each("[data-plug='2']", "[data-plug='6']", "[data-mount='1']"))
+  start_drag(tab, each("[data-plug='2']", "[data-plug='6']", "[data-mount='1']"), bare_spot)
   crank(tab, 4)
   expect traced_tubes(tab) == lit_tubes(tab)
 }

@@ -1,5 +1,6 @@
 // Helpers that work the page, as a player would.
 import test_tabs { BrowserTab, becomes_true, css }
+import ../point { Point }
 import ../rules/machine { Change }
 
 pub fn crank(tab: BrowserTab, ticks: Int) {
@@ -23,11 +24,16 @@ pub fn swap(tab: BrowserTab, part: Str, other: Str) {
   tab.press_in(other, "enter")
 }
 
-// Drags a part to a bare spot in the cellar, and keeps hold of it.
-pub fn carry(tab: BrowserTab, part: Str) {
+// Nothing that's dropped here is near a gear, a plug or a relay.
+pub const bare_spot = Point(120, 200)
+
+// Drags a gear, a plug or a relay to a point in the cellar's picture, and keeps hold of it.
+pub fn start_drag(tab: BrowserTab, part: Str, to: Point) {
   tab.hover(css("{part} .ring"))
   tab.pointer_down()
-  for y in [150.0, 200.0] { tab.point_at(css("#cellar"), 120, y) }
+
+  // The first move lifts the part, even if it's being taken back to where it came from.
+  for y in [to.y + 20.0, to.y] { tab.point_at(css("#cellar"), to.x, y) }
   expect tab.count(css("{part} .held")) == 1
 }
 
