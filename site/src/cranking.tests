@@ -1,7 +1,8 @@
 // The crank is turned back here, on streets that have just been opened and stopped at tick 0.
 import test_tabs { BrowserTab, becomes_true, css, open_tab, role, wait }
+import ./helpers/charting { marked_tick }
 import ./helpers/opening { open_finished_route, open_street }
-import ./helpers/reading { expect_machine, fed_tubes, his_tube, lit_tubes, marked_tick, relay_in }
+import ./helpers/reading { expect_machine, fed_tubes, his_tube, lit_tubes, relay_in }
 import ./helpers/working { crank, crank_back, follow_hints, hold_key, make, wait_for_delivery }
 import ./rules/streets
 

@@ -1,8 +1,9 @@
 // The button of the street that's being played opens it afresh.
 import random
 import test_tabs { BrowserTab, becomes_true, css, role, wait }
+import ./helpers/charting { marked_tick }
 import ./helpers/opening { open_finished_route, open_street, phone }
-import ./helpers/reading { expect_machine, his_tube, marked_tick }
+import ./helpers/reading { expect_machine, his_tube }
 import ./helpers/working { crank, follow_hints, make }
 import ./rules/machine { Change }
 import ./rules/meddling { random_change }

@@ -1,7 +1,8 @@
 // Contrary Wharf is played here from tick 0, with the motor stopped and him in tube 1.
 import test_tabs { BrowserTab, css }
+import ./helpers/charting { block_at, chart_row, named_relays }
 import ./helpers/opening { open_street }
-import ./helpers/reading { his_tube, lit_tubes, number_in, relay_in }
+import ./helpers/reading { his_tube, lit_tubes, relay_in }
 import ./helpers/working { crank, make }
 import ./rules/machine { Change }
 
@@ -32,27 +33,6 @@ fn cam_contact(bay: Int, side: Int) -> Text { "[data-bay='{bay}'] .closed[data-f
 fn relay_contact(slot: Int) -> Text { "[data-relay='{slot}'] .closed" }
 
 fn tube(tag: Int) -> Text { ".tube[data-tube='{tag - 1}'] .lit" }
-
-// A row of the chart, with a # for each tick at which it's filled in.
-fn chart_row(tab: BrowserTab, tag: Int, ticks: Int) -> Text {
-  var row = ""
-  while row.size < ticks {
-    block = "[data-row='{tag - 1}'] .lit rect[x='{212 + row.size * 11}']"
-    if tab.count(css(block)) == 0 {
-      row.add(".")
-    } else {
-      row.add("#".repeat(number_in(tab, block, "width").to_int_clamped(0, 1056) / 11))
-    }
-  }
-
-  row[..ticks]
-}
-
-// Each relay that the chart names, after its row's number.
-fn named_relays(tab: BrowserTab) -> List<Text> {
-  tags = List.filled_by(12, row => row + 1)
-  tags.flat_map(tag => tab.texts(css("[data-row='{tag - 1}'] .relay-name")).map(it => "{tag} {it}"))
-}
 
 test "each repair takes him further, and after the fifth he rides to the window" {
   set_time_limit(2m)
@@ -90,7 +70,7 @@ test "a contrary row's lobes can be filed until its tube is always lit, and put 
   set_time_limit(2m)
   tab = open_street(5)
   make(tab, five_repairs[0])
-  lobes = [0, 6, 12, 18].map(tick => css("[data-row='3'] rect[x='{212 + tick * 11}']"))
+  lobes = [0, 6, 12, 18].map(tick => block_at(4, tick))
   for lobe in lobes { tab.click(lobe) }
   expect tab.texts(css("[data-bay='1'] + g .number-filed")) == ["1", "3", "5", "7"]
   expect chart_row(tab, 4, 96) == "#".repeat(96) and watch(tab, 24, [tube(4)]) == ["#".repeat(24)]
@@ -111,7 +91,7 @@ test "a slow relay lights its tube at once, from the end of a cycle that hasn't 
 test "a click in a slow row files the lobe that lit it, and not the one that's passing then" {
   tab = open_street(5)
   make(tab, :swap_relays(1, 13))
-  tab.click(css("[data-row='1'] rect[x='212']"))
+  tab.click(block_at(2, 0))
   expect tab.is_visible("Bun stall cam: put back lobe 6") and not lit_tubes(tab).has(2)
 }
 

@@ -1,7 +1,7 @@
 // The notice that the bus's bay is sealed.
 import test_tabs { BrowserTab, css, wait }
+import ../helpers/charting { marked_tick }
 import ../helpers/opening { Device, laptop, open_street, phone }
-import ../helpers/reading { marked_tick }
 import ../helpers/working { make }
 import ../rules/streets
 

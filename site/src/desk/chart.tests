@@ -1,7 +1,8 @@
 import random
 import test_tabs { BrowserTab, css, role, wait }
+import ../helpers/charting { block_at, bright_line, dim_line, has_fall, lit_ticks }
 import ../helpers/opening { open_page, open_street }
-import ../helpers/reading { expect_machine, his_tube, numbers_in }
+import ../helpers/reading { expect_machine, his_tube }
 import ../helpers/working { crank, crank_back, follow_hints, make, wait_for_delivery }
 import ../rules/cams
 import ../rules/game { Game }
@@ -9,12 +10,6 @@ import ../rules/gears { Gear }
 import ../rules/machine { Machine }
 import ../rules/meddling { after_moves, random_change, random_moves }
 import ../rules/streets
-
-// Whether a row has a lit block that starts at this tick and lasts this long.
-fn has_block(tab: BrowserTab, tag: Int, start: Int, ticks: Int) -> Bool {
-  block = "rect[x='{212 + start * 11}'][width='{ticks * 11}']"
-  tab.count(css("[data-row='{tag - 1}'] .lit {block}")) == 1
-}
 
 test "his line is made of whole stays, each with the way that it ends" {
   expect tape.stays(streets.all[0].start()) == [
@@ -95,20 +90,20 @@ test "his line shows every step and fall of the next cycle, and no others" (
 test "the chart shows each lobe at its time, and follows a change of gear" with test_tabs {
   tab = open_page()
   expect tab.texts(css("[data-row='2'] .block-raised")).join("") == "23567".repeat(4)
-  expect has_block(tab, 3, 3, 3) and has_block(tab, 3, 18, 3) and not has_block(tab, 3, 9, 3)
+  expect [3, 9, 18].map(tick => lit_ticks(tab, 3, tick)) == [3, none, 3]
   tab.press_in("Spare gear 1: 8 teeth", "enter")
   tab.press_in("Noodles gear: 16 teeth", "enter")
   expect tab.texts(css("[data-row='2'] .block-raised")).join("") == "23567".repeat(2)
-  expect has_block(tab, 3, 6, 6) and has_block(tab, 4, 18, 6)
+  expect lit_ticks(tab, 3, 6) == 6 and lit_ticks(tab, 4, 18) == 6
 }
 
 test "the chart marks where he'll fall, and the report says why" with test_tabs {
   tab = open_page()
-  expect tab.count(css(".fall[d^='M{212 + 21 * 11} 77 ']")) == 1
+  expect has_fall(tab, 3, 21)
   expect tab.texts(css(".outlook"))
     == ["He reaches tube 3, the dipped chopsticks. Tube 4 lights 3 ticks too soon."]
   tab.click("Noodles cam: file off lobe 7")
-  expect tab.count(css(".fall[d^='M{212 + 24 * 11} 97 ']")) == 1
+  expect has_fall(tab, 4, 24)
   expect tab.texts(css(".outlook"))
     == ["He reaches tube 4, the raised chopsticks. Tube 5 is stuck on."]
 }
@@ -116,43 +111,22 @@ test "the chart marks where he'll fall, and the report says why" with test_tabs 
 test "a fall on the cycle's last tick is marked too" with test_tabs {
   tab = open_street(0)
   make(tab, :swap_wires(0, 6))
-  expect tab.count(css(".fall[d^='M{212 + 96 * 11} 37 ']")) == 1
-}
-
-// One part of his line as it's drawn, such as "3:12-21" for a stay in tube 3, and "×21" for a fall.
-fn drawn(tab: BrowserTab, part: Str) -> Text {
-  var marks = List<Text>()
-  for n in 1..=tab.count(css("{part} > path")) {
-    path = "{part} > path:nth-child({n})"
-    numbers = numbers_in(tab, path, "d")
-    (tick, tag) = ((numbers[0] - 212.0) / 11.0, (numbers[1] - 17.0) / 20.0)
-    marks.push(
-      if tab.count(css("{path}.fall")) == 1 {
-        "×{tick}"
-      } else if tab.count(css("{path}[d*='V']")) == 1 {
-        "step"
-      } else {
-        "{tag}:{tick}-{(numbers[2] - 212.0) / 11.0}"
-      }
-    )
-  }
-
-  marks.join(" ")
+  expect has_fall(tab, 1, 96)
 }
 
 const second_trip = "1:48-54 step 2:54-60 step 3:60-69 ×69"
 
 test "his line is dim where he has been, with its falls, and bright where he'll go" with test_tabs {
   tab = open_street(0)
-  expect drawn(tab, ".traveled") == ""
+  expect dim_line(tab) == ""
   crank(tab, 14)
-  expect drawn(tab, ".traveled") == "1:0-6 step 2:6-12 step 3:12-14"
-  expect drawn(tab, ".to-come") == "3:14-21 ×21 {second_trip}"
+  expect dim_line(tab) == "1:0-6 step 2:6-12 step 3:12-14"
+  expect bright_line(tab) == "3:14-21 ×21 {second_trip}"
   crank(tab, 6)
-  expect drawn(tab, ".to-come") == "3:20-21 ×21 {second_trip}" and his_tube(tab) == ["3"]
+  expect bright_line(tab) == "3:20-21 ×21 {second_trip}" and his_tube(tab) == ["3"]
   crank(tab, 1)
-  expect drawn(tab, ".traveled") == "1:0-6 step 2:6-12 step 3:12-21 ×21"
-  expect drawn(tab, ".to-come") == second_trip and his_tube(tab) == []
+  expect dim_line(tab) == "1:0-6 step 2:6-12 step 3:12-21 ×21"
+  expect bright_line(tab) == second_trip and his_tube(tab) == []
   expect tab.has_text(
     css("#chart p"),
     "The dim line is where he has been, the bright line is where",
@@ -166,22 +140,22 @@ test "after a change, the next cycle's part of his line is bright, though it's l
   crank(tab, 8)
   make(tab, :swap_wires(6, 7))
   crank(tab, 6)
-  expect drawn(tab, ".traveled") == "2:8-12 step 3:12-14"
-  expect drawn(tab, ".to-come") == "3:14-21 ×21 {second_trip} 1:0-6 step 2:6-8"
+  expect dim_line(tab) == "2:8-12 step 3:12-14"
+  expect bright_line(tab) == "3:14-21 ×21 {second_trip} 1:0-6 step 2:6-8"
   crank(tab, 81)
-  expect drawn(tab, ".to-come") == "1:0-6 step 2:6-8"
+  expect bright_line(tab) == "1:0-6 step 2:6-8"
   crank(tab, 1)
-  expect drawn(tab, ".traveled") == ""
+  expect dim_line(tab) == ""
 }
 
 test "the part of his line that's cranked back is bright again, and the line holds still"
     with test_tabs {
   tab = open_street(0)
   crank(tab, 7)
-  expect drawn(tab, ".traveled") == "1:0-6 step 2:6-7"
+  expect dim_line(tab) == "1:0-6 step 2:6-7"
   crank_back(tab, 2)
-  expect drawn(tab, ".traveled") == "1:0-5"
-  expect drawn(tab, ".to-come") == "1:5-6 step 2:6-12 step 3:12-21 ×21 {second_trip}"
+  expect dim_line(tab) == "1:0-5"
+  expect bright_line(tab) == "1:5-6 step 2:6-12 step 3:12-21 ×21 {second_trip}"
 }
 
 test "cranking back from tick 0 brings back the line of the cycle before" with test_tabs {
@@ -190,12 +164,12 @@ test "cranking back from tick 0 brings back the line of the cycle before" with t
   crank(tab, 50)
   make(tab, :swap_wires(6, 7))
   crank(tab, 46)
-  expect drawn(tab, ".traveled") == ""
+  expect dim_line(tab) == ""
   crank_back(tab, 1)
-  expect drawn(tab, ".traveled") == "1:50-54 step 2:54-60 step 3:60-69 ×69"
+  expect dim_line(tab) == "1:50-54 step 2:54-60 step 3:60-69 ×69"
   crank_back(tab, 27)
-  expect drawn(tab, ".traveled") == "1:50-54 step 2:54-60 step 3:60-68"
-  expect drawn(tab, ".to-come") == "3:68-69 ×69 1:0-6 step 2:6-12 step 3:12-21 ×21 1:48-50"
+  expect dim_line(tab) == "1:50-54 step 2:54-60 step 3:60-68"
+  expect bright_line(tab) == "3:68-69 ×69 1:0-6 step 2:6-12 step 3:12-21 ×21 1:48-50"
 }
 
 test "cranked back past a change, his line shows what the changed machine will do" with test_tabs {
@@ -203,10 +177,10 @@ test "cranked back past a change, his line shows what the changed machine will d
   crank(tab, 22)
   make(tab, :file(1, 6))
   crank_back(tab, 5)
-  expect drawn(tab, ".traveled") == ""
-  expect drawn(tab, ".to-come").starts_with("3:17-18 step 4:18-24 ×24")
+  expect dim_line(tab) == ""
+  expect bright_line(tab).starts_with("3:17-18 step 4:18-24 ×24")
   crank(tab, 2)
-  expect drawn(tab, ".traveled") == "3:17-18 step 4:18-19"
+  expect dim_line(tab) == "3:17-18 step 4:18-19"
 }
 
 test "none of his line is bright once he's at the window" with test_tabs {
@@ -214,9 +188,9 @@ test "none of his line is bright once he's at the window" with test_tabs {
   tab = open_street(0)
   follow_hints(tab)
   crank(tab, 53)
-  expect drawn(tab, ".to-come") == "9:53-54 step 10:54-55"
+  expect bright_line(tab) == "9:53-54 step 10:54-55"
   crank(tab, 1)
-  expect drawn(tab, ".to-come") == "" and drawn(tab, ".traveled").ends_with("9:48-54 step 10:54-55")
+  expect bright_line(tab) == "" and dim_line(tab).ends_with("9:48-54 step 10:54-55")
 }
 
 // Lantern Row, which is done, stopped at tick 0, and a second tab that's stopped on Wet Market.
@@ -238,12 +212,12 @@ test "work on another street, in another tab, leaves his trip on the chart, even
   crank(tab, if is_won { 54 } else { 30 })
   wait(6s)
   expect tab.is_visible(css(".receipt")) == is_won
-  trip = drawn(tab, ".traveled")
+  trip = dim_line(tab)
   expect trip.starts_with("1:0-6 step 2:6-12")
   expect trip.ends_with(if is_won { "9:48-54 step 10:54-55" } else { "3:12-21 ×21" })
   for button in ["Cobbler cam: file off lobe 1", "Undo"] {
     other.click(button)
-    expect drawn(tab, ".traveled") == trip
+    expect dim_line(tab) == trip
   }
 }
 
@@ -255,7 +229,7 @@ test "nothing that's done on another street alters this one's machine, hawker or
   change = random_change(streets.all[0].machine(), edit dice)
   make(tab, change)
   crank(tab, 5 + dice.below(40))
-  before = (drawn(tab, ".traveled"), drawn(tab, ".to-come"), his_tube(tab))
+  before = (dim_line(tab), bright_line(tab), his_tube(tab))
   for step in 0..8 {
     match step {
       3 => other.press("ctrl+z")
@@ -268,7 +242,7 @@ test "nothing that's done on another street alters this one's machine, hawker or
       else => make(other, random_change(streets.all[1].machine(), edit dice))
     }
 
-    expect (drawn(tab, ".traveled"), drawn(tab, ".to-come"), his_tube(tab)) == before
+    expect (dim_line(tab), bright_line(tab), his_tube(tab)) == before
     expect_machine(tab, streets.all[0].machine().after([change]))
   }
 }
@@ -278,8 +252,8 @@ test "a change to this street, in another tab, starts his line afresh" with test
   crank(tab, 30)
   other.click(role(:tab, "Lantern Row"))
   other.click("Noodles cam: file off lobe 7")
-  expect tab.is_visible("Noodles cam: put back lobe 7") and drawn(tab, ".traveled") == ""
-  expect drawn(tab, ".to-come").starts_with("1:48-54 step 2:54-60 step 3:60-66 step 4:66-72 ×72")
+  expect tab.is_visible("Noodles cam: put back lobe 7") and dim_line(tab) == ""
+  expect bright_line(tab).starts_with("1:48-54 step 2:54-60 step 3:60-66 step 4:66-72 ×72")
 }
 
 test "a delivery is final on the chart too, though another tab plays the street again"
@@ -288,17 +262,17 @@ test "a delivery is final on the chart too, though another tab plays the street 
   (tab, other) = open_two_streets()
   follow_hints(tab)
   crank(tab, 54)
-  trip = drawn(tab, ".traveled")
+  trip = dim_line(tab)
   other.click(role(:tab, "Lantern Row"))
   other.click("Noodles cam: file off lobe 2")
-  expect trip.starts_with("1:0-6") and drawn(tab, ".traveled") == trip
+  expect trip.starts_with("1:0-6") and dim_line(tab) == trip
 }
 
 test "a click on a block files the cam that the tube is wired to" with test_tabs {
   tab = open_page()
   tab.press_in("Wire 1: his left stride", "enter")
   tab.press_in("Wire 3: the dipped chopsticks", "enter")
-  tab.click(css("[data-row='0'] rect[x='{212 + 18 * 11}']"))
+  tab.click(block_at(1, 18))
   expect tab.is_visible("Noodles cam: put back lobe 7")
 }
 
@@ -308,7 +282,7 @@ test "a relay's name fits between any tube's name and the blocks" with test_tabs
   make(tab, :swap_relays(0, tubes))
   expect tab.texts(css("[data-row='0'] .relay-name")) == ["contrary"]
   label = tab.bounding_box(css("[data-row='0'] .relay-name"))
-  expect label.x + label.width < tab.bounding_box(css("[data-row='0'] rect[x='212']")).x
+  expect label.x + label.width < tab.bounding_box(block_at(1, 0)).x
   for row in 0..tubes {
     name = tab.bounding_box(css("[data-row='{row}'] .tube-name"))
     expect name.x + name.width < label.x

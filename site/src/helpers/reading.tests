@@ -4,9 +4,6 @@ import ../point { Point }
 import ../rules/machine { Machine }
 import ../rules/relays { Relay }
 
-// The tick that the chart's marker is on.
-pub fn marked_tick(tab: BrowserTab) -> F64 { (number_in(tab, "#chart .now", "d") - 217.5) / 11.0 }
-
 // The numbers in an attribute such as "translate(3px, 4px) rotate(5deg)".
 pub fn numbers_in(tab: BrowserTab, selector: Str, attribute: Str) -> List<F64> {
   text = tab.attribute(css(selector), attribute) else panic("{selector} has no {attribute}")
