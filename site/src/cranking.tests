@@ -2,7 +2,7 @@
 import test_tabs { BrowserTab, becomes_true, css, open_tab, role, wait }
 import ./helpers/charting { marked_tick }
 import ./helpers/opening { open_finished_route, open_street }
-import ./helpers/reading { expect_machine, fed_tubes, his_tube, lit_tubes, relay_in }
+import ./helpers/reading { advice_line, expect_machine, fed_tubes, his_tube, lit_tubes, relay_in }
 import ./helpers/working { crank, crank_back, follow_hints, hold_key, make, wait_for_delivery }
 import ./rules/streets
 
@@ -177,7 +177,7 @@ test "tabs keep their own ticks, and a change from either drops him from a tube 
   meddler.click("Bun stall cam: file off lobe 1")
   crank_back(tab, 2)
   expect is_on_the_pavement(tab) and lit_tubes(tab).has(3)
-  expect tab.has_text(css(".advice"), "He fell because the changed clockwork")
+  expect advice_line(tab).contains("He fell because the changed clockwork")
   meddler.click("Undo")
   crank_back(tab, 1)
   expect his_tube(tab) == ["3"] and marked_tick(tab) == 19.0 and marked_tick(tabs[1]) == 0.0

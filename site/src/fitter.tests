@@ -1,5 +1,6 @@
 import test_tabs { BrowserTab, css }
 import ./helpers/opening { Device, laptop, open_page, open_street }
+import ./helpers/reading { advice_line, forecast_line }
 import ./helpers/working { make }
 import ./rules/streets
 
@@ -19,19 +20,19 @@ test "each hint rings the parts that it names, and doing as he says mends the st
   for (words, parts) in steps {
     expect tab.count(css(".hinted")) == 0
     tab.click("Hint")
-    expect tab.texts(css(".advice")) == ["The night fitter says: “{words}”"]
+    expect advice_line(tab) == "The night fitter says: “{words}”"
     expect tab.count(css(".hinted")) == parts.size
     for part in parts { tab.press_in(css(".hinted[aria-label='{part}']"), "enter") }
   }
 
-  expect tab.has_text(css(".outlook"), "That’s the timing") and tab.is_disabled("Hint")
+  expect forecast_line(tab).contains("That’s the timing") and tab.is_disabled("Hint")
 }
 
 test "he notices a lobe that shouldn't have been filed" {
   tab = open_page()
   tab.click("Bun stall cam: file off lobe 2")
   tab.press("h")
-  expect tab.has_text(css(".advice"), "Put lobe 2 back on the Bun stall cam.")
+  expect advice_line(tab).contains("Put lobe 2 back on the Bun stall cam.")
 }
 
 test "on Contrary Wharf he gives its five repairs, and names each relay by its kind and place" {
@@ -46,7 +47,7 @@ test "on Contrary Wharf he gives its five repairs, and names each relay by its k
 
   for i, change in streets.all[5].solution {
     tab.click("Hint")
-    expect tab.texts(css(".advice")) == ["The night fitter says: “{repairs[i]}”"]
+    expect advice_line(tab) == "The night fitter says: “{repairs[i]}”"
     if change is :swap_relays(a, b) {
       expect tab.count(css(".hinted")) == 2
       for slot in [a, b] { expect tab.count(css("[data-relay='{slot}'] .hinted")) == 1 }
@@ -87,10 +88,8 @@ test "the whole of every hint is in view in a window of 1280 by 800" {
       street.mended_machine().relays.find(:contrary) else panic("every such street has one")
     make(tab, :swap_relays(1, contrary))
     expect_hint_in_view(tab)
-    expect tab.has_text(
-      css(".advice"),
-      "contrary relay in the Bun stall bay’s right socket with the plain relay in",
-    )
+    expect advice_line(tab)
+      .contains("contrary relay in the Bun stall bay’s right socket with the plain relay in")
   }
 }
 
@@ -99,8 +98,6 @@ test "a hint that names two sockets is in view beside a touch screen's larger bu
   tab = open_street(5, device: Device { ..laptop, has_touch_screen: true })
   for change in streets.all[5].solution[..3] { make(tab, change) }
   expect_hint_in_view(tab)
-  expect tab.has_text(
-    css(".advice"),
-    "right socket with the slow relay in the Florist bay’s left socket",
-  )
+  expect advice_line(tab)
+    .contains("right socket with the slow relay in the Florist bay’s left socket")
 }

@@ -3,7 +3,7 @@ import random
 import test_tabs { BrowserTab, becomes_true, css, role, wait }
 import ./helpers/charting { marked_tick }
 import ./helpers/opening { open_finished_route, open_street, phone }
-import ./helpers/reading { expect_machine, his_tube }
+import ./helpers/reading { expect_machine, forecast_line, his_tube, notice }
 import ./helpers/working { crank, follow_hints, make }
 import ./rules/machine { Change }
 import ./rules/meddling { random_change }
@@ -25,7 +25,7 @@ test "a street's own button frees him from an arrow, and keeps the changes for U
   expect his_tube(tab) == ["8"]
   tab.click(role(:tab, "Mangle Lane"))
   expect_fresh_start(tab)
-  expect tab.has_text(css(".outlook"), "He’s held in the arrows.")
+  expect forecast_line(tab).contains("He’s held in the arrows.")
   expect becomes_true(1s, () => tab.is_enabled("Crank back one tick")) and marked_tick(tab) == 1.0
   for made in reverse 0..=3 {
     expect_machine(tab, streets.all[3].machine().after(changes[..made]))
@@ -44,8 +44,8 @@ test "during the sale or at the receipt, it brings back the broken street, which
   expect tab.is_visible(css(if is_at_receipt { ".receipt" } else { ".subtitle" }))
   tab.click(role(:tab, "Lantern Row"))
   expect_fresh_start(tab)
-  expect tab.texts(css(".outlook"))
-    == ["He reaches tube 3, the dipped chopsticks. Tube 4 lights 3 ticks too soon."]
+  expect forecast_line(tab)
+    == "He reaches tube 3, the dipped chopsticks. Tube 4 lights 3 ticks too soon."
   expect tab.is_disabled("Undo")
   expect tab.texts(css(".stop.paid")) == ["1"] and tab.is_enabled(role(:tab, "Wet Market"))
   always(() => tab.count(css(".receipt, .subtitle, .bus-gone")) == 0, () => wait(7s))
@@ -77,7 +77,7 @@ fn all_that_shows(tab: BrowserTab) -> (Text, F64, List<Text>, List<Text>, Text?,
     tab.screen(),
     marked_tick(tab),
     marked,
-    tab.texts(css(".refusal")),
+    tab.texts(notice()),
     tab.stored(:local, "logbooks"),
     tab.stored(:local, "progress"),
   )

@@ -1,7 +1,7 @@
 import random
 import test_tabs { css, open_tab, role }
 import ./helpers/opening { open_page }
-import ./helpers/reading { expect_machine, his_tube, lit_tubes }
+import ./helpers/reading { advice_line, expect_machine, his_tube, lit_tubes }
 import ./helpers/working { follow_hints, make, wait_for_delivery }
 import ./rules/meddling { random_change }
 
@@ -66,7 +66,7 @@ test "any change that takes away the way he came drops him, from either tab, run
   if each(false, true) { tab.click("Start the motor") }
   meddler.click(each("Noodles cam: put back lobe 7", "Undo", "Put everything back"))
   expect his_tube(tab) == [] and lit_tubes(tab).has(4)
-  expect tab.has_text(css(".advice"), "He fell because")
+  expect advice_line(tab).contains("He fell because")
 }
 
 test "a delivery clears its own street's work, and no other's" {

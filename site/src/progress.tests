@@ -1,6 +1,6 @@
 import test_tabs { BrowserTab, css, role, wait }
 import ./helpers/opening { open_page, open_street, streets_done }
-import ./helpers/reading { expect_machine, fed_tubes, lit_tubes }
+import ./helpers/reading { expect_machine, fed_tubes, forecast_line, lit_tubes }
 import ./helpers/working { crank, follow_hints, make, wait_for_delivery }
 import ./rules/machine { Change }
 import ./rules/streets
@@ -88,9 +88,9 @@ test "a reload may take away a promised delivery, but it keeps every change" {
   tab = open_street(1)
   crank(tab, 6)
   for change in changes { make(tab, change) }
-  expect tab.has_text(css(".outlook"), "That’s the timing")
+  expect forecast_line(tab).contains("That’s the timing")
   tab.reload()
-  expect tab.has_text(css(".outlook"), "Tube 2 lights 4 ticks too soon")
+  expect forecast_line(tab).contains("Tube 2 lights 4 ticks too soon")
   expect_machine(tab, streets.all[1].machine().after(changes))
 }
 

@@ -2,7 +2,7 @@
 import test_tabs { BrowserTab, css }
 import ./helpers/charting { block_at, chart_row, named_relays }
 import ./helpers/opening { open_street }
-import ./helpers/reading { his_tube, lit_tubes, relay_in }
+import ./helpers/reading { advice_line, forecast_line, his_tube, lit_tubes, relay_in }
 import ./helpers/working { crank, make }
 import ./rules/machine { Change }
 
@@ -11,8 +11,6 @@ with test_tabs
 const five_repairs: List<Change> = [
   :swap_relays(3, 12), :file(2, 3), :swap_relays(6, 13), :swap_relays(7, 8), :swap_gears(4, 6),
 ]
-
-fn outlook(tab: BrowserTab) -> Text { tab.texts(css(".outlook"))[0] }
 
 // Cranks through some ticks, and writes a # for each one at which something shows.
 fn watch(tab: BrowserTab, ticks: Int, selectors: [Str]) -> List<Text> {
@@ -46,11 +44,11 @@ test "each repair takes him further, and after the fifth he rides to the window"
   ]
 
   for i, repair in five_repairs {
-    expect outlook(tab) == forecasts[i]
+    expect forecast_line(tab) == forecasts[i]
     make(tab, repair)
   }
 
-  expect outlook(tab) == "That’s the timing. Start the motor, and watch him go."
+  expect forecast_line(tab) == "That’s the timing. Start the motor, and watch him go."
   entered_at = [6, 12, 15, 18, 22, 26, 34, 42, 48, 54, 66]
   for tick in 1..=66 {
     crank(tab, 1)
@@ -74,7 +72,7 @@ test "a contrary row's lobes can be filed until its tube is always lit, and put 
   for lobe in lobes { tab.click(lobe) }
   expect tab.texts(css("[data-bay='1'] + g .number-filed")) == ["1", "3", "5", "7"]
   expect chart_row(tab, 4, 96) == "#".repeat(96) and watch(tab, 24, [tube(4)]) == ["#".repeat(24)]
-  expect outlook(tab) == "He reaches tube 2, his right stride. Tube 3 never lights."
+  expect forecast_line(tab) == "He reaches tube 2, his right stride. Tube 3 never lights."
   for lobe in lobes { tab.click(lobe) }
   expect tab.count(css(".lobe-filed")) == 0 and chart_row(tab, 4, 12) == "...###...###"
 }
@@ -82,7 +80,7 @@ test "a contrary row's lobes can be filed until its tube is always lit, and put 
 test "a slow relay lights its tube at once, from the end of a cycle that hasn't been run" {
   tab = open_street(5)
   make(tab, :swap_relays(1, 13))
-  expect outlook(tab) == "He reaches tube 1, his left stride. Tube 2 lights 2 ticks too late."
+  expect forecast_line(tab) == "He reaches tube 1, his left stride. Tube 2 lights 2 ticks too late."
   expect chart_row(tab, 2, 15) == "##......######."
   expect watch(tab, 15, [cam_contact(0, 1), relay_contact(1), tube(2), ".tag.taken"])
     == ["......######...", "##......######.", "##......######.", "######........."]
@@ -110,7 +108,7 @@ test "a relay that takes away the way he came drops him from a lit tube" {
   expect his_tube(tab) == ["3"]
   make(tab, :swap_relays(2, 13))
   expect lit_tubes(tab).has(3) and his_tube(tab) == []
-  expect tab.has_text(css(".advice"), "He fell because the changed clockwork")
+  expect advice_line(tab).contains("He fell because the changed clockwork")
 }
 
 test "he stays through all five repairs, if they're made ahead of him" {
@@ -125,5 +123,5 @@ test "he stays through all five repairs, if they're made ahead of him" {
   crank(tab, 51)
   expect his_tube(tab) == ["11"]
   crank(tab, 1)
-  expect outlook(tab) == "He has reached the window."
+  expect forecast_line(tab) == "He has reached the window."
 }

@@ -3,9 +3,8 @@
 import random
 import test_tabs { BrowserTab, becomes_true, css, wait }
 import ../helpers/opening { Device, open_street, phone }
-import ../helpers/reading { expect_machine, number_in, place_of }
+import ../helpers/reading { expect_filed_lobes, expect_machine, number_in, place_of }
 import ../point { Point }
-import ../rules/machine { Machine }
 import ../rules/streets
 
 with test_tabs
@@ -105,10 +104,10 @@ test "on any cam, at any speed and however long it's held, a tap changes just wh
     if is_by_a_rod(tab, bay, spot) { continue }
     tab.finger_down(css("#cellar"), spot.x, spot.y)
     wait([0ms, 100ms, 400ms, 1s][dice.below(4)])
-    expect_lobes(tab, expected)
+    expect_filed_lobes(tab, expected)
     tab.finger_up()
     if 30.0 < radius < 43.0 { expected.apply(:file(bay, place)) }
-    expect_lobes(tab, expected)
+    expect_filed_lobes(tab, expected)
   }
 
   expect_machine(tab, expected)
@@ -118,17 +117,6 @@ test "on any cam, at any speed and however long it's held, a tap changes just wh
 fn is_by_a_rod(tab: BrowserTab, bay: Int, spot: Point) -> Bool {
   bearing = place_of(tab, "[data-bay='{bay}']").bearing_to(spot)
   (bearing.abs() - 45.0).abs() < 8.0
-}
-
-fn expect_lobes(tab: BrowserTab, clockwork: Machine) {
-  var filed = List<Text>()
-  for cam in clockwork.cams {
-    for place, lobe in cam {
-      if lobe == :filed { filed.push("{place + 1}") }
-    }
-  }
-
-  expect tab.texts(css(".number-filed")) == filed
 }
 
 test "two fingers each file their own lobe, and an interrupted one files nothing" {

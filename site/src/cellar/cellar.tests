@@ -1,6 +1,6 @@
 import test_tabs { BrowserTab, css, wait }
 import ../helpers/opening { open_page, open_street }
-import ../helpers/reading { expect_machine, fed_tubes, lit_tubes, numbers_in, place_of }
+import ../helpers/reading { expect_machine, fed_tubes, lit_tubes, notice, numbers_in, place_of }
 import ../helpers/working { start_drag }
 import ../point { Point }
 import ../rules/streets
@@ -86,7 +86,7 @@ test "the bus's bay says that it's sealed" {
   tab = open_page()
   tab.click("Spare gear 1: 8 teeth")
   tab.click(each("Bus gear: 16 teeth", "Bus cam: sealed lobe 1", "Wire 9: the bus’s roof"))
-  expect tab.has_text(css(".refusal"), "sealed by the bus company")
+  expect tab.is_visible(notice())
   expect gears_shown(tab) == gears_as_found and lit_tubes(tab) == [1, 4, 5, 9]
 }
 
@@ -126,7 +126,7 @@ test "a plug that's dropped on a sealed one isn't swapped with the one next door
   tab = open_street(3)
   tab.drag(wire_1, "Wire 13: the bus’s roof")
   expect tab.is_disabled("Undo") and tab.count(css(".held")) == 0
-  expect tab.has_text(css(".refusal"), "sealed by the bus company")
+  expect tab.is_visible(notice())
 }
 
 test "a part that's dropped on any other is swapped with that one, or with none if it's sealed" {

@@ -1,5 +1,6 @@
 import test_tabs { BrowserTab, css, wait }
 import ../helpers/opening { open_street }
+import ../helpers/reading { notice }
 import ../helpers/working { hold_key }
 
 with test_tabs
@@ -19,7 +20,7 @@ fn effects(tab: BrowserTab) -> (List<Text>, Text?, Text?, List<Text>) {
 
   // A relay and an empty peg have no text to tell them apart.
   held = if tab.count(css(".held")) == 1 { tab.attribute(css(".held"), "aria-label") } else { none }
-  (pressed_in, held, tab.stored(:local, "logbooks"), tab.texts(css(".refusal")))
+  (pressed_in, held, tab.stored(:local, "logbooks"), tab.texts(notice()))
 }
 
 test "on every part of the cellar, a key acts when it goes down and never when it repeats" {

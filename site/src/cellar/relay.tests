@@ -1,7 +1,7 @@
 // These are played on Contrary Wharf, whose slots 12 and 13 hold the spares.
 import test_tabs { css, open_tab }
 import ../helpers/opening { open_street }
-import ../helpers/reading { expect_machine, lit_tubes, relay_in }
+import ../helpers/reading { advice_line, expect_machine, lit_tubes, notice, relay_in }
 import ../helpers/working { bare_spot, make, start_drag, swap }
 import ../rules/machine { Change }
 import ../rules/streets
@@ -15,7 +15,7 @@ const spare_slow = "Spare relay 2: slow"
 test "two relays are swapped by two presses, by the keyboard or by a drag" {
   tab = open_street(wharf)
   tab.click(spare_contrary)
-  expect tab.has_text(css(".advice"), "Now choose the relay") and tab.count(css(".target")) == 12
+  expect advice_line(tab).contains("Now choose the relay") and tab.count(css(".target")) == 12
   tab.click("Anchors right relay: plain")
   swap(tab, "Florist left relay: slow", "Anchors right relay: contrary")
   tab.drag(spare_slow, "Spare relay 1: plain")
@@ -58,7 +58,7 @@ test "swapping two of one kind, or one of the bus's, changes nothing and leaves 
   swap(tab, "Florist left relay: slow", spare_slow)
   expect tab.count(css(".held")) == 0
   swap(tab, spare_contrary, each("Bus left relay: plain", "Bus right relay: plain"))
-  expect tab.has_text(css(".refusal"), "sealed by the bus company")
+  expect tab.is_visible(notice())
   expect_machine(tab, streets.all[wharf].machine())
   expect tab.is_disabled("Undo")
 }
@@ -93,5 +93,5 @@ test "the first five streets have only plain relays, no spare ones, and none to 
   tubes = tab.count(css(".tube"))
   expect tab.count(css(".relay")) == tubes and tab.count(css(".relay-plain")) == tubes
   expect tab.count(css(".hotspot .relay")) == 0
-  expect tab.has_text(css(".advice"), "Click lobes, or drag gears and plugs.")
+  expect advice_line(tab).contains("Click lobes, or drag gears and plugs.")
 }

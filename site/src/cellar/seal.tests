@@ -2,16 +2,13 @@
 import test_tabs { BrowserTab, css, wait }
 import ../helpers/charting { marked_tick }
 import ../helpers/opening { Device, laptop, open_street, phone }
+import ../helpers/reading { advice_line, forecast_line, notice }
 import ../helpers/working { make }
 import ../rules/streets
 
 with test_tabs
 
-const words = "That bay is sealed by the bus company. The bus keeps its own time."
 const bus_gear = "Bus gear: 16 teeth"
-
-// Wherever it's drawn, the notice is the innermost element that has its words.
-fn notice() -> Text { css("main :not(:has(*))", text: words) }
 
 test "three clicks on the bus's gear show one notice, which leaves the crank free" {
   tab = open_street(0)
@@ -28,7 +25,7 @@ const within_reach = "button, .hotspot, .lobe, .relay, [data-row], .advice"
 // The notice is there once, all in the window, for a screen reader too, and it hides nothing that
 // can be pressed and no hint.
 fn expect_notice_in_the_clear(tab: BrowserTab, device: Device) {
-  expect tab.count(notice()) == 1 and tab.count(css("[aria-live] *", text: words)) == 1
+  expect tab.count(notice()) == 1 and tab.count(notice(within: "[aria-live]")) == 1
   box = tab.bounding_box(notice())
   expect 0.0 <= box.x and box.x + box.width <= F64(device.width)
   expect 0.0 <= box.y and box.y + box.height <= F64(device.height)
@@ -65,7 +62,7 @@ test "the notice moves nothing from under the pointer, whatever the forecast's l
   tab = open_street(0, device: each(laptop, phone))
   if each(false, true) {
     make(tab, :swap_wires(0, 5))
-    expect tab.texts(css(".outlook")) == ["He can’t set off, since tube 1 never lights."]
+    expect forecast_line(tab) == "He can’t set off, since tube 1 never lights."
   }
 
   tab.press("h")
@@ -74,7 +71,7 @@ test "the notice moves nothing from under the pointer, whatever the forecast's l
   tab.press("enter")
   box = tab.bounding_box(notice())
   expect tab.bounding_boxes(css(within_reach)) == before and not before.any(it => it.overlaps(box))
-  expect tab.has_text(css(".advice"), "The night fitter says")
+  expect advice_line(tab).contains("The night fitter says")
 }
 
 test "the notice goes five seconds after the last press, even with the pointer on it" {

@@ -2,7 +2,7 @@ import random
 import test_tabs { BrowserTab, css, role, wait }
 import ../helpers/charting { block_at, bright_line, dim_line, has_fall, lit_ticks }
 import ../helpers/opening { open_page, open_street }
-import ../helpers/reading { expect_machine, his_tube }
+import ../helpers/reading { expect_machine, forecast_line, his_tube }
 import ../helpers/working { crank, crank_back, follow_hints, make, wait_for_delivery }
 import ../rules/cams
 import ../rules/game { Game }
@@ -100,12 +100,11 @@ test "the chart shows each lobe at its time, and follows a change of gear" with 
 test "the chart marks where he'll fall, and the report says why" with test_tabs {
   tab = open_page()
   expect has_fall(tab, 3, 21)
-  expect tab.texts(css(".outlook"))
-    == ["He reaches tube 3, the dipped chopsticks. Tube 4 lights 3 ticks too soon."]
+  expect forecast_line(tab)
+    == "He reaches tube 3, the dipped chopsticks. Tube 4 lights 3 ticks too soon."
   tab.click("Noodles cam: file off lobe 7")
   expect has_fall(tab, 4, 24)
-  expect tab.texts(css(".outlook"))
-    == ["He reaches tube 4, the raised chopsticks. Tube 5 is stuck on."]
+  expect forecast_line(tab) == "He reaches tube 4, the raised chopsticks. Tube 5 is stuck on."
 }
 
 test "a fall on the cycle's last tick is marked too" with test_tabs {

@@ -1,6 +1,6 @@
-import test_tabs { BrowserTab, css, role }
+import test_tabs { BrowserTab, role }
 import ../helpers/opening { open_street }
-import ../helpers/reading { his_tube, lit_tubes }
+import ../helpers/reading { advice_line, forecast_line, his_tube, lit_tubes }
 import ../helpers/working { crank, make, swap }
 import ../rules/game { Game }
 import ../rules/gears { cycle }
@@ -21,8 +21,8 @@ test "an arrow that's stopped with him in it drops him, and the report follows h
     with test_tabs {
   tab = open_in_the_arrow()
   swap(tab, "Arrow gear: 12 teeth", "Spare gear 2: none")
-  expect tab.texts(css(".outlook"))
-    == ["He reaches tube 4, the flying toast. Tube 7 lights 4 ticks too late."]
+  expect forecast_line(tab)
+    == "He reaches tube 4, the flying toast. Tube 7 lights 4 ticks too late."
   expect his_tube(tab) == [] and lit_tubes(tab).has(6)
 }
 
@@ -34,8 +34,7 @@ const arrow_trap: List<Change> = [
 test "the report says so when the arrows pass him back and forth" with test_tabs {
   tab = open_street(2)
   for change in arrow_trap { make(tab, change) }
-  expect tab.texts(css(".outlook"))
-    == ["He’s held in the arrows. Tubes 5 and 6 pass him back and forth."]
+  expect forecast_line(tab) == "He’s held in the arrows. Tubes 5 and 6 pass him back and forth."
   crank(tab, 60)
   for tag in ["5", "6", "5"] {
     expect his_tube(tab) == [tag]
@@ -48,15 +47,14 @@ test "the report follows an undo, a reset and a change of street" with test_tabs
   (street, filing) = (streets.all[2], all_at_once([Change.file(1, 0)]))
   swap(tab, "Arrow gear: 12 teeth", "Spare gear 2: none")
   tab.click("Undo")
-  expect tab.texts(css(".outlook"))
-    == [sentence_in_the_arrow([:swap_gears(2, 7), :swap_gears(2, 7)])]
+  expect forecast_line(tab) == sentence_in_the_arrow([:swap_gears(2, 7), :swap_gears(2, 7)])
   tab.click("Put everything back")
-  expect tab.texts(css(".outlook")) == [checked_sentence(street, [])]
+  expect forecast_line(tab) == checked_sentence(street, [])
   tab.click("Undo")
   tab.click(role(:tab, "Wet Market"))
-  expect tab.texts(css(".outlook")) == [checked_sentence(streets.all[1], [])]
+  expect forecast_line(tab) == checked_sentence(streets.all[1], [])
   tab.click(role(:tab, street.name))
-  expect tab.texts(css(".outlook")) == [checked_sentence(street, filing)]
+  expect forecast_line(tab) == checked_sentence(street, filing)
 }
 
 test "a mended street asks for the motor while it's stopped, and for hands off while it runs"
@@ -64,16 +62,16 @@ test "a mended street asks for the motor while it's stopped, and for hands off w
   tab = open_street(0)
   for change in streets.all[0].solution { make(tab, change) }
   stopped = "That’s the timing. Start the motor, and watch him go."
-  expect tab.texts(css(".outlook")) == [stopped]
+  expect forecast_line(tab) == stopped
   tab.click("Start the motor")
-  expect tab.texts(css(".outlook")) == ["That’s the timing. Hands off, and watch him go."]
+  expect forecast_line(tab) == "That’s the timing. Hands off, and watch him go."
   crank(tab, 1)
-  expect tab.texts(css(".outlook")) == [stopped]
+  expect forecast_line(tab) == stopped
 }
 
 fn blames_a_change(tab: BrowserTab) -> Bool {
-  tab.texts(css(".advice"))
-    == ["He fell because the changed clockwork couldn’t have carried him to where he was."]
+  advice_line(tab)
+    == "He fell because the changed clockwork couldn’t have carried him to where he was."
 }
 
 test "the advice says why a change made him fall, until he's back in tube 1" with test_tabs {
@@ -102,11 +100,11 @@ test "a held part or a hint comes before the reason for a fall, and a new street
   tab = open_street(1)
   make(tab, :swap_wires(0, 1))
   tab.press_in("Wire 1: his left stride", "enter")
-  expect tab.has_text(css(".advice"), "Now choose the plug")
+  expect advice_line(tab).contains("Now choose the plug")
   tab.press("escape")
   expect blames_a_change(tab)
   tab.click("Hint")
-  expect tab.texts(css(".advice")) == ["The night fitter says: “Swap plugs 1 and 2.”"]
+  expect advice_line(tab) == "The night fitter says: “Swap plugs 1 and 2.”"
   make(tab, :file(1, 0))
   expect blames_a_change(tab)
   for name in ["Lantern Row", "Wet Market"] { tab.click(role(:tab, name)) }

@@ -21,6 +21,22 @@ pub fn place_of(tab: BrowserTab, selector: Str) -> Point {
   Point(numbers[0], numbers[1])
 }
 
+fn only_text(tab: BrowserTab, selector: Str) -> Text {
+  texts = tab.texts(css(selector))
+  expect texts.size == 1
+  texts[0]
+}
+
+pub fn forecast_line(tab: BrowserTab) -> Text { only_text(tab, ".outlook") }
+
+pub fn advice_line(tab: BrowserTab) -> Text { only_text(tab, ".advice") }
+
+// Wherever it's drawn, the sealed bay's notice is the innermost element that has its words.
+pub fn notice(within: Str = "main") -> Text {
+  words = "That bay is sealed by the bus company. The bus keeps its own time."
+  css("{within} :not(:has(*))", text: words)
+}
+
 // The number on his tube's tag, or nothing while he's on the pavement.
 pub fn his_tube(tab: BrowserTab) -> List<Text> { tab.texts(css(".tag.taken")) }
 
@@ -54,17 +70,21 @@ pub fn relay_in(tab: BrowserTab, slot: Int) -> Relay? {
   Relay.all.first_where(kind => tab.count(css("[data-relay='{slot}'] .relay-{kind.name}")) == 1)
 }
 
+// Expects the strip below each cam to show this machine's filed lobes.
+pub fn expect_filed_lobes(tab: BrowserTab, clockwork: Machine) {
+  for bay, cam in clockwork.cams {
+    filed = List.filled_by(cam.size, place => place + 1).filter(it => cam[it - 1] == :filed)
+    expect tab.texts(css("[data-bay='{bay}'] + g .number-filed")) == filed.map(it => "{it}")
+  }
+}
+
 // Expects the cellar to show this machine's gears, filed lobes, plugs and relays.
 pub fn expect_machine(tab: BrowserTab, clockwork: Machine) {
   for mount, gear in clockwork.mounts {
     expect tab.texts(css("[data-mount='{mount}'] .teeth")).join("").to_int() == gear?.teeth
   }
 
-  for bay, cam in clockwork.cams {
-    filed = List.filled_by(cam.size, place => place + 1).filter(it => cam[it - 1] == :filed)
-    expect tab.texts(css("[data-bay='{bay}'] + g .number-filed")) == filed.map(it => "{it}")
-  }
-
+  expect_filed_lobes(tab, clockwork)
   for tube, contact in clockwork.wires {
     expect place_of(tab, "[data-plug='{tube}']") == place_of(tab, "[data-contact='{contact}']")
   }
