@@ -1,13 +1,37 @@
-// Fingers on turning cams. Most are on the Noodles cam of Lantern Row, which has lobes 2, 3, 5, 6
-// and 7.
+// Filing a cam, by mouse or by finger. Most fingers are on the Noodles cam of Lantern Row, which
+// has lobes 2, 3, 5, 6 and 7.
 import random
 import test_tabs { BrowserTab, becomes_true, css, wait }
-import ../helpers/opening { Device, open_street, phone }
-import ../helpers/reading { expect_filed_lobes, expect_machine, number_in, place_of }
+import ../helpers/opening { Device, open_page, open_street, phone }
+import ../helpers/reading { expect_filed_lobes, expect_machine, lit_tubes, number_in, place_of }
 import ../point { Point }
 import ../rules/streets
 
 with test_tabs
+
+test "a lobe can be filed off and put back" {
+  tab = open_page()
+  tab.click("Tea room cam: file off lobe 1")
+  expect lit_tubes(tab) == [1, 4, 9] and tab.count(css("[data-bay='2'] .lobe-filed")) == 1
+  tab.click("Tea room cam: put back lobe 1")
+  expect lit_tubes(tab) == [1, 4, 5, 9]
+}
+
+test "the lobe that's drawn under a follower is the one that closes it" {
+  tab = open_page()
+
+  // The tea room's cam is at (646, 172), and its first follower is up and to the left.
+  tab.point_at(css("#cellar"), 620, 146)
+  tab.pointer_down()
+  tab.pointer_up()
+  expect lit_tubes(tab) == [1, 4, 9]
+
+  // The cam turns clockwise, so the next lobe to arrive is the one below.
+  tab.point_at(css("#cellar"), 609, 172)
+  tab.pointer_down()
+  tab.pointer_up()
+  expect tab.is_visible("Tea room cam: put back lobe 2")
+}
 
 const noodles = 1
 

@@ -89,6 +89,25 @@ test "every street's gears turn as their teeth say, as found and once mended" {
   expect_true_ratios(tab, () => crank(tab, 3))
 }
 
+test "a gear that's swapped in while the motor runs turns its cam at the true ratio" {
+  tab = open_page()
+  wait(300ms)
+  tab.click("Spare gear 1: 8 teeth")
+  tab.click("Noodles gear: 16 teeth")
+  parts = [
+    ".windings",
+    "[data-mount='1'] .change-gear",
+    "[data-bay='0'] .cam",
+    "[data-bay='1'] .cam",
+    "[data-bay='2'] .cam",
+  ]
+  before = parts.map(part => numbers_in(tab, part, "transform")[0])
+  wait(1s)
+  turned = List.filled_by(5, i => numbers_in(tab, parts[i], "transform")[0] - before[i])
+  expect turned.map(angle => (angle / turned[0]).to_fixed(3))
+    == ["1.000", "1.000", "0.500", "0.250", "0.000"]
+}
+
 test "the ratios hold through a swap and an undo, while the motor runs" {
   tab = open_page()
   wait(300ms)

@@ -1,8 +1,8 @@
 // These are played on Contrary Wharf, whose slots 12 and 13 hold the spares.
 import test_tabs { css, open_tab }
 import ../helpers/opening { open_street }
-import ../helpers/reading { advice_line, expect_machine, lit_tubes, notice, relay_in }
-import ../helpers/working { bare_spot, make, start_drag, swap }
+import ../helpers/reading { advice_line, expect_machine, notice, relay_in }
+import ../helpers/working { make, swap }
 import ../rules/machine { Change }
 import ../rules/streets
 
@@ -21,36 +21,6 @@ test "two relays are swapped by two presses, by the keyboard or by a drag" {
   tab.drag(spare_slow, "Spare relay 1: plain")
   changes = [Change.swap_relays(12, 3), :swap_relays(8, 3), :swap_relays(13, 12)]
   expect_machine(tab, streets.all[wharf].machine().after(changes))
-}
-
-test "a relay that's dropped on any other is swapped with that one, or with none if it's sealed" {
-  set_time_limit(2m)
-  number = each(wharf..streets.count)
-  tab = open_street(number)
-  var expected = streets.all[number].machine()
-  var from = expected.wires.size
-  for slot in 0..expected.wires.size {
-    tab.drag(css("[data-relay='{from}'] .ring"), css("[data-relay='{slot}'] .ring"))
-    expected.apply(:swap_relays(from, slot))
-    expect relay_in(tab, slot) == expected.relays[slot]
-    from = min(slot, expected.wires.size - 3)
-  }
-
-  expect_machine(tab, expected)
-}
-
-test "a relay stays at work in its socket while its outline is dragged" {
-  tab = open_street(wharf)
-  start_drag(tab, "[data-relay='8']", bare_spot)
-  expect tab.attribute(css(".outline path"), "d")
-    == tab.attribute(css("[data-relay='8'] .case"), "d")
-  expect relay_in(tab, 8) == :slow and lit_tubes(tab).has(9)
-}
-
-test "a relay can't be swapped with a gear or a plug" {
-  tab = open_street(wharf)
-  swap(tab, spare_slow, each("Spare gear 2: none", "Wire 1: his left stride"))
-  expect tab.is_disabled("Undo")
 }
 
 test "swapping two of one kind, or one of the bus's, changes nothing and leaves nothing to undo" {

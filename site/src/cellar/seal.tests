@@ -1,14 +1,22 @@
 // The notice that the bus's bay is sealed.
 import test_tabs { BrowserTab, css, wait }
 import ../helpers/charting { marked_tick }
-import ../helpers/opening { Device, laptop, open_street, phone }
-import ../helpers/reading { advice_line, forecast_line, notice }
+import ../helpers/opening { Device, laptop, open_page, open_street, phone }
+import ../helpers/reading { advice_line, forecast_line, gears_shown, lit_tubes, notice }
 import ../helpers/working { make }
 import ../rules/streets
 
 with test_tabs
 
 const bus_gear = "Bus gear: 16 teeth"
+
+test "the bus's bay says that it's sealed" {
+  tab = open_page()
+  tab.click("Spare gear 1: 8 teeth")
+  tab.click(each("Bus gear: 16 teeth", "Bus cam: sealed lobe 1", "Wire 9: the bus’s roof"))
+  expect tab.is_visible(notice())
+  expect gears_shown(tab) == "16 16 - 16 16 8 16" and lit_tubes(tab) == [1, 4, 5, 9]
+}
 
 test "three clicks on the bus's gear show one notice, which leaves the crank free" {
   tab = open_street(0)

@@ -1,7 +1,7 @@
 // These tests go by the shapes that are drawn, as a player does, and not by what they're called.
 import test_tabs { BrowserTab, css, wait }
 import ../helpers/opening { open_page, open_street }
-import ../helpers/reading { lit_tubes, number_in, numbers_in, place_of }
+import ../helpers/reading { fed_tubes, lit_tubes, number_in, numbers_in, place_of }
 import ../helpers/working { bare_spot, crank, make, start_drag }
 import ../point { polar }
 import ../rules/relays { Relay }
@@ -112,6 +112,13 @@ test "a tube is lit just when a lobe has lifted its rod and its armature is down
     make(tab, change)
     expect traced_tubes(tab) == lit_tubes(tab)
   }
+}
+
+test "a tube's light goes with its plug" {
+  tab = open_page()
+  tab.click("Wire 1: his left stride")
+  tab.click("Wire 3: the dipped chopsticks")
+  expect lit_tubes(tab) == [3, 4, 5, 9] and fed_tubes(tab) == [3, 4, 5, 9]
 }
 
 test "the contacts keep up with the cams between ticks, while the motor runs" {

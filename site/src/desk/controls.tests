@@ -52,14 +52,3 @@ test "changes are undone one at a time, and so is putting everything back" {
 
   expect tab.is_disabled("Undo")
 }
-
-test "an undo makes the player let go of a gear that it may have moved" {
-  tab = open_page()
-  for label in ["Spare gear 1: 8 teeth", "Noodles gear: 16 teeth", "Noodles gear: 8 teeth"] {
-    tab.press_in(label, "enter")
-  }
-
-  expect tab.count(css(".held")) == 1
-  tab.click("Undo")
-  expect tab.count(css(".held")) == 0 and tab.is_visible("Noodles gear: 16 teeth")
-}

@@ -65,6 +65,12 @@ pub fn fed_tubes(tab: BrowserTab) -> List<Int> {
   tags.filter(tag => sockets.has(tab.attribute(css("[data-plug='{tag - 1}']"), "transform")))
 }
 
+// The teeth on each stud and then each peg, with a dash for an empty one.
+pub fn gears_shown(tab: BrowserTab) -> Text {
+  mounts = List.filled_by(tab.count(css("[data-mount]")), mount => "[data-mount='{mount}']")
+  mounts.map(mount => tab.texts(css("{mount} .teeth")).first() else "-").join(" ")
+}
+
 // The kind of relay that's drawn in a slot.
 pub fn relay_in(tab: BrowserTab, slot: Int) -> Relay? {
   Relay.all.first_where(kind => tab.count(css("[data-relay='{slot}'] .relay-{kind.name}")) == 1)
