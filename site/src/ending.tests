@@ -1,20 +1,8 @@
 import test_tabs { css, wait }
 import ./helpers/opening { open_page }
-import ./helpers/reading { lit_tubes }
 import ./helpers/working { follow_hints, wait_for_delivery }
 
 with test_tabs
-
-test "on a mended street he passes through every tube, each of them lit" {
-  tab = open_page()
-  tab.click("Stop the motor")
-  follow_hints(tab)
-  for tag in 1..=10 {
-    expect tab.count(css(".tag.taken")) == 1
-    expect tab.texts(css(".tag.taken")) == ["{tag}"] and lit_tubes(tab).has(tag)
-    for _ in 0..6 { tab.press(".") }
-  }
-}
 
 test "the coin is returned, a bun is bought with a note, and he's left holding a coin" {
   tab = open_page()

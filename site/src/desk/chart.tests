@@ -2,7 +2,7 @@ import random
 import test_tabs { BrowserTab, css, role, wait }
 import ../helpers/charting { block_at, bright_line, dim_line, has_fall, lit_ticks }
 import ../helpers/opening { open_page, open_street }
-import ../helpers/reading { expect_machine, forecast_line, his_tube }
+import ../helpers/reading { expect_machine, forecast_line, his_tube, lit_tubes }
 import ../helpers/working { crank, crank_back, follow_hints, make, wait_for_delivery }
 import ../rules/cams
 import ../rules/game { Game }
@@ -273,6 +273,14 @@ test "a click on a block files the cam that the tube is wired to" with test_tabs
   tab.press_in("Wire 3: the dipped chopsticks", "enter")
   tab.click(block_at(1, 18))
   expect tab.is_visible("Noodles cam: put back lobe 7")
+}
+
+test "a click in a slow row files the lobe that lit it, and not the one that's passing then"
+    with test_tabs {
+  tab = open_street(5)
+  make(tab, :swap_relays(1, 13))
+  tab.click(block_at(2, 0))
+  expect tab.is_visible("Bun stall cam: put back lobe 6") and not lit_tubes(tab).has(2)
 }
 
 test "a relay's name fits between any tube's name and the blocks" with test_tabs {
