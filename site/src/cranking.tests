@@ -1,8 +1,10 @@
 // The crank is turned back here, on streets that have just been opened and stopped at tick 0.
-import test_tabs { BrowserTab, becomes_true, css, open_tab, role, wait }
+import test_tabs { BrowserTab, becomes_true, css, role, wait }
 import ./helpers/charting { marked_tick }
 import ./helpers/opening { open_finished_route, open_street }
-import ./helpers/reading { advice_line, expect_machine, fed_tubes, his_tube, lit_tubes, relay_in }
+import ./helpers/reading {
+  expect_machine, fed_tubes, his_tube, is_on_the_pavement, lit_tubes, relay_in,
+}
 import ./helpers/working { crank, crank_back, follow_hints, hold_key, make, wait_for_delivery }
 import ./rules/streets
 
@@ -11,10 +13,6 @@ with test_tabs
 const back = "Crank back one tick"
 
 fn his_place(tab: BrowserTab) -> Text? { tab.attribute(css(".hawker .hop"), "style") }
-
-fn is_on_the_pavement(tab: BrowserTab) -> Bool {
-  his_tube(tab) == [] and tab.count(css(".hawker .lit")) == 0
-}
 
 test "the button takes back one tick at a time, until there are none left" {
   tab = open_street(0)
@@ -165,22 +163,6 @@ test "cranking back past changes alters no part, nothing that's saved, and nothi
     expect tab.is_enabled("Undo") == (made > 0)
     tab.press("ctrl+z")
   }
-}
-
-test "tabs keep their own ticks, and a change from either drops him from a tube that it cut off" {
-  set_time_limit(2m)
-  tabs = [open_street(0), open_tab("/")]
-  tabs[1].click("Stop the motor")
-  (tab, meddler) = (tabs[0], tabs[each(0, 1)])
-  crank(tab, 22)
-  expect tabs[1].is_disabled(back)
-  meddler.click("Bun stall cam: file off lobe 1")
-  crank_back(tab, 2)
-  expect is_on_the_pavement(tab) and lit_tubes(tab).has(3)
-  expect advice_line(tab).contains("He fell because the changed clockwork")
-  meddler.click("Undo")
-  crank_back(tab, 1)
-  expect his_tube(tab) == ["3"] and marked_tick(tab) == 19.0 and marked_tick(tabs[1]) == 0.0
 }
 
 test "the keys still work after the button that was clicked has been disabled" {

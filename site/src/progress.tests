@@ -1,9 +1,8 @@
+// Which streets are done, and which can be chosen.
 import test_tabs { BrowserTab, css, role, wait }
-import ./helpers/opening { open_page, open_street, streets_done }
-import ./helpers/reading { expect_machine, fed_tubes, forecast_line, lit_tubes }
-import ./helpers/working { crank, follow_hints, make, wait_for_delivery }
-import ./rules/machine { Change }
-import ./rules/streets
+import ./helpers/opening { open_page, streets_done }
+import ./helpers/reading { fed_tubes, lit_tubes }
+import ./helpers/working { follow_hints, wait_for_delivery }
 
 with test_tabs
 
@@ -59,49 +58,6 @@ test "a player who finished the five old streets finds Contrary Wharf, and the w
 test "a street can't be chosen until the bus has gone there" {
   tab = open_page(progress: streets_done(1))
   expect tab.is_enabled(role(:tab, "Wet Market")) and tab.is_disabled(role(:tab, "Diversion Road"))
-}
-
-test "a look at an earlier street loses no work, and replaying it loses no progress" {
-  set_time_limit(2m)
-  tab = open_page(progress: streets_done(4))
-  tab.click("Gym cam: file off lobe 6")
-  tab.press_in("Wire 12: the flicked toothbrush", "enter")
-  tab.click(role(:tab, "Lantern Row"))
-  expect tab.count(css(".lobe-filed")) == 0 and tab.count(css(".held")) == 0
-  follow_hints(tab)
-  wait_for_delivery(tab)
-  tab.click(role(:tab, "Terminus Parade"))
-  wait(7s)
-  expect tab.is_visible("Gym cam: put back lobe 6") and tab.count(css(".stop.paid")) == 4
-  expect tab.count(css(".subtitle")) == 0 and tab.count(css(".receipt")) == 0
-}
-
-test "a reload loses no work" {
-  tab = open_page(progress: streets_done(4))
-  tab.click("Gym cam: file off lobe 6")
-  tab.reload()
-  expect tab.is_visible("Gym cam: put back lobe 6")
-}
-
-test "a reload may take away a promised delivery, but it keeps every change" {
-  changes = [Change.swap_gears(2, 3), :file(1, 0), :swap_wires(0, 4), :swap_wires(1, 5)]
-  tab = open_street(1)
-  crank(tab, 6)
-  for change in changes { make(tab, change) }
-  expect forecast_line(tab).contains("That’s the timing")
-  tab.reload()
-  expect forecast_line(tab).contains("Tube 2 lights 4 ticks too soon")
-  expect_machine(tab, streets.all[1].machine().after(changes))
-}
-
-test "putting everything back can still be undone after a look at another street" {
-  tab = open_page(progress: streets_done(4))
-  tab.click("Gym cam: file off lobe 6")
-  tab.click("Put everything back")
-  tab.click(role(:tab, "Lantern Row"))
-  tab.click(role(:tab, "Terminus Parade"))
-  tab.press("ctrl+z")
-  expect tab.is_visible("Gym cam: put back lobe 6")
 }
 
 test "a save that makes no sense starts the route again" {

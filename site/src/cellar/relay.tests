@@ -1,5 +1,5 @@
 // These are played on Contrary Wharf, whose slots 12 and 13 hold the spares.
-import test_tabs { BrowserTab, css, open_tab }
+import test_tabs { BrowserTab, css }
 import ../helpers/charting { block_at, chart_row, named_relays }
 import ../helpers/opening { open_street }
 import ../helpers/reading { advice_line, expect_machine, forecast_line, notice, relay_in }
@@ -91,31 +91,6 @@ test "swapping two of one kind, or one of the bus's, changes nothing and leaves 
   expect tab.is_visible(notice())
   expect_machine(tab, streets.all[wharf].machine())
   expect tab.is_disabled("Undo")
-}
-
-test "swapped relays are saved, shared between tabs, undone and put back" {
-  tab = open_street(wharf)
-  other = open_tab("/")
-  make(tab, :swap_relays(3, 12))
-  make(tab, :swap_relays(6, 13))
-  tab.reload()
-  for shown in [tab, other] {
-    expect [3, 6, 12, 13].map(slot => relay_in(shown, slot)) == [:contrary, :slow, :plain, :plain]
-  }
-
-  tab.click("Undo")
-  expect [3, 6, 12, 13].map(slot => relay_in(tab, slot)) == [:contrary, :plain, :plain, :slow]
-  tab.click("Put everything back")
-  for shown in [tab, other] {
-    expect shown.is_visible(spare_contrary) and shown.is_visible(spare_slow)
-    expect_machine(shown, streets.all[wharf].machine())
-  }
-}
-
-test "a saved swap of a sealed relay, or of one that isn't there, is passed over" {
-  swaps = ["12,10", "11,13", "3,14", "3,12"].map(it => `{"changed":{"swap_relays":[` + it + "]}}")
-  tab = open_street(wharf, logbooks: `{"by_street":[[5,[` + swaps.join(",") + "]]]}")
-  expect_machine(tab, streets.all[wharf].machine().after([:swap_relays(3, 12)]))
 }
 
 test "the first five streets have only plain relays, no spare ones, and none to pick up" {

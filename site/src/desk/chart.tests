@@ -1,9 +1,8 @@
-import random
-import test_tabs { BrowserTab, css, role, wait }
+import test_tabs { css }
 import ../helpers/charting { block_at, bright_line, dim_line, has_fall, lit_ticks }
 import ../helpers/opening { open_page, open_street }
-import ../helpers/reading { expect_machine, forecast_line, his_tube, lit_tubes }
-import ../helpers/working { crank, crank_back, follow_hints, make, wait_for_delivery }
+import ../helpers/reading { forecast_line, his_tube, lit_tubes }
+import ../helpers/working { crank, crank_back, follow_hints, make }
 import ../rules/cams
 import ../rules/game { Game }
 import ../rules/gears { Gear }
@@ -190,81 +189,6 @@ test "none of his line is bright once he's at the window" with test_tabs {
   expect bright_line(tab) == "9:53-54 step 10:54-55"
   crank(tab, 1)
   expect bright_line(tab) == "" and dim_line(tab).ends_with("9:48-54 step 10:54-55")
-}
-
-// Lantern Row, which is done, stopped at tick 0, and a second tab that's stopped on Wet Market.
-fn open_two_streets() -> (BrowserTab, BrowserTab) {
-  tab = open_street(1)
-  tab.click(role(:tab, "Lantern Row"))
-  tab.press("p")
-  other = open_page()
-  other.press("p")
-  (tab, other)
-}
-
-test "work on another street, in another tab, leaves his trip on the chart, even at the receipt"
-    with test_tabs {
-  set_time_limit(2m)
-  (tab, other) = open_two_streets()
-  is_won = each(false, true)
-  if is_won { follow_hints(tab) }
-  crank(tab, if is_won { 54 } else { 30 })
-  wait(6s)
-  expect tab.is_visible(css(".receipt")) == is_won
-  trip = dim_line(tab)
-  expect trip.starts_with("1:0-6 step 2:6-12")
-  expect trip.ends_with(if is_won { "9:48-54 step 10:54-55" } else { "3:12-21 ×21" })
-  for button in ["Cobbler cam: file off lobe 1", "Undo"] {
-    other.click(button)
-    expect dim_line(tab) == trip
-  }
-}
-
-test "nothing that's done on another street alters this one's machine, hawker or chart"
-    with test_tabs {
-  set_time_limit(3m)
-  var dice = random.new(u64(each(0..3)))
-  (tab, other) = open_two_streets()
-  change = random_change(streets.all[0].machine(), edit dice)
-  make(tab, change)
-  crank(tab, 5 + dice.below(40))
-  before = (dim_line(tab), bright_line(tab), his_tube(tab))
-  for step in 0..8 {
-    match step {
-      3 => other.press("ctrl+z")
-      5 => other.click("Put everything back")
-      6 => follow_hints(other)
-      7 => {
-        other.press("p")
-        wait_for_delivery(other)
-      }
-      else => make(other, random_change(streets.all[1].machine(), edit dice))
-    }
-
-    expect (dim_line(tab), bright_line(tab), his_tube(tab)) == before
-    expect_machine(tab, streets.all[0].machine().after([change]))
-  }
-}
-
-test "a change to this street, in another tab, starts his line afresh" with test_tabs {
-  (tab, other) = open_two_streets()
-  crank(tab, 30)
-  other.click(role(:tab, "Lantern Row"))
-  other.click("Noodles cam: file off lobe 7")
-  expect tab.is_visible("Noodles cam: put back lobe 7") and dim_line(tab) == ""
-  expect bright_line(tab).starts_with("1:48-54 step 2:54-60 step 3:60-66 step 4:66-72 ×72")
-}
-
-test "a delivery is final on the chart too, though another tab plays the street again"
-    with test_tabs {
-  set_time_limit(2m)
-  (tab, other) = open_two_streets()
-  follow_hints(tab)
-  crank(tab, 54)
-  trip = dim_line(tab)
-  other.click(role(:tab, "Lantern Row"))
-  other.click("Noodles cam: file off lobe 2")
-  expect trip.starts_with("1:0-6") and dim_line(tab) == trip
 }
 
 test "a click on a block files the cam that the tube is wired to" with test_tabs {

@@ -40,6 +40,10 @@ pub fn notice(within: Str = "main") -> Text {
 // The number on his tube's tag, or nothing while he's on the pavement.
 pub fn his_tube(tab: BrowserTab) -> List<Text> { tab.texts(css(".tag.taken")) }
 
+pub fn is_on_the_pavement(tab: BrowserTab) -> Bool {
+  his_tube(tab) == [] and tab.count(css(".hawker .lit")) == 0
+}
+
 pub fn hawker_x(tab: BrowserTab) -> F64 { numbers_in(tab, ".hawker .hop", "style")[0].round() }
 
 // Whether a tube is drawn lit. All of its glass should agree, down to its line in the shop's
