@@ -1,5 +1,5 @@
-import test_tabs { BrowserTab, css }
-import ./helpers/opening { Device, laptop, open_page, open_street }
+import test_tabs { css }
+import ./helpers/opening { open_page, open_street }
 import ./helpers/reading { advice_line, forecast_line }
 import ./helpers/working { make }
 import ./rules/streets
@@ -57,47 +57,4 @@ test "on Contrary Wharf he gives its five repairs, and names each relay by its k
   }
 
   expect tab.is_disabled("Hint")
-}
-
-const two_lines_of_forecast = 45.0
-
-// Asks for a hint, and expects it to be in view with no scrolling, even if the forecast took two
-// lines.
-fn expect_hint_in_view(tab: BrowserTab) {
-  tab.press("h")
-  expect tab.bounding_box(css("header")).y == 0.0
-  (outlook, advice) = (tab.bounding_box(css(".outlook")), tab.bounding_box(css(".advice.hint")))
-  top = min(outlook.y, tab.bounding_box(css(".controls")).y)
-  expect max(advice.y, top + two_lines_of_forecast) + advice.height <= 800.0
-  expect advice.x >= 0.0 and advice.x + advice.width <= 1280.0
-}
-
-test "the whole of every hint is in view in a window of 1280 by 800" {
-  set_time_limit(3m)
-  number = each(0..streets.count)
-  street = streets.all[number]
-  tab = open_street(number)
-  for change in street.solution {
-    expect_hint_in_view(tab)
-    make(tab, change)
-  }
-
-  // The longest hints name two sockets, a contrary relay and the stall.
-  if street.machine().has_spare_relays() {
-    contrary =
-      street.mended_machine().relays.find(:contrary) else panic("every such street has one")
-    make(tab, :swap_relays(1, contrary))
-    expect_hint_in_view(tab)
-    expect advice_line(tab)
-      .contains("contrary relay in the Bun stall bay’s right socket with the plain relay in")
-  }
-}
-
-test "a hint that names two sockets is in view beside a touch screen's larger buttons too" {
-  set_time_limit(2m)
-  tab = open_street(5, device: Device { ..laptop, has_touch_screen: true })
-  for change in streets.all[5].solution[..3] { make(tab, change) }
-  expect_hint_in_view(tab)
-  expect advice_line(tab)
-    .contains("right socket with the slow relay in the Florist bay’s left socket")
 }

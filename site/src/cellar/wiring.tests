@@ -1,4 +1,5 @@
-// These tests go by the shapes that are drawn, as a player does, and not by what they're called.
+// What lights a tube. The helpers here go by the shapes that are drawn, as a player does, and not
+// by what they're called.
 import test_tabs { BrowserTab, css, wait }
 import ../helpers/opening { open_page, open_street }
 import ../helpers/reading { fed_tubes, lit_tubes, number_in, numbers_in, place_of }
@@ -103,7 +104,7 @@ fn buttons_x(tab: BrowserTab, contact: Int) -> F64 {
     + polar(-number_in(tab, "{follower} .spark", "cy"), number_in(tab, follower, "transform")).x
 }
 
-test "a tube is lit just when a lobe has lifted its rod and its armature is down" {
+test "each rod rides on its cam, and a tube is lit just when its relay's armature is on its point" {
   set_time_limit(2m)
   number = each(0..streets.count)
   tab = open_street(number)
@@ -112,6 +113,25 @@ test "a tube is lit just when a lobe has lifted its rod and its armature is down
     make(tab, change)
     expect traced_tubes(tab) == lit_tubes(tab)
   }
+}
+
+test "a tube is drawn lit just when its plug is on a relay that's drawn closed" {
+  tab = open_page()
+  for _ in 0..9 {
+    expect lit_tubes(tab) == fed_tubes(tab)
+    expect tab.count(css(".follower.closed")) == lit_tubes(tab).size
+    wait(430ms)
+  }
+}
+
+test "the followers, wires and plugs that are drawn live are the right ones" {
+  tab = open_page()
+  for _ in 0..3 { tab.press(".") }
+
+  // The dentist's left follower has just closed, and his crossed wires take that to tube 8.
+  expect tab.attribute(css("[data-bay='3'] .follower.closed"), "transform") == "rotate(-45)"
+  expect tab.texts(css(".plug.live")) == ["1", "3", "5", "8", "9"]
+  expect tab.count(css(".live[data-wire='7']")) == 1 and tab.count(css(".live[data-wire='6']")) == 0
 }
 
 test "a tube's light goes with its plug" {
@@ -145,6 +165,15 @@ test "every lit tube can be traced to its lobe in the middle of a drag" {
   start_drag(tab, each("[data-plug='2']", "[data-plug='6']", "[data-mount='1']"), bare_spot)
   crank(tab, 4)
   expect traced_tubes(tab) == lit_tubes(tab)
+}
+
+test "the steady tubes are lit only while the knife switch is closed" {
+  tab = open_page()
+  expect tab.count(css("#signs .lit")) > tab.count(css(".tube .lit"))
+  tab.click("Knife switch for the steady tubes")
+  expect tab.count(css("#signs .lit")) == tab.count(css(".tube .lit"))
+  tab.press_in("Knife switch for the steady tubes", "space")
+  expect tab.count(css(".steady .lit")) == tab.count(css(".steady .neon"))
 }
 
 // Whether the knife switch's blade passes between its upper jaws.

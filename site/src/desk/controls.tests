@@ -5,6 +5,13 @@ import ../helpers/working { hold_key }
 
 with test_tabs
 
+test "the motor runs by itself, and flashes the signs" {
+  tab = open_page()
+  expect lit_tubes(tab) == [1, 4, 5, 9]
+  wait(1200ms)
+  expect lit_tubes(tab) == [2, 3, 5, 8, 10]
+}
+
 test "a stopped motor stays still, and can be cranked a tick at a time" {
   tab = open_page()
   tab.click("Stop the motor")
@@ -51,4 +58,11 @@ test "changes are undone one at a time, and so is putting everything back" {
   }
 
   expect tab.is_disabled("Undo")
+}
+
+test "the Chart button brings the chart into view" {
+  tab = open_page()
+  tab.click("Chart")
+  wait(1s)
+  expect tab.bounding_box(css("#chart")).y < 600.0
 }
