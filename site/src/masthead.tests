@@ -124,3 +124,27 @@ test "nothing else among the streets' buttons opens it afresh" {
   for key in ["right", "home", "tab"] { tab.press(key) }
   expect marked_tick(tab) == 3.0
 }
+
+// The speed that's chosen, whether the knife switch is closed, and whether the title is lit.
+fn settings(tab: BrowserTab) -> (List<Text>, Bool, Bool) {
+  (
+    tab.texts(css("[aria-label='Motor speed'] [aria-pressed='true']")),
+    tab.attribute("Knife switch for the steady tubes", "aria-pressed") == "true",
+    tab.count(css("h1 .lit")) == 1,
+  )
+}
+
+test "the speed and the knife switch outlast opening a street, but not a reload" {
+  tab = open_street(1)
+  tab.click("Fast")
+  tab.click("Knife switch for the steady tubes")
+
+  // The first click goes to Lantern Row, and the second is on its own button.
+  for _ in 0..2 {
+    tab.click(role(:tab, "Lantern Row"))
+    expect settings(tab) == (["Fast"], false, false)
+  }
+
+  tab.reload()
+  expect settings(tab) == (["Usual"], true, true)
+}

@@ -1,5 +1,6 @@
 // The changes to each unfinished street, which are saved in its logbook.
 import test_tabs { css, role, wait }
+import ./helpers/charting { named_relays }
 import ./helpers/opening { open_page, open_street, streets_done }
 import ./helpers/reading { expect_machine, forecast_line }
 import ./helpers/working { crank, follow_hints, make, wait_for_delivery }
@@ -72,6 +73,24 @@ test "with no room to save, the player is told, and can still tinker and undo" {
   tab.press("ctrl+z")
   expect_machine(tab, streets.all[0].machine().after([:file(1, 1), :file(1, 2)]))
   expect tab.has_text(role(:alert), "couldn't be saved")
+}
+
+test "a logbook with every kind of entry opens as it was left, and is undone entry by entry" {
+  logbooks = `{"by_street":[[5,[{"changed":{"file":[1,0]}},"put_everything_back",`
+    + `{"changed":{"swap_relays":[3,12]}},{"changed":{"swap_wires":[2,3]}},`
+    + `{"changed":{"swap_gears":[4,6]}}]]]}`
+  tab = open_page(progress: `{"streets_done": 5}`, logbooks: logbooks)
+  found = streets.all[5].machine()
+  expect tab.texts(css(".street-name strong")) == ["Contrary Wharf"]
+  expect tab.count(css(".lobe-filed")) == 0 and tab.is_visible("Florist gear: 16 teeth")
+  expect named_relays(tab) == ["3 contrary", "9 slow"]
+  for _ in 0..3 { tab.click("Undo") }
+  expect_machine(tab, found)
+  tab.click("Undo")
+  expect_machine(tab, found.after([:file(1, 0)]))
+  tab.click("Undo")
+  expect_machine(tab, found)
+  expect tab.is_disabled("Undo")
 }
 
 test "a saved change that no player could make is passed over" {

@@ -3,7 +3,9 @@
 import random
 import test_tabs { BrowserTab, becomes_true, css, wait }
 import ../helpers/opening { Device, open_page, open_street, phone }
-import ../helpers/reading { expect_filed_lobes, expect_machine, lit_tubes, number_in, place_of }
+import ../helpers/reading {
+  expect_filed_lobes, expect_machine, lit_tubes, notice, number_in, place_of,
+}
 import ../point { Point }
 import ../rules/streets
 
@@ -168,4 +170,20 @@ test "a mouse files a lobe as its button goes down, and no other as it comes up"
   let_it_turn(tab, each(0.0, 1.0))
   tab.pointer_up()
   expect_machine(tab, filed)
+}
+
+test "the right button files nothing, and the left gets only the notice on the bus's cam" {
+  tab = open_street(0)
+  lobe_6 = spot_on(tab, noodles, 5.5, 37)
+  tab.point_at(css("#cellar"), lobe_6.x, lobe_6.y)
+  expect tab.attribute(css(".lobe:hover"), "data-place") == "5"
+  tab.right_click(css("#cellar"))
+  expect tab.is_disabled("Undo") and tab.count(notice()) == 0
+
+  sealed_lobe = spot_on(tab, 4, 0.5, 37)
+  tab.point_at(css("#cellar"), sealed_lobe.x, sealed_lobe.y)
+  tab.pointer_down()
+  tab.pointer_up()
+  expect tab.is_visible(notice()) and tab.is_disabled("Undo")
+  expect_machine(tab, streets.all[0].machine())
 }

@@ -36,6 +36,14 @@ test "a dragged part's outline follows the pointer, until it's put down" {
   expect tab.count(css(".outline")) == 0
 }
 
+test "an empty stud can be dragged onto a gear, and its outline is a circle with no number" {
+  tab = open_street(0)
+  start_drag(tab, "[data-mount='2']", place_of(tab, spare_8_teeth))
+  expect tab.count(css(".outline > circle")) == 1 and tab.count(css(".outline > *")) == 1
+  tab.pointer_up()
+  expect tab.is_visible("Tea room gear: 8 teeth") and tab.is_visible("Spare gear 1: none")
+}
+
 test "a relay stays at work in its socket while its outline is dragged" {
   tab = open_street(5)
   start_drag(tab, "[data-relay='8']", bare_spot)

@@ -108,3 +108,16 @@ test "the notice goes at the next change of any kind" {
 
   expect tab.count(notice()) == 0
 }
+
+test "a held gear stays held through the notice, which goes when the gear is put down" {
+  tab = open_street(0)
+  tab.click("Spare gear 2: 16 teeth")
+  expect advice_line(tab)
+    == "Now choose the gear, stud or peg to swap it with. Escape puts it back."
+  tab.click(bus_gear)
+  expect tab.is_visible(notice()) and tab.is_disabled("Undo")
+  expect tab.attribute(css(".held"), "aria-label") == "Spare gear 2: 16 teeth"
+  tab.click("Tea room gear: none")
+  expect gears_shown(tab) == "16 16 16 16 16 8 -"
+  expect tab.count(css(".held")) == 0 and tab.count(notice()) == 0
+}

@@ -1,8 +1,8 @@
 import test_tabs { css }
 import ../helpers/charting { block_at, bright_line, dim_line, has_fall, lit_ticks }
 import ../helpers/opening { open_page, open_street }
-import ../helpers/reading { forecast_line, his_tube, lit_tubes }
-import ../helpers/working { crank, crank_back, follow_hints, make }
+import ../helpers/reading { expect_machine, forecast_line, his_tube, lit_tubes, notice }
+import ../helpers/working { crank, crank_back, follow_hints, make, swap }
 import ../rules/cams
 import ../rules/game { Game }
 import ../rules/gears { Gear }
@@ -205,6 +205,18 @@ test "a click in a slow row files the lobe that lit it, and not the one that's p
   make(tab, :swap_relays(1, 13))
   tab.click(block_at(2, 0))
   expect tab.is_visible("Bun stall cam: put back lobe 6") and not lit_tubes(tab).has(2)
+}
+
+test "a click on a contrary row's gap between lobes does nothing" with test_tabs {
+  tab = open_street(5)
+  swap(tab, "Spare relay 1: contrary", "Anchors right relay: plain")
+  expect lit_ticks(tab, 4, 3) == 3
+  expect tab.texts(css("[data-row='3'] .lit")).all(number => number == "")
+  tab.click(block_at(4, 3))
+  expect_machine(tab, streets.all[5].machine().after([:swap_relays(3, 12)]))
+  expect tab.count(notice()) == 0
+  tab.click("Undo")
+  expect tab.is_disabled("Undo")
 }
 
 test "a relay's name fits between any tube's name and the blocks" with test_tabs {
