@@ -3,7 +3,7 @@ import random
 import test_tabs { BrowserTab, becomes_true, css, role, wait }
 import ./helpers/charting { marked_tick }
 import ./helpers/opening { open_finished_route, open_street, phone }
-import ./helpers/reading { expect_machine, forecast_line, his_tube, notice }
+import ./helpers/reading { expect_machine, forecast_line, his_tube, the_notice }
 import ./helpers/working { crank, follow_hints, make }
 import ./rules/machine { Change }
 import ./rules/meddling { random_change }
@@ -51,7 +51,8 @@ test "during the sale or at the receipt, it brings back the broken street, which
   always(() => tab.count(css(".receipt, .subtitle, .bus-gone")) == 0, () => wait(7s))
 }
 
-// Leaves Lantern Row in any state: changed, cranked, delivered, or with a part held or refused.
+// Leaves Lantern Row in any state: changed, cranked, delivered, or with a part held and the notice
+// up.
 fn play_about(tab: BrowserTab, seed: u64) {
   var dice = random.new(seed)
   if seed % 3 == 0 { follow_hints(tab) }
@@ -77,7 +78,7 @@ fn all_that_shows(tab: BrowserTab) -> (Text, F64, List<Text>, List<Text>, Text?,
     tab.screen(),
     marked_tick(tab),
     marked,
-    tab.texts(notice()),
+    tab.texts(the_notice()),
     tab.stored(:local, "logbooks"),
     tab.stored(:local, "progress"),
   )

@@ -4,7 +4,7 @@ import random
 import test_tabs { BrowserTab, becomes_true, css, wait }
 import ../helpers/opening { Device, open_page, open_street, phone }
 import ../helpers/reading {
-  expect_filed_lobes, expect_machine, lit_tubes, notice, number_in, place_of,
+  expect_filed_lobes, expect_machine, lit_tubes, number_in, place_of, the_notice,
 }
 import ../point { Point }
 import ../rules/streets
@@ -178,12 +178,12 @@ test "the right button files nothing, and the left gets only the notice on the b
   tab.point_at(css("#cellar"), lobe_6.x, lobe_6.y)
   expect tab.attribute(css(".lobe:hover"), "data-place") == "5"
   tab.right_click(css("#cellar"))
-  expect tab.is_disabled("Undo") and tab.count(notice()) == 0
+  expect tab.is_disabled("Undo") and tab.count(the_notice()) == 0
 
   sealed_lobe = spot_on(tab, 4, 0.5, 37)
   tab.point_at(css("#cellar"), sealed_lobe.x, sealed_lobe.y)
   tab.pointer_down()
   tab.pointer_up()
-  expect tab.is_visible(notice()) and tab.is_disabled("Undo")
+  expect tab.is_visible(the_notice()) and tab.is_disabled("Undo")
   expect_machine(tab, streets.all[0].machine())
 }

@@ -5,6 +5,7 @@ import ../rules/relays
 import ../rules/signs
 import ./cam
 import ./cogs
+import ./filing
 import ./floor { Floor }
 import ./hand { Part }
 import ./hotspot { Hotspot }
@@ -73,7 +74,7 @@ view Works(bay: Int) {
   <g data-bay={bay} transform="translate({@layout.cam(bay).svg()})" aria-hidden="true">
     <cogs.Idler cog={train.idler(@gear, play.motor_position)}/>
     <cogs.Wheel angle={@angle}/>
-    <cam.Disc cam={@clockwork.cams[bay]} angle={@angle} on.file={rim.file(bay, value)}/>
+    <cam.Disc cam={@clockwork.cams[bay]} angle={@angle} on.file={filing.file(bay, value)}/>
     for follower in 0..2 {
       <cam.Follower follower={follower} is_closed={play.cam_contacts[bay * 2 + follower]}/>
     }

@@ -3,7 +3,7 @@ import random
 import test_tabs { BrowserTab, css, wait }
 import ../helpers/opening { Device, laptop, open_page, open_street }
 import ../helpers/reading {
-  expect_machine, fed_tubes, gears_shown, lit_tubes, notice, numbers_in, place_of, relay_in,
+  expect_machine, fed_tubes, gears_shown, lit_tubes, numbers_in, place_of, relay_in, the_notice,
 }
 import ../helpers/working { bare_spot, start_drag }
 import ../point { Point }
@@ -67,7 +67,7 @@ test "a plug that's dropped on a sealed one isn't swapped with the one next door
   tab = open_street(3)
   tab.drag("Wire 1: his left stride", "Wire 13: the bus’s roof")
   expect tab.is_disabled("Undo") and tab.count(css(".held")) == 0
-  expect tab.is_visible(notice())
+  expect tab.is_visible(the_notice())
 }
 
 test "a part that's dropped on any other is swapped with that one, or with none if it's sealed" {

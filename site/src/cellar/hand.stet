@@ -4,6 +4,7 @@
 import browser
 import page
 import extra/sortable/dragging
+import ../notice
 import ../play
 import ../point { Point }
 import ./floor { Floor }
@@ -31,13 +32,12 @@ live drag = dragging.drag<Part>(
 
 pub live is_dragging = @drag.is_lifted
 
-// An undo or a new street may move the very part that's held. A refusal is old news by then too.
+// An undo or a new street may move the very part that's held.
 task let_go_after_any_change {
   restart on @clockwork, @is_delivered, play.visit
 
   @drag.stop()
   let_go()
-  refuse.stop()
 }
 
 pub fn let_go() {
@@ -71,18 +71,9 @@ pub fn seat(part: Part) -> Point {
   }
 }
 
-// The sealed bay's notice shows while this runs.
-pub action refuse() {
-  restart if running
-
-  await sleep(5s)
-}
-
-pub live is_refused = refuse.running
-
 pub fn press(part: Part) {
   if not can_move(part) {
-    refuse()
+    notice.show()
     return
   }
 

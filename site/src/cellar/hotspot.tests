@@ -1,6 +1,6 @@
 import test_tabs { BrowserTab, css, wait }
 import ../helpers/opening { open_street }
-import ../helpers/reading { notice }
+import ../helpers/reading { the_notice }
 import ../helpers/working { hold_key }
 
 with test_tabs
@@ -14,13 +14,13 @@ test "a held key files a lobe once" {
   expect tab.is_visible("Noodles cam: file off lobe 7") and tab.is_disabled("Undo")
 }
 
-// A press picks up or puts down a part, throws the switch, saves a change or is refused.
+// A press picks up or puts down a part, throws the switch, saves a change or shows the notice.
 fn effects(tab: BrowserTab) -> (List<Text>, Text?, Text?, List<Text>) {
   pressed_in = tab.texts(css("#cellar [aria-pressed='true']"))
 
   // A relay and an empty peg have no text to tell them apart.
   held = if tab.count(css(".held")) == 1 { tab.attribute(css(".held"), "aria-label") } else { none }
-  (pressed_in, held, tab.stored(:local, "logbooks"), tab.texts(notice()))
+  (pressed_in, held, tab.stored(:local, "logbooks"), tab.texts(the_notice()))
 }
 
 test "on every part of the cellar, a key acts when it goes down and never when it repeats" {
@@ -39,7 +39,7 @@ test "on every part of the cellar, a key acts when it goes down and never when i
     tab.key_up(key)
     expect effects(tab) == pressed
 
-    // Only one refusal shows at a time, so each is left to go.
+    // Only one notice shows at a time, so each is left to go.
     wait(6s)
     tab.press("tab")
   }

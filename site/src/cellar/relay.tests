@@ -2,7 +2,7 @@
 import test_tabs { BrowserTab, css }
 import ../helpers/charting { block_at, chart_row, named_relays }
 import ../helpers/opening { open_street }
-import ../helpers/reading { advice_line, expect_machine, forecast_line, notice, relay_in }
+import ../helpers/reading { advice_line, expect_machine, forecast_line, relay_in, the_notice }
 import ../helpers/working { crank, make, swap }
 import ../rules/machine { Change }
 import ../rules/streets
@@ -88,7 +88,7 @@ test "swapping two of one kind, or one of the bus's, changes nothing and leaves 
   swap(tab, "Florist left relay: slow", spare_slow)
   expect tab.count(css(".held")) == 0
   swap(tab, spare_contrary, each("Bus left relay: plain", "Bus right relay: plain"))
-  expect tab.is_visible(notice())
+  expect tab.is_visible(the_notice())
   expect_machine(tab, streets.all[wharf].machine())
   expect tab.is_disabled("Undo")
 }

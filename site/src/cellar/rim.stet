@@ -2,14 +2,10 @@
 import ../fitter
 import ../play
 import ../rules/cams { Lobe, Place }
-import ./hand
+import ./filing
 import ./hotspot { Hotspot }
 
 live clockwork = play.game.machine
-
-pub fn file(bay: Size, place: Place) {
-  if @clockwork.allows(:file(bay, place)) { play.tinker(:file(bay, place)) } else { hand.refuse() }
-}
 
 fn label(bay: Int, place: Place, lobe: Lobe) -> Text {
   verb = if bay == @clockwork.sealed_bay() {
@@ -34,7 +30,7 @@ pub view Rim(bay: Int, width: F64) {
         label={label(bay, place, lobe)}
         transform="translate({F64(place) * @cell} 0)"
         class.hinted={fitter.hint == :file(bay, place)}
-        on.press={file(bay, place)}
+        on.press={filing.file(bay, place)}
       >
         <rect class="tooth-{lobe.name}" width={@cell} height="18"/>
         <text class="number-{lobe.name}" x={@cell / 2.0} y="13">{place + 1}</text>

@@ -1,5 +1,5 @@
 // The timing chart: when each tube is lit in one cycle of the motor, and where the hawker goes.
-import ../cellar/rim
+import ../cellar/filing
 import ../cellar/wiring
 import ../play
 import ../rules/gears { cycle }
@@ -63,7 +63,7 @@ view Row(tube: Int) {
         class="block-{block.lobe.name}"
         class.lit={block.is_lit}
         role="presentation"
-        on.click={rim.file(@clockwork.wires[tube] / 2, block.place)}
+        on.click={filing.file(@clockwork.wires[tube] / 2, block.place)}
       >
         <rect
           x={x_of(block.start)}

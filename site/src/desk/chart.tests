@@ -1,7 +1,7 @@
 import test_tabs { css }
 import ../helpers/charting { block_at, bright_line, dim_line, has_fall, lit_ticks }
 import ../helpers/opening { open_page, open_street }
-import ../helpers/reading { expect_machine, forecast_line, his_tube, lit_tubes, notice }
+import ../helpers/reading { expect_machine, forecast_line, his_tube, lit_tubes, the_notice }
 import ../helpers/working { crank, crank_back, follow_hints, make, swap }
 import ../rules/cams
 import ../rules/game { Game }
@@ -214,7 +214,7 @@ test "a click on a contrary row's gap between lobes does nothing" with test_tabs
   expect tab.texts(css("[data-row='3'] .lit")).all(number => number == "")
   tab.click(block_at(4, 3))
   expect_machine(tab, streets.all[5].machine().after([:swap_relays(3, 12)]))
-  expect tab.count(notice()) == 0
+  expect tab.count(the_notice()) == 0
   tab.click("Undo")
   expect tab.is_disabled("Undo")
 }

@@ -5,20 +5,8 @@ p { margin: 0; }
 .advice { color: #a49cb6; font-size: 0.8rem; }
 .advice.hint { color: #7df0ab; font-weight: 600; }
 
-/* The refusal lies over the forecast, with room for two lines, so that nothing moves as it comes and goes. */
+/* The notice lies over the forecast, with room for two lines, so that nothing moves as it comes and goes. */
 .headline { position: relative; display: grid; align-content: center; min-height: 2rem; }
-.refusal {
-  position: absolute;
-  inset: 0;
-  display: flex;
-  align-items: center;
-  padding-inline: 0.6rem;
-  border-radius: 4px;
-  background: #7d1f22;
-  color: #fff;
-  font-size: 0.85rem;
-  line-height: 1.15;
-}
 
 /* In a wide window the advice runs on under the controls, so that the longest hint takes one line. */
 @media (min-width: 60rem) {

@@ -2,6 +2,7 @@
 import ../cellar/hand
 import ../ending
 import ../fitter
+import ../notice { Notice }
 import ../play
 import ../rules/forecast { Outlook, Snag }
 import ../rules/signs { Sign, tube_name }
@@ -57,13 +58,7 @@ pub view Report() {
           {describe(play.outlook, play.signs, play.is_running)}
         }
       </p>
-      <div aria-live="polite">
-        if hand.is_refused {
-          <p class="refusal">
-            "That bay is sealed by the bus company. The bus keeps its own time."
-          </p>
-        }
-      </div>
+      <Notice/>
     </div>
     <p class="advice" class.hint={fitter.hint is not none} aria-live="polite">{@advice}</p>
   </div>

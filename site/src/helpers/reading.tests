@@ -32,7 +32,7 @@ pub fn forecast_line(tab: BrowserTab) -> Text { only_text(tab, ".outlook") }
 pub fn advice_line(tab: BrowserTab) -> Text { only_text(tab, ".advice") }
 
 // Wherever it's drawn, the sealed bay's notice is the innermost element that has its words.
-pub fn notice(within: Str = "main") -> Text {
+pub fn the_notice(within: Str = "main") -> Text {
   words = "That bay is sealed by the bus company. The bus keeps its own time."
   css("{within} :not(:has(*))", text: words)
 }

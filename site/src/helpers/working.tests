@@ -52,7 +52,7 @@ pub fn make(tab: BrowserTab, change: Change) {
     }
   }
 
-  // A part is still held if the sealed bay has refused it.
+  // A part is still held if the other was in the sealed bay.
   tab.press("escape")
 }
 

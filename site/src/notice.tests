@@ -1,10 +1,9 @@
-// The notice that the bus's bay is sealed.
 import test_tabs { BrowserTab, css, wait }
-import ../helpers/charting { marked_tick }
-import ../helpers/opening { Device, laptop, open_page, open_street, phone }
-import ../helpers/reading { advice_line, forecast_line, gears_shown, lit_tubes, notice }
-import ../helpers/working { make }
-import ../rules/streets
+import ./helpers/charting { marked_tick }
+import ./helpers/opening { Device, laptop, open_page, open_street, phone }
+import ./helpers/reading { advice_line, forecast_line, gears_shown, lit_tubes, the_notice }
+import ./helpers/working { make }
+import ./rules/streets
 
 with test_tabs
 
@@ -14,7 +13,7 @@ test "the bus's bay says that it's sealed" {
   tab = open_page()
   tab.click("Spare gear 1: 8 teeth")
   tab.click(each("Bus gear: 16 teeth", "Bus cam: sealed lobe 1", "Wire 9: the bus’s roof"))
-  expect tab.is_visible(notice())
+  expect tab.is_visible(the_notice())
   expect gears_shown(tab) == "16 16 - 16 16 8 16" and lit_tubes(tab) == [1, 4, 5, 9]
 }
 
@@ -22,10 +21,10 @@ test "three clicks on the bus's gear show one notice, which leaves the crank fre
   tab = open_street(0)
   for _ in 0..3 { tab.click(bus_gear) }
   wait(500ms)
-  expect tab.count(notice()) == 1
-  expect not tab.bounding_box(notice()).overlaps(tab.bounding_box("Crank one tick"))
+  expect tab.count(the_notice()) == 1
+  expect not tab.bounding_box(the_notice()).overlaps(tab.bounding_box("Crank one tick"))
   tab.click("Crank one tick")
-  expect marked_tick(tab) == 1.0 and tab.count(notice()) == 1
+  expect marked_tick(tab) == 1.0 and tab.count(the_notice()) == 1
 }
 
 const within_reach = "button, .hotspot, .lobe, .relay, [data-row], .advice"
@@ -33,8 +32,8 @@ const within_reach = "button, .hotspot, .lobe, .relay, [data-row], .advice"
 // The notice is there once, all in the window, for a screen reader too, and it hides nothing that
 // can be pressed and no hint.
 fn expect_notice_in_the_clear(tab: BrowserTab, device: Device) {
-  expect tab.count(notice()) == 1 and tab.count(notice(within: "[aria-live]")) == 1
-  box = tab.bounding_box(notice())
+  expect tab.count(the_notice()) == 1 and tab.count(the_notice(within: "[aria-live]")) == 1
+  box = tab.bounding_box(the_notice())
   expect 0.0 <= box.x and box.x + box.width <= F64(device.width)
   expect 0.0 <= box.y and box.y + box.height <= F64(device.height)
   expect tab.bounding_boxes(css(within_reach)).filter(it => it.overlaps(box)) == []
@@ -61,7 +60,7 @@ test "however the bay is pressed, the notice is in view and covers nothing" {
     expect_notice_in_the_clear(tab, device)
     tab.scroll_by(css(".advice"), 0, -2000)
     wait(5s)
-    expect tab.count(notice()) == 0
+    expect tab.count(the_notice()) == 0
   }
 }
 
@@ -77,7 +76,7 @@ test "the notice moves nothing from under the pointer, whatever the forecast's l
   tab.focus(bus_gear)
   before = tab.bounding_boxes(css(within_reach))
   tab.press("enter")
-  box = tab.bounding_box(notice())
+  box = tab.bounding_box(the_notice())
   expect tab.bounding_boxes(css(within_reach)) == before and not before.any(it => it.overlaps(box))
   expect advice_line(tab).contains("The night fitter says")
 }
@@ -87,18 +86,18 @@ test "the notice goes five seconds after the last press, even with the pointer o
   tab.click(bus_gear)
   wait(3s)
   tab.click(bus_gear)
-  tab.hover(notice())
+  tab.hover(the_notice())
   wait(4900ms)
-  expect tab.count(notice()) == 1
+  expect tab.count(the_notice()) == 1
   wait(200ms)
-  expect tab.count(notice()) == 0
+  expect tab.count(the_notice()) == 0
 }
 
 test "the notice goes at the next change of any kind" {
   tab = open_street(0)
   make(tab, :file(0, 0))
   tab.click(bus_gear)
-  expect tab.count(notice()) == 1
+  expect tab.count(the_notice()) == 1
   match each(0..4) {
     0 => make(tab, :file(1, 6))
     1 => make(tab, :swap_wires(0, 1))
@@ -106,7 +105,7 @@ test "the notice goes at the next change of any kind" {
     else => tab.click("Put everything back")
   }
 
-  expect tab.count(notice()) == 0
+  expect tab.count(the_notice()) == 0
 }
 
 test "a held gear stays held through the notice, which goes when the gear is put down" {
@@ -115,9 +114,9 @@ test "a held gear stays held through the notice, which goes when the gear is put
   expect advice_line(tab)
     == "Now choose the gear, stud or peg to swap it with. Escape puts it back."
   tab.click(bus_gear)
-  expect tab.is_visible(notice()) and tab.is_disabled("Undo")
+  expect tab.is_visible(the_notice()) and tab.is_disabled("Undo")
   expect tab.attribute(css(".held"), "aria-label") == "Spare gear 2: 16 teeth"
   tab.click("Tea room gear: none")
   expect gears_shown(tab) == "16 16 16 16 16 8 -"
-  expect tab.count(css(".held")) == 0 and tab.count(notice()) == 0
+  expect tab.count(css(".held")) == 0 and tab.count(the_notice()) == 0
 }
