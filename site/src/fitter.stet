@@ -2,7 +2,7 @@
 import ./play
 import ./rules/hints
 import ./rules/machine { Change, Machine }
-import ./rules/relays
+import ./rules/numbering { bay_of, side_name }
 
 var asked_about: Machine? = none
 
@@ -41,5 +41,5 @@ fn gear_advice(bay: Int, source: Int) -> Text {
 fn name_relay(slot: Int) -> Text {
   kind = @clockwork.relays[slot].name
   if slot >= @clockwork.wires.size { return "the spare {kind} relay" }
-  "the {kind} relay in the {play.signs[slot / 2].title} bay’s {relays.side(slot)} socket"
+  "the {kind} relay in the {play.signs[bay_of(slot)].title} bay’s {side_name(slot)} socket"
 }

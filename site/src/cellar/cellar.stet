@@ -1,7 +1,8 @@
 // The cellar under the street: the motor, a bay for each sign, and the board of spares.
 import ../fitter
 import ../play
-import ../rules/relays
+import ../rules/cams { followers }
+import ../rules/numbering { bay_of, number_at, side_name }
 import ../rules/signs
 import ./cam
 import ./cogs
@@ -75,8 +76,8 @@ view Works(bay: Int) {
     <cogs.Idler cog={train.idler(@gear, play.motor_position)}/>
     <cogs.Wheel angle={@angle}/>
     <cam.Disc cam={@clockwork.cams[bay]} angle={@angle} on.file={filing.file(bay, value)}/>
-    for follower in 0..2 {
-      <cam.Follower follower={follower} is_closed={play.cam_contacts[bay * 2 + follower]}/>
+    for follower in 0..followers {
+      <cam.Follower follower={follower} is_closed={play.cam_contacts[number_at(bay, follower)]}/>
     }
   </g>
   <g transform="translate({@layout.cam(bay).x} 331)">
@@ -153,7 +154,7 @@ view Mount(mount: Int) {
 
 fn relay_label(slot: Int) -> Text {
   place = if slot < @clockwork.wires.size {
-    "{play.signs[slot / 2].title} {relays.side(slot)} relay"
+    "{play.signs[bay_of(slot)].title} {side_name(slot)} relay"
   } else {
     "Spare relay {slot - @clockwork.wires.size + 1}"
   }

@@ -1,5 +1,6 @@
 // Where each part is in the picture of the cellar.
 import ../point { Point }
+import ../rules/numbering { bay_of, count_in, side_of }
 import ./train
 
 pub const width = 1280.0
@@ -25,12 +26,12 @@ pub fn Floor.mount(self, mount: Int) -> Point {
 }
 
 pub fn Floor.socket(self, contact: Int) -> Point {
-  Point(@cam(contact / 2).x + if contact % 2 == 0 { -51.0 } else { 51.0 }, 62)
+  Point(@cam(bay_of(contact)).x + if side_of(contact) == numbering.left { -51.0 } else { 51.0 }, 62)
 }
 
 // The center of a relay: under its socket's plug, or at the foot of the board of spares.
 pub fn Floor.relay(self, slot: Int) -> Point {
-  spare = slot - @bays * 2
+  spare = slot - count_in(@bays)
   if spare < 0 { return @socket(slot).plus(Point(0, 30)) }
   Point(bays_right + 35.0 + F64(spare) * 48.0, 331)
 }

@@ -1,12 +1,13 @@
 // The way from a relay to its tube: a socket, a plug and a wire.
 import ../play
 import ../point { Point }
+import ../rules/numbering { bay_of }
 import ../street/neon { Gas }
 import ../street/shops
 import ./hotspot { Hotspot }
 
 // A wire has the color of the shop that it goes to.
-pub fn gas_of(tube: Int) -> Gas { shops.wording(play.signs[tube / 2]).gas }
+pub fn gas_of(tube: Int) -> Gas { shops.wording(play.signs[bay_of(tube)]).gas }
 
 // One lead runs from the cam's contact to the relay's coil, and one from the relay to the plug.
 pub view Socket(contact: Int, center: Point) {

@@ -3,6 +3,7 @@ import ../cellar/filing
 import ../cellar/wiring
 import ../play
 import ../rules/gears { cycle }
+import ../rules/numbering { bay_of }
 import ../rules/signs { tube_name }
 import ./tape { Stay }
 
@@ -63,7 +64,7 @@ view Row(tube: Int) {
         class="block-{block.lobe.name}"
         class.lit={block.is_lit}
         role="presentation"
-        on.click={filing.file(@clockwork.wires[tube] / 2, block.place)}
+        on.click={filing.file(bay_of(@clockwork.wires[tube]), block.place)}
       >
         <rect
           x={x_of(block.start)}

@@ -1,12 +1,14 @@
 // The next step from a machine, however muddled, toward one that's known to work.
 import ./cams { followers }
 import ./machine { Change, Machine }
+import ./numbering { number_at }
 
 // The bays are mended in the order that the hawker meets them, and a hint never disturbs a bay
 // that's already right.
 pub fn next_step(current: Machine, mended: Machine) -> Change? {
   for bay in 0..current.sealed_bay() {
-    for tube in bay * followers..(bay + 1) * followers {
+    for side in 0..followers {
+      tube = number_at(bay, side)
       holder = current.wires.find(mended.wires[tube]) else panic("every contact has a wire")
       if holder != tube { return :swap_wires(tube, holder) }
     }
@@ -19,7 +21,8 @@ pub fn next_step(current: Machine, mended: Machine) -> Change? {
       if current.cams[bay][place] != mended.cams[bay][place] { return :file(bay, place) }
     }
 
-    for socket in bay * followers..(bay + 1) * followers {
+    for side in 0..followers {
+      socket = number_at(bay, side)
       if current.relays[socket] != mended.relays[socket] {
         return :swap_relays(socket, misplaced_relay(current, mended, socket))
       }

@@ -1,11 +1,11 @@
 // The clockwork under a street, and the four ways to tinker with it.
 //
 // Each sign has a bay, which holds a gear, a cam and two contacts, each with a relay in the socket
-// above it. Bay 0 has contacts 0 and 1, bay 1 has contacts 2 and 3, and so on. The last bay is the
-// bus company's, and is sealed.
+// above it. The last bay is the bus company's, and is sealed.
 import json { Json }
 import ./cams { Cam, Follower, Lobe, Place, followers }
 import ./gears { Gear, Tick }
+import ./numbering { bay_of, count_in, side_of }
 import ./relays { Relay }
 
 pub type Change =
@@ -44,7 +44,7 @@ pub fn Machine.new(
 ) -> Machine {
   require 0 < bay_cams.size <= mounts.size and bay_cams.size * followers <= slots.size
 
-  wires = List.filled_by(bay_cams.size * followers, tube => tube)
+  wires = List.filled_by(count_in(bay_cams.size), tube => tube)
   Machine { mounts, cams: bay_cams, wires, relays: slots }
 }
 
@@ -53,13 +53,13 @@ pub fn Machine.sealed_bay(self) -> Int { @cams.size - 1 }
 pub fn Machine.place_at(self, contact: Int, tick: Tick) -> Place {
   require 0 <= contact < @wires.size
 
-  cams.place_under(contact % followers, gears.cam_position(@mounts[contact / followers], tick))
+  cams.place_under(side_of(contact), gears.cam_position(@mounts[bay_of(contact)], tick))
 }
 
 pub fn Machine.lobe_at(self, contact: Int, tick: Tick) -> Lobe {
   require 0 <= contact < @wires.size
 
-  @cams[contact / followers][@place_at(contact, tick)]
+  @cams[bay_of(contact)][@place_at(contact, tick)]
 }
 
 pub fn Machine.is_cam_closed(self, contact: Int, tick: Tick) -> Bool {
@@ -155,10 +155,10 @@ pub fn Machine.can_move_gear(self, mount: Int) -> Bool {
   0 <= mount < @mounts.size and mount != @sealed_bay()
 }
 
-pub fn Machine.can_move_wire(self, tube: Int) -> Bool { 0 <= tube < @sealed_bay() * followers }
+pub fn Machine.can_move_wire(self, tube: Int) -> Bool { 0 <= tube and bay_of(tube) < @sealed_bay() }
 
 pub fn Machine.can_move_relay(self, slot: Int) -> Bool {
-  0 <= slot < @relays.size and slot / followers != @sealed_bay()
+  0 <= slot < @relays.size and bay_of(slot) != @sealed_bay()
 }
 
 pub fn Machine.has_spare_relays(self) -> Bool { @relays.size > @wires.size }

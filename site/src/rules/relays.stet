@@ -15,8 +15,3 @@ pub fn Relay.tick_heeded(self, now: Tick) -> Tick {
 pub fn Relay.closes(self, is_cam_closed: Bool) -> Bool {
   if self == :contrary { not is_cam_closed } else { is_cam_closed }
 }
-
-// Which of its bay's two sockets this is.
-pub fn side(socket: Int) -> Text {
-  if socket % 2 == 0 { "left" } else { "right" }
-}

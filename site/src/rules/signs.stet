@@ -1,6 +1,6 @@
 // The businesses. Each has a sign of two flashing tubes: one that takes the hawker in, and one
 // that passes him on.
-import ./cams { followers }
+import ./numbering { bay_of, count_in, side_of }
 
 pub table Sign | title: Str  | first: Str              | second: Str {
   stall        | "Bun stall" | "his left stride"       | "his right stride"
@@ -25,8 +25,8 @@ pub table Sign | title: Str  | first: Str              | second: Str {
 }
 
 pub fn tube_name(signs: [Sign], tube: Int) -> Text {
-  sign = signs[tube / followers]
-  if tube % followers == 0 { sign.first } else { sign.second }
+  sign = signs[bay_of(tube)]
+  if side_of(tube) == numbering.left { sign.first } else { sign.second }
 }
 
 spec fn is_on_route(signs: [Sign], tube: Int) -> Bool {
@@ -41,12 +41,12 @@ pub fn route(signs: [Sign]) -> List<Size> {
   }
 
   var tubes = List<Size>()
-  for tube in 0..signs.size * followers {
+  for tube in 0..count_in(signs.size) {
     invariant every other: Size {
       tubes.has(other) == (other < tube and is_on_route(signs, other))
     }
 
-    if signs[tube / followers] != :arrow { tubes.push(tube) }
+    if signs[bay_of(tube)] != :arrow { tubes.push(tube) }
   }
 
   tubes
@@ -92,16 +92,16 @@ pub fn neighbors(signs: [Sign]) -> List<List<Size>> {
   }
 
   tubes = route(signs)
-  List.filled_by(signs.size * followers, tube => tubes_beside(signs, tubes, tube))
+  List.filled_by(count_in(signs.size), tube => tubes_beside(signs, tubes, tube))
 }
 
 fn tubes_beside(signs: [Sign], route_tubes: [Size], tube: Size) -> List<Size> {
   var beside = List<Size>()
-  if tube > 0 and signs.get((tube + 1) / followers) == :arrow { beside.push(tube + 1) }
-  if signs[tube / followers] != :arrow {
+  if tube > 0 and signs.get(bay_of(tube + 1)) == :arrow { beside.push(tube + 1) }
+  if signs[bay_of(tube)] != :arrow {
     if route_tubes.first_where(other => other > tube) is some(next) { beside.push(next) }
     if route_tubes.last_where(other => other < tube) is some(last) { beside.push(last) }
-  } else if tube >= followers {
+  } else if bay_of(tube) > 0 {
     beside.push(tube - 1)
   }
 

@@ -1,6 +1,7 @@
 // The hawker himself. Whatever happens to him, he has the same face.
 import ../point { Point, ring }
 import ../rules/hawker { Hawker, home_tube, walk_ticks }
+import ../rules/numbering { bay_of, side_of }
 import ./art { Perch, Pose }
 import ./neon { Stroke, Strokes, fine }
 import ./plots { Plot, pavement }
@@ -21,8 +22,8 @@ fn body(pose: Pose) -> Stroke { fine(:white, "{head} {hat} {apron} M5 -4 h18 {li
 
 // A tube's perch, measured in the street and not in its sign.
 pub fn perch_of(row: [Plot], tube: Int) -> Perch {
-  plot = row[tube / 2]
-  perch = art.of(plot.sign).frames[tube % 2].perch
+  plot = row[bay_of(tube)]
+  perch = art.of(plot.sign).frames[side_of(tube)].perch
   Perch { ..perch, center: plot.place(perch.center) }
 }
 

@@ -2,7 +2,9 @@
 import ../ending
 import ../play
 import ../point { Point }
+import ../rules/cams { followers }
 import ../rules/hawker
+import ../rules/numbering { bay_of, count_in, number_at, side_of }
 import ../rules/signs
 import ./art
 import ./backdrop { Backdrop }
@@ -17,7 +19,7 @@ const view_box = "0 0 {plots.width} {plots.height}"
 
 live row = plots.divide(play.signs)
 live whereabouts = play.game.hawker
-live perches = List.filled_by(@row.size * 2, tube => figure.perch_of(@row, tube).center)
+live perches = List.filled_by(count_in(@row.size), tube => figure.perch_of(@row, tube).center)
 
 live stance = match ending.act {
   :chasing => figure.stance_of(@row, @whereabouts)
@@ -92,7 +94,7 @@ view Route() {
       <path
         class="route"
         class.fork={onward.size > 1}
-        class.dead-end={play.signs[other / 2] == :arrow}
+        class.dead-end={play.signs[bay_of(other)] == :arrow}
         d="M{@perches[tube].svg()} L{@perches[other].svg()}"
       />
     }
@@ -128,17 +130,17 @@ view Business(bay: Int, plot: Plot) {
     </g>
     <shops.Name plot={plot} is_lit={play.is_switch_closed}/>
   </g>
-  for frame in 0..2 { <FlashingTube tube={bay * 2 + frame} plot={plot}/> }
+  for side in 0..followers { <FlashingTube tube={number_at(bay, side)} plot={plot}/> }
 }
 
 view FlashingTube(tube: Int, plot: Plot) {
   live is_lit = play.lights.get(tube) == true
-  live strokes = art.of(plot.sign).frames[tube % 2].strokes
+  live strokes = art.of(plot.sign).frames[side_of(tube)].strokes
 
   <g class="tube" data-tube={tube}>
     <g transform={art_transform(plot)}><Strokes strokes={@strokes} is_lit={@is_lit}/></g>
     if plot.is_shop() {
-      <shops.WindowLine plot={plot} line={tube % 2} is_lit={@is_lit}/>
+      <shops.WindowLine plot={plot} line={side_of(tube)} is_lit={@is_lit}/>
     }
   </g>
 }
