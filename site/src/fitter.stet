@@ -34,12 +34,16 @@ pub fn put_in_words(change: Change) -> Text {
 
 fn gear_advice(bay: Int, source: Int) -> Text {
   gear = @clockwork.mounts[source] else panic("every solution has a gear in each bay")
-  home = if source < play.signs.size { "{play.signs[source].title} bay" } else { "spares" }
+  home = match @clockwork.mount(source) {
+    :stud(lender) => "{play.signs[lender].title} bay"
+    :peg(_) => "spares"
+  }
+
   "Give the {play.signs[bay].title} bay the {gear.teeth}-tooth gear from the {home}."
 }
 
 fn name_relay(slot: Int) -> Text {
   kind = @clockwork.relays[slot].name
-  if slot >= @clockwork.wires.size { return "the spare {kind} relay" }
-  "the {kind} relay in the {play.signs[bay_of(slot)].title} bay’s {side_name(slot)} socket"
+  :socket(contact) = @clockwork.slot(slot) else return "the spare {kind} relay"
+  "the {kind} relay in the {play.signs[bay_of(contact)].title} bay’s {side_name(contact)} socket"
 }

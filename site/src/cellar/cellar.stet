@@ -7,7 +7,7 @@ import ../rules/signs
 import ./cam
 import ./cogs
 import ./filing
-import ./floor { Floor }
+import ./floor
 import ./hand { Part }
 import ./hotspot { Hotspot }
 import ./motor
@@ -17,7 +17,6 @@ import ./train
 import ./wiring
 
 live clockwork = play.game.machine
-live layout = Floor { bays: play.signs.size }
 
 pub view Cellar() {
   <div
@@ -33,14 +32,14 @@ pub view Cellar() {
       role="group"
       aria-label="The clockwork"
     >
-      for bay in 0..@layout.bays { <Panel bay={bay}/> }
+      for bay in 0..floor.bays { <Panel bay={bay}/> }
       <rect class="board" x={floor.bays_right + 6.0} y="24" width="106" height="338" rx="5"/>
       <text class="engraved" x={floor.bays_right + 60.0} y="46">"SPARES"</text>
-      for bay in 0..@layout.bays {
-        <g transform="translate({@layout.mount(bay).svg()})"><motor.Sprocket/></g>
+      for bay in 0..floor.bays {
+        <g transform="translate({floor.stud(bay).svg()})"><motor.Sprocket/></g>
       }
-      <motor.Motor last_stud={@layout.mount(@layout.bays - 1).x}/>
-      for bay in 0..@layout.bays { <Works bay={bay}/> }
+      <motor.Motor last_stud={floor.stud(floor.bays - 1).x}/>
+      for bay in 0..floor.bays { <Works bay={bay}/> }
       for mount in 0..@clockwork.mounts.size { <Mount mount={mount}/> }
       <Seal/>
       <wiring.KnifeSwitch/>
@@ -51,9 +50,9 @@ pub view Cellar() {
 }
 
 view Panel(bay: Int) {
-  half = @layout.bay_width() / 2.0 - 3.0
+  half = floor.bay_width / 2.0 - 3.0
 
-  <g transform="translate({@layout.cam(bay).x} 0)">
+  <g transform="translate({floor.cam(bay).x} 0)">
     <rect
       class="panel"
       class.sealed={bay == @clockwork.sealed_bay()}
@@ -72,7 +71,7 @@ view Works(bay: Int) {
   live gear = @clockwork.mounts[bay]
   live angle = train.wheel(@gear, play.motor_position).angle
 
-  <g data-bay={bay} transform="translate({@layout.cam(bay).svg()})" aria-hidden="true">
+  <g data-bay={bay} transform="translate({floor.cam(bay).svg()})" aria-hidden="true">
     <cogs.Idler cog={train.idler(@gear, play.motor_position)}/>
     <cogs.Wheel angle={@angle}/>
     <cam.Disc cam={@clockwork.cams[bay]} angle={@angle} on.file={filing.file(bay, value)}/>
@@ -80,13 +79,13 @@ view Works(bay: Int) {
       <cam.Follower follower={follower} is_closed={play.cam_contacts[number_at(bay, follower)]}/>
     }
   </g>
-  <g transform="translate({@layout.cam(bay).x} 331)">
-    <rim.Rim bay={bay} width={min(@layout.bay_width() - 16.0, 176.0)}/>
+  <g transform="translate({floor.cam(bay).x} 331)">
+    <rim.Rim bay={bay} width={min(floor.bay_width - 16.0, 176.0)}/>
   </g>
 }
 
 view Seal() {
-  <g class="seal" transform="translate({@layout.cam(@clockwork.sealed_bay()).x} 226) rotate(-9)">
+  <g class="seal" transform="translate({floor.cam(@clockwork.sealed_bay()).x} 226) rotate(-9)">
     <rect x="-66" y="-10" width="132" height="20"/>
     <text class="engraved" y="4">"SEALED"</text>
   </g>
@@ -119,10 +118,9 @@ view Movable(part: Part, label: Str, radius: F64, children: view(), ...g) {
 }
 
 fn mount_label(mount: Int) -> Text {
-  place = if mount < @layout.bays {
-    "{play.signs[mount].title} gear"
-  } else {
-    "Spare gear {mount - @layout.bays + 1}"
+  place = match @clockwork.mount(mount) {
+    :stud(bay) => "{play.signs[bay].title} gear"
+    :peg(spare) => "Spare gear {spare + 1}"
   }
 
   if @clockwork.mounts[mount] is some(gear) {
@@ -133,12 +131,12 @@ fn mount_label(mount: Int) -> Text {
 }
 
 view Mount(mount: Int) {
-  live is_stud = mount < @layout.bays
+  live is_stud = @clockwork.mount(mount) is :stud(_)
   live fitted = @clockwork.mounts[mount]
   live radius = train.radius(@fitted?.teeth else 12) + 8.0
 
   if not @is_stud {
-    <circle class="peg" r="4" transform="translate({@layout.mount(mount).svg()})"/>
+    <circle class="peg" r="4" transform="translate({hand.seat(:gear(mount)).svg()})"/>
   }
   <Movable part={:gear(mount)} label={mount_label(mount)} radius={@radius} data-mount={mount}>
     if @fitted is some(gear) {
@@ -153,10 +151,9 @@ view Mount(mount: Int) {
 }
 
 fn relay_label(slot: Int) -> Text {
-  place = if slot < @clockwork.wires.size {
-    "{play.signs[bay_of(slot)].title} {side_name(slot)} relay"
-  } else {
-    "Spare relay {slot - @clockwork.wires.size + 1}"
+  place = match @clockwork.slot(slot) {
+    :socket(contact) => "{play.signs[bay_of(contact)].title} {side_name(contact)} relay"
+    :spare(spare) => "Spare relay {spare + 1}"
   }
 
   "{place}: {@clockwork.relays[slot].name}"
@@ -165,11 +162,11 @@ fn relay_label(slot: Int) -> Text {
 view Relay(slot: Int) {
   live kind = @clockwork.relays[slot]
 
-  if slot < @clockwork.wires.size {
+  if @clockwork.slot(slot) is :socket(contact) {
     <relay.Body
       kind={@kind}
-      is_fed={play.cam_contacts[slot]}
-      is_closed={play.relay_contacts[slot]}
+      is_fed={play.cam_contacts[contact]}
+      is_closed={play.relay_contacts[contact]}
     />
   } else {
     <relay.Unplugged kind={@kind}/>
@@ -180,7 +177,7 @@ view Wires() {
   live tubes = @clockwork.wires.size
 
   for contact in 0..@tubes {
-    <wiring.Socket contact={contact} center={@layout.socket(contact)}/>
+    <wiring.Socket contact={contact} center={floor.socket(contact)}/>
   }
   for slot in 0..@clockwork.relays.size {
     // Relays can be picked up only on a street that has spare ones.
@@ -189,13 +186,13 @@ view Wires() {
         <Relay slot={slot}/>
       </Movable>
     } else {
-      <g transform="translate({@layout.relay(slot).svg()})" data-relay={slot}>
+      <g transform="translate({hand.seat(:relay(slot)).svg()})" data-relay={slot}>
         <Relay slot={slot}/>
       </g>
     }
   }
   for tube in 0..@tubes {
-    <wiring.Wire tube={tube} terminal={@layout.terminal(tube)} plug={hand.seat(:plug(tube))}/>
+    <wiring.Wire tube={tube} terminal={floor.terminal(tube)} plug={hand.seat(:plug(tube))}/>
   }
   for tube in 0..@tubes {
     <Movable

@@ -7,7 +7,7 @@ import extra/sortable/dragging
 import ../notice
 import ../play
 import ../point { Point }
-import ./floor { Floor }
+import ./floor
 
 pub type Part = gear(mount: Size) | plug(tube: Size) | relay(slot: Size)
 
@@ -21,7 +21,6 @@ pub var dragged_to: Point? = none
 
 live clockwork = play.game.machine
 live is_delivered = play.game.is_delivered()
-live layout = Floor { bays: play.signs.size }
 
 live drag = dragging.drag<Part>(
   on.lift: lift(value),
@@ -65,9 +64,9 @@ pub live targets = @of_the_held_kind.filter(can_move)
 
 pub fn seat(part: Part) -> Point {
   match part {
-    :gear(mount) => @layout.mount(mount)
-    :plug(tube) => @layout.socket(@clockwork.wires[tube])
-    :relay(slot) => @layout.relay(slot)
+    :gear(mount) => floor.gear(@clockwork.mount(mount))
+    :plug(tube) => floor.socket(@clockwork.wires[tube])
+    :relay(slot) => floor.relay(@clockwork.slot(slot))
   }
 }
 

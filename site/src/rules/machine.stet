@@ -50,6 +50,18 @@ pub fn Machine.new(
 
 pub fn Machine.sealed_bay(self) -> Int { @cams.size - 1 }
 
+// What a mount or a slot is. The spares of each kind are counted from 0.
+pub type Mount = stud(bay: Size) | peg(spare: Size)
+pub type Slot = socket(contact: Size) | spare(spare: Size)
+
+pub fn Machine.mount(self, number: Size) -> Mount {
+  if number < @cams.size { :stud(number) } else { :peg(number - @cams.size) }
+}
+
+pub fn Machine.slot(self, number: Size) -> Slot {
+  if number < @wires.size { :socket(number) } else { :spare(number - @wires.size) }
+}
+
 pub fn Machine.place_at(self, contact: Int, tick: Tick) -> Place {
   require 0 <= contact < @wires.size
 

@@ -13,6 +13,11 @@ fn flashes(machine: Machine, tube: Int) -> Text {
   List.filled_by(24, tick => if machine.lights(tick)[tube] { "#" } else { "." }).join("")
 }
 
+test "the spares come after the sealed bay's stud and sockets" {
+  expect [0, 2, 3].map(it => sample().mount(it)) == [:stud(0), :stud(2), :peg(0)]
+  expect [0, 5, 6, 7].map(it => sample().slot(it)) == [:socket(0), :socket(5), :spare(0), :spare(1)]
+}
+
 test "a pair of lobes lights one tube and then the other" {
   expect flashes(sample(), 0) == "######.................."
   expect flashes(sample(), 1) == "......######............"
