@@ -3,7 +3,7 @@ import test_tabs { BrowserTab, becomes_true, css, role, wait }
 import ./helpers/charting { marked_tick }
 import ./helpers/opening { open_finished_route, open_street }
 import ./helpers/reading {
-  expect_machine, fed_tubes, his_tube, is_on_the_pavement, lit_tubes, relay_in,
+  expect_machine, his_tube, is_on_the_pavement, lit_tubes, relay_in, tubes_on_closed_relays,
 }
 import ./helpers/working { crank, crank_back, follow_hints, hold_key, make, wait_for_delivery }
 import ./rules/streets
@@ -127,7 +127,7 @@ test "after a delivery the crank won't turn back, and the sale goes on" {
 fn picture(tab: BrowserTab) -> (List<Text?>, List<Int>, List<Int>, Text?) {
   turning = [".windings"] + List.filled_by(5, bay => "[data-bay='{bay}'] .cam")
   angles = turning.map(it => tab.attribute(css(it), "transform"))
-  (angles, fed_tubes(tab), lit_tubes(tab), his_place(tab))
+  (angles, tubes_on_closed_relays(tab), lit_tubes(tab), his_place(tab))
 }
 
 test "cranking forward and then back leaves everything as it was, wherever the motor had stopped" {

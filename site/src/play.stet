@@ -103,6 +103,8 @@ pub fn set_speed(chosen: Speed) { @speed = chosen }
 pub fn crank() {
   if @game.is_delivered() { return }
   @is_running = false
+
+  // Cranking back has to leave every gear just as it stands now, wherever the motor stopped.
   advance(@part_tick)
   @part_tick = mid_tick
 }
@@ -140,6 +142,9 @@ task run_motor {
     last_frame = now
     while @part_tick >= 1.0 {
       @part_tick -= 1.0
+
+      // What's left of `part_tick` belongs to the next tick. The motor ran right through this one,
+      // so there's no stop to go back to, and cranking back goes to its middle.
       advance(mid_tick)
     }
   }

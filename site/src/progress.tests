@@ -1,7 +1,7 @@
 // Which streets are done, and which can be chosen.
 import test_tabs { BrowserTab, css, role, wait }
 import ./helpers/opening { open_page, streets_done }
-import ./helpers/reading { fed_tubes, lit_tubes }
+import ./helpers/reading { lit_tubes, tubes_on_closed_relays }
 import ./helpers/working { follow_hints, wait_for_delivery }
 
 with test_tabs
@@ -30,7 +30,7 @@ test "each street can be played to its receipt, which leads to the next" {
   follow_hints(tab)
   tab.click("Fast")
   wait_for_delivery(tab)
-  expect lit_tubes(tab) == fed_tubes(tab)
+  expect lit_tubes(tab) == tubes_on_closed_relays(tab)
   wait(6s)
   expect tab.texts(css(".receipt dd")).join(" ") == sums[done]
   expect tab.has_text(css(".receipt"), "circular") == (done == 7)

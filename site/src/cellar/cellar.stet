@@ -27,7 +27,6 @@ pub view Cellar() {
   >
     <svg
       id="cellar"
-      key={play.street_number}
       viewBox="0 0 {floor.width} {floor.height}"
       role="group"
       aria-label="The clockwork"
@@ -43,7 +42,10 @@ pub view Cellar() {
       for mount in 0..@clockwork.mounts.size { <Mount mount={mount}/> }
       <Seal/>
       <wiring.KnifeSwitch/>
+      <Sockets/>
+      <Relays/>
       <Wires/>
+      <Plugs/>
       <Dragged/>
     </svg>
   </div>
@@ -165,7 +167,7 @@ view Relay(slot: Int) {
   if @clockwork.slot(slot) is :socket(contact) {
     <relay.Body
       kind={@kind}
-      is_fed={play.cam_contacts[contact]}
+      is_coil_fed={play.cam_contacts[contact]}
       is_closed={play.relay_contacts[contact]}
     />
   } else {
@@ -173,12 +175,13 @@ view Relay(slot: Int) {
   }
 }
 
-view Wires() {
-  live tubes = @clockwork.wires.size
-
-  for contact in 0..@tubes {
+view Sockets() {
+  for contact in 0..@clockwork.wires.size {
     <wiring.Socket contact={contact} center={floor.socket(contact)}/>
   }
+}
+
+view Relays() {
   for slot in 0..@clockwork.relays.size {
     // Relays can be picked up only on a street that has spare ones.
     if @clockwork.has_spare_relays() {
@@ -191,10 +194,16 @@ view Wires() {
       </g>
     }
   }
-  for tube in 0..@tubes {
+}
+
+view Wires() {
+  for tube in 0..@clockwork.wires.size {
     <wiring.Wire tube={tube} terminal={floor.terminal(tube)} plug={hand.seat(:plug(tube))}/>
   }
-  for tube in 0..@tubes {
+}
+
+view Plugs() {
+  for tube in 0..@clockwork.wires.size {
     <Movable
       part={:plug(tube)}
       label="Wire {tube + 1}: {signs.tube_name(play.signs, tube)}"

@@ -3,7 +3,8 @@ import random
 import test_tabs { BrowserTab, css, wait }
 import ../helpers/opening { Device, laptop, open_page, open_street }
 import ../helpers/reading {
-  expect_machine, fed_tubes, gears_shown, lit_tubes, numbers_in, place_of, relay_in, the_notice,
+  expect_machine, gears_shown, lit_tubes, numbers_in, place_of, relay_in, the_notice,
+  tubes_on_closed_relays,
 }
 import ../helpers/working { bare_spot, start_drag }
 import ../point { Point }
@@ -23,7 +24,7 @@ test "gears and plugs can be dragged" {
   expect place_of(tab, "[data-plug='0']") == Point(183.8, 62)
   start_drag(tab, "[data-plug='0']", Point(389, 62))
   tab.pointer_up()
-  expect fed_tubes(tab) == [3, 4, 5, 9] and tab.count(css(".held")) == 0
+  expect tubes_on_closed_relays(tab) == [3, 4, 5, 9] and tab.count(css(".held")) == 0
 }
 
 test "a dragged part's outline follows the pointer, until it's put down" {

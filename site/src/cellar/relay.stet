@@ -30,8 +30,8 @@ table armature(kind: Relay, is_closed: Bool) -> Str {
   _         | false => "M-11.5 -3 L11 -10.5"
 }
 
-pub view Body(kind: Relay, is_fed: Bool, is_closed: Bool) {
-  <g class="relay relay-{kind.name}" class.fed={is_fed} class.closed={is_closed}>
+pub view Body(kind: Relay, is_coil_fed: Bool, is_closed: Bool) {
+  <g class="relay relay-{kind.name}" class.fed={is_coil_fed} class.closed={is_closed}>
     <path class="case" d={outline(kind)}/>
     <path class="coil" d={coil(kind)}/>
     if kind == :plain { <path class="turns" d="M-8 3 h12 M-8 6.5 h12 M-8 10 h12"/> }
@@ -43,5 +43,5 @@ pub view Body(kind: Relay, is_fed: Bool, is_closed: Bool) {
 
 // With nothing to feed its coil, only a contrary relay is closed.
 pub view Unplugged(kind: Relay) {
-  <Body kind={kind} is_fed={false} is_closed={kind.closes(false)}/>
+  <Body kind={kind} is_coil_fed={false} is_closed={kind.closes(false)}/>
 }

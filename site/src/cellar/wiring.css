@@ -1,5 +1,5 @@
 .lead { stroke: #8a5636; stroke-width: 2.5; }
-.lead.fed { stroke: #ff9d54; }
+.lead.live { stroke: #ff9d54; }
 .socket { fill: #050505; stroke: var(--brass); stroke-width: 4; }
 
 .sheath { fill: none; stroke: #000; stroke-opacity: 0.6; stroke-width: 8; }

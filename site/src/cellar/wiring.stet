@@ -12,8 +12,8 @@ pub fn gas_of(tube: Int) -> Gas { shops.wording(play.signs[bay_of(tube)]).gas }
 // One lead runs from the cam's contact to the relay's coil, and one from the relay to the plug.
 pub view Socket(contact: Int, center: Point) {
   <g data-contact={contact} transform="translate({center.svg()})">
-    <path class="lead" class.fed={play.cam_contacts[contact]} d="M0 30 V54"/>
-    <path class="lead" class.fed={play.relay_contacts[contact]} d="M0 10 V30"/>
+    <path class="lead" class.live={play.cam_contacts[contact]} d="M0 30 V54"/>
+    <path class="lead" class.live={play.relay_contacts[contact]} d="M0 10 V30"/>
     <circle class="socket" r="9"/>
   </g>
 }

@@ -2,7 +2,7 @@
 // by what they're called.
 import test_tabs { BrowserTab, css, wait }
 import ../helpers/opening { open_page, open_street }
-import ../helpers/reading { fed_tubes, lit_tubes, number_in, numbers_in, place_of }
+import ../helpers/reading { lit_tubes, number_in, numbers_in, place_of, tubes_on_closed_relays }
 import ../helpers/working { bare_spot, crank, make, start_drag }
 import ../point { polar }
 import ../rules/relays { Relay }
@@ -66,7 +66,7 @@ fn kind_by_shape(tab: BrowserTab, relay: Str) -> Relay {
   if case.has('a') { :slow } else if case.has('L') { :contrary } else { :plain }
 }
 
-// Follows each lobe through its follower, relay, plug and wire, and lists the tags that it feeds.
+// Follows each lobe through its follower, relay, plug and wire, and lists the tags that it lights.
 fn traced_tubes(tab: BrowserTab) -> List<Int> {
   tubes = tab.count(css(".plug"))
   sockets = List.filled_by(tubes, contact => place_of(tab, "[data-contact='{contact}']"))
@@ -81,16 +81,16 @@ fn traced_tubes(tab: BrowserTab) -> List<Int> {
     expect (plug.x - buttons_x(tab, contact)).abs() < 2.0
     relay = "[data-relay='{contact}']"
     expect place_of(tab, relay) == plug.plus(Point(0, 30))
-    (is_fed, is_cam_closed) = (armature_touches(tab, relay), buttons_touch(tab, contact))
+    (is_relay_closed, is_cam_closed) = (armature_touches(tab, relay), buttons_touch(tab, contact))
     expect (tab.count(css("{relay} .fed")) == 1) == is_cam_closed
     match kind_by_shape(tab, relay) {
-      :plain => expect is_fed == is_cam_closed
-      :contrary => expect is_fed != is_cam_closed
+      :plain => expect is_relay_closed == is_cam_closed
+      :contrary => expect is_relay_closed != is_cam_closed
       // One look can't judge a slow relay, so another test watches those from tick to tick.
       :slow => {}
     }
 
-    if is_fed { tags.push(tube + 1) }
+    if is_relay_closed { tags.push(tube + 1) }
   }
 
   tags
@@ -118,7 +118,7 @@ test "each rod rides on its cam, and a tube is lit just when its relay's armatur
 test "a tube is drawn lit just when its plug is on a relay that's drawn closed" {
   tab = open_page()
   for _ in 0..9 {
-    expect lit_tubes(tab) == fed_tubes(tab)
+    expect lit_tubes(tab) == tubes_on_closed_relays(tab)
     expect tab.count(css(".follower.closed")) == lit_tubes(tab).size
     wait(430ms)
   }
@@ -138,7 +138,7 @@ test "a tube's light goes with its plug" {
   tab = open_page()
   tab.click("Wire 1: his left stride")
   tab.click("Wire 3: the dipped chopsticks")
-  expect lit_tubes(tab) == [3, 4, 5, 9] and fed_tubes(tab) == [3, 4, 5, 9]
+  expect lit_tubes(tab) == [3, 4, 5, 9] and tubes_on_closed_relays(tab) == [3, 4, 5, 9]
 }
 
 test "the contacts keep up with the cams between ticks, while the motor runs" {

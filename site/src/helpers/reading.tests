@@ -62,7 +62,7 @@ pub fn lit_tubes(tab: BrowserTab) -> List<Int> {
 }
 
 // Follows each plug to the relay under it, and lists the tags of those whose relay is closed.
-pub fn fed_tubes(tab: BrowserTab) -> List<Int> {
+pub fn tubes_on_closed_relays(tab: BrowserTab) -> List<Int> {
   tags = List.filled_by(tab.count(css(".plug")), tube => tube + 1)
   closed = tags.filter(n => tab.count(css("[data-relay='{n - 1}'] .closed")) > 0)
   sockets = closed.map(n => tab.attribute(css("[data-contact='{n - 1}']"), "transform"))
