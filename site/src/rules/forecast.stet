@@ -46,12 +46,8 @@ spec fn is_ever_delivered(played: Game) -> Bool {
   any wait: Wait { later(played, wait.ticks).is_delivered() }
 }
 
-spec fn is_lit(clockwork: Machine, tube: Int, tick: Tick) -> Bool {
-  0 <= tube < clockwork.wires.size and clockwork.is_relay_closed(clockwork.wires[tube], tick)
-}
-
 spec fn is_always(played: Game, tube: Int, lit: Bool) -> Bool {
-  every tick: Tick { is_lit(played.machine, tube, tick) == lit }
+  every tick: Tick { played.machine.is_lit(tube, tick) == lit }
 }
 
 // The round that he'll make for ever, which ends as it began, or none if he reaches the window. He
@@ -138,14 +134,14 @@ fn departures(sightings: [Sighting], tube: Size) -> List<Tick> {
 // The ticks at which a tube lights up.
 fn strikes(clockwork: Machine, tube: Size) -> List<Tick> {
   claim if result.is_empty() {
-    every tick: Tick { is_lit(clockwork, tube, tick) == is_lit(clockwork, tube, 0) }
+    every tick: Tick { clockwork.is_lit(tube, tick) == clockwork.is_lit(tube, 0) }
   }
 
   var ticks = List<Tick>()
   for tick in 0..cycle {
     invariant every j in 0..tick {
-      if ticks.is_empty() and is_lit(clockwork, tube, j) {
-        is_lit(clockwork, tube, cycle - 1) and every i in 0..j { is_lit(clockwork, tube, i) }
+      if ticks.is_empty() and clockwork.is_lit(tube, j) {
+        clockwork.is_lit(tube, cycle - 1) and every i in 0..j { clockwork.is_lit(tube, i) }
       }
     }
 

@@ -33,9 +33,9 @@ proof fn waits_add_up(played: Game, first: Int, second: Int) {
 proof fn sets_off(played: Game, start: Int, end: Int, lit_at: Tick) {
   require 0 <= start < end and sight(later(played, start)) == sight(later(played, end))
   require every i in start..end { later(played, i).hawker is :fallen(_, _, _) }
-  claim not is_lit(played.machine, 0, lit_at)
+  claim not played.machine.is_lit(0, lit_at)
 
-  if is_lit(played.machine, 0, lit_at) {
+  if played.machine.is_lit(0, lit_at) {
     game.gets_home_and_starts_again(later(played, start), lit_at)
     prove every ticks in 1..=20 + cycle {
       later(later(played, start), ticks).hawker is :fallen(_, _, _)
@@ -56,7 +56,7 @@ proof fn goes_round_for_ever(played: Game, start: Int, end: Int) {
 
   claim every tick: Tick {
     if every i in start..end { later(played, i).hawker is :fallen(_, _, _) } {
-      not is_lit(played.machine, 0, tick)
+      not played.machine.is_lit(0, tick)
     }
   } by {
     sets_off(played, start, end, tick)
@@ -93,7 +93,7 @@ spec fn is_routine(played: Game, routine: [Sighting]) -> Bool {
   routine.size > 1 and routine[0] == routine[routine.size - 1] and every i in 0..routine.size {
     routine[i].tick == (routine[0].tick + i) % cycle
       and if routine[i].whereabouts is :in_tube(tube) {
-        is_lit(played.machine, tube, routine[i].tick)
+        played.machine.is_lit(tube, routine[i].tick)
           and (i == 0 or tube == 0 or routine[i - 1].whereabouts is :in_tube(_))
           and (tube == 0 or not is_always(played, tube, true))
       }
@@ -113,7 +113,7 @@ proof fn holds_him(played: Game, routine: [Sighting], tube: Size) {
   require is_routine(played, routine) and every it in routine { it.whereabouts == :in_tube(tube) }
   claim is_always(played, tube, true)
 
-  prove every tick: Tick { is_lit(played.machine, tube, tick) } by {
+  prove every tick: Tick { played.machine.is_lit(tube, tick) } by {
     prove routine[(tick - routine[0].tick + cycle) % cycle].tick == tick
   }
 }

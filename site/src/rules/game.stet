@@ -24,7 +24,7 @@ pub fn Game.new(take machine: Machine, take beside: List<List<Size>>) -> Game {
   require beside.size == machine.wires.size
   claim result.tick == 0 and result.machine == old machine and result.beside == old beside
   claim result.hawker
-    == if is_fed(result, 0) { Hawker.in_tube(0) } else { Hawker.fallen(0, 0, :timing) }
+    == if result.machine.is_lit(0, 0) { Hawker.in_tube(0) } else { Hawker.fallen(0, 0, :timing) }
 
   lights = machine.lights(0)
   start = hawker.trudge(hawker.home_tube, 0, :timing, Flicker { before: lights, after: lights })
@@ -42,20 +42,15 @@ pub fn Game.is_delivered(self) -> Bool {
 
 pub fn Game.lights(self) -> List<Bool> { @machine.lights(@tick) }
 
-spec fn is_fed(game: Game, tube: Int) -> Bool {
-  0 <= tube < game.machine.wires.size
-    and game.machine.is_relay_closed(game.machine.wires[tube], game.tick)
-}
-
 spec fn lit_up(before: Game, after: Game, tube: Int) -> Bool {
-  not is_fed(before, tube) and is_fed(after, tube)
+  not before.machine.is_lit(tube, before.tick) and after.machine.is_lit(tube, after.tick)
 }
 
 // He stays in a tube while it's lit. When it goes dark, he steps into the first beside it that has
 // just lit up, and he falls only if there's none.
 spec fn obeys_the_lights(before: Game, after: Game) -> Bool {
   :in_tube(tube) = before.hawker else return true
-  if is_fed(after, tube) { return after.hawker == before.hawker }
+  if after.machine.is_lit(tube, after.tick) { return after.hawker == before.hawker }
   choices = before.beside[tube]
   match after.hawker {
     :in_tube(next) => choices.has(next)
@@ -73,7 +68,7 @@ spec fn obeys_the_lights(before: Game, after: Game) -> Bool {
 }
 
 // After a fall, each tick brings him a step nearer home. There he gets into the first tube as soon
-// as it's lit.
+// as it's lit, and into no other, so a fall is never a shortcut.
 spec fn walks_home(before: Game, after: Game) -> Bool {
   :fallen(from, ticks_left, cause) = before.hawker else return true
   if ticks_left > 0 {
@@ -81,16 +76,14 @@ spec fn walks_home(before: Game, after: Game) -> Bool {
       and (same, left, why) == (from, ticks_left - 1, cause)
   }
 
-  after.hawker == if is_fed(after, 0) { Hawker.in_tube(0) } else { before.hawker }
+  after.hawker
+    == if after.machine.is_lit(0, after.tick) { Hawker.in_tube(0) } else { before.hawker }
 }
 
 // Turns the motor by one tick. It stops once he's at the window, which keeps the window lit.
 pub fn Game.advance(edit self) {
   claim obeys_the_lights(old self, self)
   claim walks_home(old self, self)
-
-  // A fall is never a shortcut.
-  claim if old @hawker is :fallen(_, _, _) and @hawker is :in_tube(tube) { tube == 0 }
   claim identical(@machine, old @machine) and identical(@beside, old @beside)
   claim if old @is_delivered() {
     identical(self, old self)
@@ -130,7 +123,7 @@ pub fn Game.refit(edit self, take changed: Machine) {
 
   // No hand can put him into a tube, and none can shake him out of the first while it's lit.
   claim if @hawker is :in_tube(_) { @hawker == old @hawker }
-  claim if old @hawker == :in_tube(0) { (@hawker == :in_tube(0)) == is_fed(self, 0) }
+  claim if old @hawker == :in_tube(0) { (@hawker == :in_tube(0)) == @machine.is_lit(0, @tick) }
   claim if old @hawker is :fallen(_, _, _) { @hawker == old @hawker }
   claim @tick == old @tick and identical(@beside, old @beside)
   claim if old @is_delivered() { identical(self, old self) } else { @machine == old changed }

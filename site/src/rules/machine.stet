@@ -93,6 +93,11 @@ pub fn Machine.is_relay_closed(self, contact: Int, tick: Tick) -> Bool {
   relay.closes(@is_cam_closed(contact, relay.tick_heeded(tick)))
 }
 
+// A tube is lit when the relay at the end of its wire is closed.
+pub spec fn Machine.is_lit(self, tube: Int, tick: Tick) -> Bool {
+  0 <= tube < @wires.size and @is_relay_closed(@wires[tube], tick)
+}
+
 // Which tubes are lit. Light is never stored, so it has no way to outlast its contact.
 pub fn Machine.lights(self, tick: Tick) -> List<Bool> {
   claim result.size == @wires.size
@@ -240,23 +245,7 @@ pub fn Machine.apply(edit self, change: Change) {
     identical(self, old self)
   }
 
-  // Tinkering never makes, loses or alters a gear or a relay, and never puts a lobe where there
-  // wasn't one.
-  claim is_permutation(@mounts, old @mounts) and is_permutation(@relays, old @relays)
-  claim @cams.size == old @cams.size
-  claim every bay in 0..@cams.size {
-    every place in 0..cams.places {
-      (@cams[bay][place] == :blank) == ((old @cams)[bay][place] == :blank)
-    }
-  }
-
-  // Nothing gets past the bus company's seal.
-  claim @mounts[@sealed_bay()] == (old @mounts)[@sealed_bay()]
-  claim @cams[@sealed_bay()] == (old @cams)[@sealed_bay()]
-  claim every tube in @sealed_bay() * followers..@wires.size { @wires[tube] == (old @wires)[tube] }
-  claim every slot in @sealed_bay() * followers..@wires.size {
-    @relays[slot] == (old @relays)[slot]
-  }
+  claim has_the_same_parts(old self, self) and keeps_the_seal(old self, self)
 
   if not @allows(change) { return }
   match change {
@@ -267,6 +256,7 @@ pub fn Machine.apply(edit self, change: Change) {
   }
 }
 
+// Nothing has got past the bus company's seal.
 pub spec fn keeps_the_seal(before: Machine, after: Machine) -> Bool {
   last = before.cams.size - 1
   after.cams.size == before.cams.size
@@ -276,6 +266,7 @@ pub spec fn keeps_the_seal(before: Machine, after: Machine) -> Bool {
     and every slot in last * 2..before.wires.size { after.relays[slot] == before.relays[slot] }
 }
 
+// No gear or relay has been made, lost or altered, and no lobe put where there wasn't one.
 pub spec fn has_the_same_parts(before: Machine, after: Machine) -> Bool {
   is_permutation(after.mounts, before.mounts)
     and is_permutation(after.relays, before.relays)
